@@ -1,0 +1,56 @@
+// The control stream, which has a two-bit code for each value: its length in bytes, less one. Each
+// byte holds four codes, starting from its lowest bits. Nothing here looks at the data stream.
+
+pub type Length = Int where 1 <= it <= 4
+
+// Returns the fewest whole bytes that hold the value.
+pub inline fn needed_for(value: u32) -> Length {
+  // No bit is lost.
+  claim Int(value) < 1 << (8 * result)
+
+  // No byte is wasted.
+  claim result == 1 or Int(value) >= 1 << (8 * (result - 1))
+
+  1 + Int(value > 0xff) + Int(value > 0xffff) + Int(value > 0xff_ffff)
+}
+
+// Returns how many control bytes that many values take.
+pub inline fn control_size(count: Size) -> Size {
+  claim count <= 4 * result < count + 4
+
+  (count + 3) / 4
+}
+
+pub inline fn get(control: [u8], position: Size) -> Length {
+  require position < 4 * control.size
+
+  Int((control[position / 4] >> (2 * (position % 4))) & 3) + 1
+}
+
+// Returns how many data bytes the values at start..end take.
+pub fn total(control: [u8], start: Size, end: Size) -> Size {
+  require start <= end <= 4 * control.size
+  tested claim result == range_list(start, end).sum(position => get(control, position))
+
+  // Whole control bytes are added up, and then the two ends are corrected.
+  codes = sum_of_codes(control[start / 4..end / 4])
+  end - start + codes + sum_earlier_in_byte(control, end) - sum_earlier_in_byte(control, start)
+}
+
+// Adds up the codes that come before the position in its own control byte.
+inline fn sum_earlier_in_byte(control: [u8], position: Size) -> Int {
+  if position % 4 == 0 { return 0 }
+  sum_in_word(u64(control[position / 4]) & ((u64(1) << (2 * (position % 4))) - 1))
+}
+
+simd fn sum_of_codes(control: [u8]) -> Int {
+  var sum = 0
+  words = control.size / 8
+  for word in 0..words { sum += sum_in_word(control.load_le64(8 * word)) }
+  sum + sum_in_word(control[8 * words..].load_le64_padded())
+}
+
+// Adds up 32 codes. The high bit of each is worth two, so it's counted twice.
+inline fn sum_in_word(codes: u64) -> Int {
+  codes.count_ones() + (codes & 0xaaaa_aaaa_aaaa_aaaa).count_ones()
+}
