@@ -1,0 +1,52 @@
+// A group is the four values that share a control byte. These tables are indexed by that byte.
+import ./lengths
+
+// The most data that a group can have, which is also the size of its four u32s and of one vector.
+pub const max_size = 16
+
+pub type Row = [u8; max_size]
+pub type GroupSize = u8 where 4 <= it <= max_size
+
+// A shuffle writes a zero wherever its pick has this bit.
+const zero_pick: u8 = 0x80
+
+pub const sizes: [GroupSize; 256] = make_sizes()
+
+// The shuffles that spread a group's data out into four little-endian u32s.
+pub const spreads: [Row; 256] = make_spreads()
+
+// Compiles to a single instruction, when it's inlined in a simd function.
+pub inline fn shuffle(row: Row, picks: Row) -> Row {
+  var shuffled = [u8(0); max_size]
+  for k in 0..max_size {
+    shuffled[k] = if picks[k] >= zero_pick { 0 } else { row[picks[k] & 15] }
+  }
+
+  shuffled
+}
+
+fn make_sizes() -> [GroupSize; 256] {
+  var by_control: [GroupSize; 256] = [4; 256]
+  for control in 0..256 { by_control[control] = u8(lengths.total([u8(control)], 0, 4)) }
+  by_control
+}
+
+fn make_spreads() -> [Row; 256] {
+  var by_control = [[zero_pick; max_size]; 256]
+  for control in 0..256 {
+    each_byte(u8(control), (packed, spread) => by_control[control][spread] = u8(packed))
+  }
+
+  by_control
+}
+
+// Calls visit for each byte of a group, with its place in the data and its place in four u32s.
+fn each_byte(control: u8, visit: fn(Int, Int)) {
+  var packed = 0
+  for lane in 0..4 {
+    for byte in 0..lengths.get([control], lane) {
+      visit(packed, 4 * lane + byte)
+      packed += 1
+    }
+  }
+}

@@ -1,0 +1,50 @@
+// The format written out slowly, for the tests to compare against. It calls none of the package.
+import random
+
+// A value's bytes, lowest first, without the zeros on top.
+pub fn bytes_of(value: u32) -> List<u8> {
+  var bytes: List<u8> = [u8(value % 256)], rest = value / 256
+  while rest > 0 {
+    bytes.push(u8(rest % 256))
+    rest /= 256
+  }
+
+  bytes
+}
+
+pub fn data(values: [u32]) -> List<u8> { values.flat_map(value => bytes_of(value)) }
+
+pub fn control(values: [u32]) -> List<u8> {
+  values.chunks(4).map(group => {
+    var byte = 0
+    for value in reverse group { byte = 4 * byte + bytes_of(value).size - 1 }
+    u8(byte)
+  })
+}
+
+// Generated lists are short and their numbers small, so this makes values of every length. The seed
+// also picks the longest, since runs of short values leave vector code the least room to overshoot.
+pub fn sample(seed: Int, count: Size) -> List<u32> {
+  var rng = random.new(seed)
+  longest = 4 - seed.floor_mod(4)
+  List.filled_by(count, _ => {
+    length = 1 + rng.below(longest)
+    low = if length == 1 { 0 } else { 256.pow(length - 1) }
+    high = 256.pow(length) - 1
+    u32(match rng.below(4) {
+      0 => low
+      1 => high
+      else => low + rng.below(high - low + 1)
+    })
+  })
+}
+
+// 1,024 values whose groups have each of the 256 control bytes in turn, and no two bytes alike.
+pub fn every_group() -> List<u32> {
+  List.filled_by(1024, i => {
+    length = i / 4 / 4.pow(i % 4) % 4 + 1
+    u32((0x8483_8281 + 0x1010_1010 * (i % 4)) % 256.pow(length))
+  })
+}
+
+expect control(every_group()) == List.filled_by(256, i => u8(i))

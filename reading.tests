@@ -1,0 +1,26 @@
+import ./plain
+
+fn expect_range_decodes(values: [u32], start: Size, end: Size) {
+  var out = List.filled(end - start, u32(0xdead_beef))
+  used = decode(plain.control(values), start, plain.data(values[start..]), edit out)
+  expect out == values[start..end]
+  expect used == plain.data(values[start..end]).size
+}
+
+test "every control byte selects the right shuffle" {
+  // The padding keeps the last groups from being decoded a value at a time.
+  values = plain.every_group() + List.filled(64, u32(0))
+  expect_range_decodes(values, 0, 1024)
+}
+
+test "a range decodes wherever it starts and ends" {
+  values = plain.sample(each(0..4), 90)
+  for start in 0..=5 {
+    for end in start..=values.size { expect_range_decodes(values, start, end) }
+  }
+}
+
+test "any range decodes to its values" (seed: Int, before: u8, count: u8, after: u8) {
+  values = plain.sample(seed, Int(before) + count + after)
+  expect_range_decodes(values, before, Int(before) + count)
+}
