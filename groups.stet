@@ -15,6 +15,9 @@ pub const sizes: [GroupSize; 256] = make_sizes()
 // The shuffles that spread a group's data out into four little-endian u32s.
 pub const spreads: [Row; 256] = make_spreads()
 
+// The opposite shuffles, which pack four u32s down to a group's data.
+pub const packs: [Row; 256] = make_packs()
+
 // Compiles to a single instruction, when it's inlined in a simd function.
 pub inline fn shuffle(row: Row, picks: Row) -> Row {
   var shuffled = [u8(0); max_size]
@@ -35,6 +38,15 @@ fn make_spreads() -> [Row; 256] {
   var by_control = [[zero_pick; max_size]; 256]
   for control in 0..256 {
     each_byte(u8(control), (packed, spread) => by_control[control][spread] = u8(packed))
+  }
+
+  by_control
+}
+
+fn make_packs() -> [Row; 256] {
+  var by_control = [[zero_pick; max_size]; 256]
+  for control in 0..256 {
+    each_byte(u8(control), (packed, spread) => by_control[control][packed] = u8(spread))
   }
 
   by_control
