@@ -18,6 +18,9 @@ pub const spreads: [Row; 256] = make_spreads()
 // The opposite shuffles, which pack four u32s down to a group's data.
 pub const packs: [Row; 256] = make_packs()
 
+// Has 0xff at each byte of a group's data that can't be zero: the top one of a value with several.
+pub const top_bytes: [Row; 256] = make_top_bytes()
+
 // Compiles to a single instruction, when it's inlined in a simd function.
 pub inline fn shuffle(row: Row, picks: Row) -> Row {
   var shuffled = [u8(0); max_size]
@@ -47,6 +50,20 @@ fn make_packs() -> [Row; 256] {
   var by_control = [[zero_pick; max_size]; 256]
   for control in 0..256 {
     each_byte(u8(control), (packed, spread) => by_control[control][packed] = u8(spread))
+  }
+
+  by_control
+}
+
+fn make_top_bytes() -> [Row; 256] {
+  var by_control = [[u8(0); max_size]; 256]
+  for control in 0..256 {
+    var end = 0
+    for lane in 0..4 {
+      length = lengths.get([u8(control)], lane)
+      end += length
+      if length > 1 { by_control[control][end - 1] = 0xff }
+    }
   }
 
   by_control

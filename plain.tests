@@ -22,6 +22,25 @@ pub fn control(values: [u32]) -> List<u8> {
   })
 }
 
+// Reads values for as long as both streams last. They're valid only if encoding those values gives
+// them back exactly.
+pub fn decode(count: Int, control_bytes: [u8], data_bytes: [u8]) -> List<u32>? {
+  var values = List<u32>(), offset = 0
+  for i in 0..count {
+    length = Int(try control_bytes.get(i / 4)) / 4.pow(i % 4) % 4 + 1
+    var value = 0
+    for byte in reverse try data_bytes.slice(offset, offset + length) { value = 256 * value + byte }
+    values.push(u32(value))
+    offset += length
+  }
+
+  if values.size != count or control(values) != control_bytes or data(values) != data_bytes {
+    return none
+  }
+
+  values
+}
+
 // Generated lists are short and their numbers small, so this makes values of every length. The seed
 // also picks the longest, since runs of short values leave vector code the least room to overshoot.
 pub fn sample(seed: Int, count: Size) -> List<u32> {
