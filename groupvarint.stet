@@ -6,10 +6,13 @@
 //             starting from its lowest bits. What's left of the last byte is zero
 //   data      each value's bytes, lowest first
 //
+// As a single run of bytes, it's the number of values in LEB128, then control, and then data.
+//
 // A Packed owns a list and can grow. A View reads one without copying it.
 
 pub module
 
+import leb128
 import ./checking
 import ./lengths
 import ./reading
@@ -17,6 +20,32 @@ import ./writing
 
 pub type Damaged = checking.Damaged
 pub type Sizes = checking.Sizes
+
+pub fn encode(values: [u32]) -> List<u8> {
+  var bytes = List<u8>()
+  encode_into(values, edit bytes)
+  bytes
+}
+
+// Adds the encoded list to the end of a message. View.parse_prefix finds where it ends.
+pub fn encode_into(values: [u32], edit out: List<u8>) {
+  leb128.put(edit out, u64(values.size))
+
+  control_start = out.size
+  out.grow_by(lengths.control_size(values.size), 0)
+  writing.write_control(values, edit out[control_start..])
+
+  data_start = out.size
+  out.grow_by(lengths.total(out[control_start..], 0, values.size), 0)
+  writing.write_data(values, out[control_start..data_start], edit out[data_start..])
+}
+
+pub fn decode(bytes: [u8]) -> List<u32> fails Damaged {
+  // A false count can't fill the caller's memory.
+  claim if succeeds { result.size <= 4 * bytes.size }
+
+  View.parse(bytes).values()
+}
 
 // An encoded list that owns its streams.
 pub type Packed {
@@ -89,6 +118,38 @@ pub fn View.from_streams(count: Int, control: [u8], data: [u8]) -> View fails Da
   size = Size.of(count) else fail :bad_count
   checking.check(size, control, data)
   View { size, control, first: 0, data }
+}
+
+// Checks all of the bytes, which have to be one encoded list and nothing more.
+pub fn View.parse(bytes: [u8]) -> View fails Damaged {
+  (count, control, data) = split_streams(bytes)
+  View.from_streams(count, control, data)
+}
+
+// Checks the list that the bytes start with, and also returns the bytes that follow it.
+pub fn View.parse_prefix(bytes: [u8]) -> (View, [u8]) fails Damaged {
+  (count, control, rest) = split_streams(bytes)
+
+  // If the data is cut short, from_streams says by how much.
+  data = rest.first_items(lengths.total(control, 0, count))
+  (View.from_streams(count, control, data), rest[data.size..])
+}
+
+// Returns the count, the control stream and all that follows it.
+fn split_streams(bytes: [u8]) -> (Size, [u8], [u8]) fails Damaged {
+  claim if succeeds { result.1.size == lengths.control_size(result.0) }
+
+  var start = 0
+  number = leb128.read(bytes, edit start) else fail :bad_count
+  count = Size.of(number) else fail :bad_count
+
+  // A padded count would give a list a second encoding, and callers may compare or hash the bytes.
+  if start > 1 and bytes[start - 1] == 0 { fail :bad_count }
+
+  rest = bytes[start..]
+  expected = lengths.control_size(count)
+  if rest.size < expected { fail :control_size(Sizes { expected, found: rest.size }) }
+  (count, rest[..expected], rest[expected..])
 }
 
 pub fn View.values(self) -> List<u32> {

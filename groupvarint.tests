@@ -45,3 +45,70 @@ test "a list has the same bytes however it was built" (edits: List<Edit>) {
   expect_holds(packed, model)
   expect packed == Packed.of(model)
 }
+
+test "a list as one run of bytes, worked by hand" {
+  expect encode([]) == [0] and decode([0]) == []
+  expect encode([7, 300]) == [2, 0b01_00, 7, 0x2c, 0x01]
+  expect decode([2, 0b01_00, 7, 0x2c, 0x01]) == [7, 300]
+  expect encode(List.filled(128, u32(0)))[..3] == [0x80, 1, 0]
+}
+
+test "decoding undoes encoding" (seed: Int, count: u8, more: List<u32>) {
+  values = plain.sample(seed, count) + more
+  expect encode(values) == plain.encode(values)
+  expect decode(encode(values)) == values
+}
+
+test "bytes that are cut short or run on are rejected" {
+  bytes = encode(plain.sample(0, 130))
+  for size in 0..bytes.size {
+    expect decode(bytes[..size]) fails _
+    expect View.parse_prefix(bytes[..size]) fails _
+  }
+
+  expect decode(bytes + [0]) fails :data_size(_)
+}
+
+test "a bad count is rejected before anything is allocated for it" {
+  expect decode([]) fails :bad_count
+  expect decode([0x80]) fails :bad_count
+  expect decode([0x80, 0]) fails :bad_count
+  expect decode(List.filled(9, u8(0xff)) + [1]) fails :bad_count
+  expect decode(List.filled(7, u8(0xff)) + [0x7f, 0, 0]) fails :control_size(Sizes {
+    expected: 0x40_0000_0000_0000,
+    found: 2,
+  })
+}
+
+test "whatever is accepted is the one encoding of its values" (bytes: List<u8>) {
+  values = decode(bytes) catch _ { return }
+  expect plain.encode(values) == bytes
+}
+
+test "lists follow each other in a message" (lists: List<List<u32>>, trailer: List<u8>) {
+  var message = List<u8>()
+  for values in lists { encode_into(values, edit message) }
+  message.extend(trailer)
+
+  var rest = message[..]
+  for values in lists {
+    (view, after) = View.parse_prefix(rest)
+    expect view.values() == values
+    rest = after
+  }
+
+  expect rest == trailer
+}
+
+fn reason(bytes: [u8]) -> Text {
+  _ = decode(bytes) catch damage { return "{damage}" }
+  "accepted"
+}
+
+test reason {
+  []             => "the number of values is missing or invalid"
+  [9, 0, 0]      => "the count calls for 3 control bytes, not 2"
+  [1, 0b0100, 7] => "there's a length for a value past the end"
+  [1, 2, 7, 7]   => "the lengths call for 3 data bytes, not 2"
+  [1, 1, 7, 0]   => "the value at position 0 takes more bytes than it needs"
+}

@@ -22,6 +22,16 @@ pub fn control(values: [u32]) -> List<u8> {
   })
 }
 
+pub fn encode(values: [u32]) -> List<u8> {
+  var header = List<u8>(), count = values.size
+  while count >= 128 {
+    header.push(u8(128 + count % 128))
+    count /= 128
+  }
+
+  header + [u8(count)] + control(values) + data(values)
+}
+
 // Reads values for as long as both streams last. They're valid only if encoding those values gives
 // them back exactly.
 pub fn decode(count: Int, control_bytes: [u8], data_bytes: [u8]) -> List<u32>? {
