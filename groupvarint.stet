@@ -166,3 +166,71 @@ pub fn View.decode_into(self, edit out: [u32]) {
 
   _ = reading.decode(@control, @first, @data, edit out)
 }
+
+pub fn View.cursor(self) -> Cursor {
+  claim result.position == 0 and result.remaining() == @size
+
+  Cursor { view: self, position: 0, offset: 0 }
+}
+
+// Returns the value at a position. This adds up all of the lengths before it, so use a cursor to
+// visit several.
+pub fn View.get(self, position: Int) -> u32? {
+  claim (result is not none) == (0 <= position < @size)
+
+  if not 0 <= position < @size { return none }
+  var cursor = @cursor()
+  cursor.skip(position)
+  cursor.next()
+}
+
+// Moves forward through a list. To come back to a place, keep a copy of the cursor.
+pub type Cursor {
+  view: View,
+  // How many values are behind the cursor.
+  pub readonly position: Size,
+  // How many data bytes those take.
+  offset: Size,
+} where position <= view.size
+
+pub fn Cursor.remaining(self) -> Size { @view.size - @position }
+
+pub Cursor is Iterator {
+  fn next(edit self) -> u32? {
+    claim (result is none) == ((old self).remaining() == 0)
+    claim @position == old @position + min(1, (old self).remaining())
+
+    if @remaining() == 0 { return none }
+    length = lengths.get(@view.control, @view.first + @position)
+    value = reading.decode_one(@view.data, @offset, length)
+    @position += 1
+    @offset += length
+    value
+  }
+}
+
+// Has the same effect as calling next that many times, but reads only the lengths. Returns how many
+// values it passed, which is fewer only if the list ended.
+pub fn Cursor.skip(edit self, count: Size) -> ignorable Size {
+  claim result == min(count, (old self).remaining())
+  claim @position == old @position + result and @remaining() == (old self).remaining() - result
+
+  skipped = min(count, @remaining())
+  start = @view.first + @position
+  @offset += lengths.total(@view.control, start, start + skipped)
+  @position += skipped
+  skipped
+}
+
+// Decodes the next values into the start of a buffer, which is several times faster than calling
+// next. Returns how many there were, which is less than the buffer's size only if the list ended.
+pub fn Cursor.read(edit self, edit out: [u32]) -> Size {
+  claim result == min(out.size, (old self).remaining())
+  claim @position == old @position + result and @remaining() == (old self).remaining() - result
+
+  count = min(out.size, @remaining())
+  start = @view.first + @position
+  @offset += reading.decode(@view.control, start, @view.data[@offset..], edit out[..count])
+  @position += count
+  count
+}

@@ -112,3 +112,71 @@ test reason {
   [1, 2, 7, 7]   => "the lengths call for 3 data bytes, not 2"
   [1, 1, 7, 0]   => "the value at position 0 takes more bytes than it needs"
 }
+
+test "skipping lands on the same value as decoding one at a time" {
+  values = plain.sample(each(0..4), 75)
+  packed = Packed.of(values)
+  var start = packed.view().cursor()
+  for position in 0..=values.size {
+    var stepper = copy start
+    for count in 0..=values.size - position + 1 {
+      var skipper = copy start
+      expect skipper.skip(count) == min(count, values.size - position)
+      expect skipper.position == stepper.position
+      value = stepper.next()
+      expect value == values.get(position + count) and skipper.next() == value
+    }
+
+    _ = start.next()
+  }
+}
+
+test "a cursor stops at the end, however far it's sent" {
+  packed = Packed.of([1, 2, 3])
+  var cursor = packed.view().cursor()
+  expect cursor.skip(1 << 56) == 3
+  expect cursor.next() is none and cursor.skip(1) == 0 and cursor.position == 3
+}
+
+test "get and for see the same values as a plain list" (seed: Int, count: u8, position: Int) {
+  values = plain.sample(seed, count)
+  packed = Packed.of(values)
+  expect packed.view().get(position) == values.get(position)
+
+  var seen = List<u32>()
+  for value in packed.view().cursor() { seen.push(value) }
+  expect seen == values
+}
+
+type Move = next | skip(u8) | read(u8)
+
+fn expect_cursor_follows(view: View, values: [u32], moves: [Move]) {
+  var cursor = view.cursor(), rest = values
+  for move in moves {
+    match move {
+      :next => {
+        expect cursor.next() == rest.first()
+        rest = rest[min(1, rest.size)..]
+      }
+      :skip(count) => {
+        passed = rest.first_items(count)
+        expect cursor.skip(count) == passed.size
+        rest = rest[passed.size..]
+      }
+      :read(count) => {
+        passed = rest.first_items(count)
+        var buffer = List.filled(count, u32(42))
+        expect cursor.read(edit buffer) == passed.size
+        expect buffer == passed.list() + List.filled(count - passed.size, u32(42))
+        rest = rest[passed.size..]
+      }
+    }
+
+    expect cursor.remaining() == rest.size and cursor.position == values.size - rest.size
+  }
+}
+
+test "a cursor agrees with a plain list" (seed: Int, count: u16, moves: List<Move>) {
+  values = plain.sample(seed, count % 1000)
+  expect_cursor_follows(Packed.of(values).view(), values, moves)
+}
