@@ -69,8 +69,7 @@ pub fn Packed.push(edit self, value: u32) {
   claim @size == old @size + 1
 
   length = lengths.needed_for(value)
-  if @size % 4 == 0 { @control.push(0) }
-  @control[@size / 4] |= u8(length - 1) << (2 * (@size % 4))
+  lengths.push(edit @control, @size, length)
 
   // Writing all four bytes and taking some back is quicker than a branch on the length.
   @data.put_le32(value)
@@ -95,6 +94,26 @@ pub fn Packed.extend(edit self, values: [u32]) {
   @data.grow_by(lengths.total(@control[control_start..], 0, rest.size), 0)
   writing.write_data(rest, @control[control_start..], edit @data[data_start..])
   @size += rest.size
+}
+
+// Adds an encoded list at the end, without decoding it.
+pub fn Packed.append(edit self, view: View) {
+  claim @size == old @size + view.size
+
+  lengths.extend(edit @control, @size, view.control, view.first, view.size)
+  @data.extend(view.data)
+  @size += view.size
+}
+
+// Makes one list of several, without decoding them.
+pub fn join(views: [View]) -> Packed {
+  claim result.size == views.sum(view => view.size)
+
+  var joined = Packed.new()
+  joined.control.reserve(lengths.control_size(views.sum(view => view.size)))
+  joined.data.reserve(views.sum(view => view.data.size))
+  for view in views { joined.append(view) }
+  joined
 }
 
 pub fn Packed.view(self) -> View {
@@ -167,6 +186,36 @@ pub fn View.decode_into(self, edit out: [u32]) {
   _ = reading.decode(@control, @first, @data, edit out)
 }
 
+// Returns the values at start..end, or none if that range isn't in the list. It copies nothing, and
+// reads only the lengths up to `end`.
+pub fn View.slice(self, start: Int, end: Int) -> View? {
+  claim (result is not none) == (0 <= start <= end <= @size)
+  claim if result is some(slice) { slice.size == end - start }
+
+  if not 0 <= start <= end <= @size { return none }
+  var cursor = @cursor()
+  cursor.skip(start)
+  cursor.next_slice(end - start)
+}
+
+// Returns what `encode` would for these values, without decoding them.
+pub fn View.to_bytes(self) -> List<u8> {
+  var bytes = List<u8>()
+  @write(edit bytes)
+  bytes
+}
+
+// Adds the same bytes to the end of a message.
+pub fn View.write(self, edit out: List<u8>) {
+  var control = List<u8>()
+  lengths.extend(edit control, 0, @control, @first, @size)
+
+  out.reserve(leb128.max_size + control.size + @data.size)
+  leb128.put(edit out, u64(@size))
+  out.extend(control)
+  out.extend(@data)
+}
+
 pub fn View.cursor(self) -> Cursor {
   claim result.position == 0 and result.remaining() == @size
 
@@ -220,6 +269,17 @@ pub fn Cursor.skip(edit self, count: Size) -> ignorable Size {
   @offset += lengths.total(@view.control, start, start + skipped)
   @position += skipped
   skipped
+}
+
+// Skips, and returns the values that it passed, still encoded.
+pub fn Cursor.next_slice(edit self, count: Size) -> View {
+  claim result.size == min(count, (old self).remaining())
+  claim @position == old @position + result.size
+
+  first = @view.first + @position
+  offset = @offset
+  size = @skip(count)
+  View { size, control: @view.control, first, data: @view.data[offset..@offset] }
 }
 
 // Decodes the next values into the start of a buffer, which is several times faster than calling

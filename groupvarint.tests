@@ -25,7 +25,7 @@ test "streams that disagree give no view" {
   expect View.from_streams(1 << 56, [], []) fails :control_size(_)
 }
 
-type Edit = push(u32) | extend(Int, u8)
+type Edit = push(u32) | extend(Int, u8) | append_own_slice(u8, u8)
 
 test "a list has the same bytes however it was built" (edits: List<Edit>) {
   var packed = Packed.new(), model = List<u32>()
@@ -38,6 +38,13 @@ test "a list has the same bytes however it was built" (edits: List<Edit>) {
       :extend(seed, count) => {
         packed.extend(plain.sample(seed, count))
         model.extend(plain.sample(seed, count))
+      }
+      :append_own_slice(from, count) => {
+        start = min(Int(from), model.size)
+        end = min(start + count, model.size)
+        source = copy packed
+        packed.append(try source.view().slice(start, end))
+        model.append(copy model[start..end])
       }
     }
   }
@@ -148,7 +155,7 @@ test "get and for see the same values as a plain list" (seed: Int, count: u8, po
   expect seen == values
 }
 
-type Move = next | skip(u8) | read(u8)
+type Move = next | skip(u8) | read(u8) | next_slice(u8)
 
 fn expect_cursor_follows(view: View, values: [u32], moves: [Move]) {
   var cursor = view.cursor(), rest = values
@@ -161,6 +168,11 @@ fn expect_cursor_follows(view: View, values: [u32], moves: [Move]) {
       :skip(count) => {
         passed = rest.first_items(count)
         expect cursor.skip(count) == passed.size
+        rest = rest[passed.size..]
+      }
+      :next_slice(count) => {
+        passed = rest.first_items(count)
+        expect cursor.next_slice(count).to_bytes() == plain.encode(passed)
         rest = rest[passed.size..]
       }
       :read(count) => {
@@ -179,4 +191,53 @@ fn expect_cursor_follows(view: View, values: [u32], moves: [Move]) {
 test "a cursor agrees with a plain list" (seed: Int, count: u16, moves: List<Move>) {
   values = plain.sample(seed, count % 1000)
   expect_cursor_follows(Packed.of(values).view(), values, moves)
+}
+
+test "every slice has the bytes of its values, encoded afresh" {
+  values = plain.sample(each(0..4), 45)
+  packed = Packed.of(values)
+  for start in 0..=values.size {
+    for end in start..=values.size {
+      slice = try packed.view().slice(start, end)
+      expect slice.values() == values[start..end]
+      expect slice.to_bytes() == plain.encode(values[start..end])
+    }
+  }
+}
+
+test "a range that isn't in the list has no slice" {
+  packed = Packed.of([1, 2, 3])
+  (start, end) = each((-1, 2), (2, 1), (0, 4), (4, 4), (Int.min_value(), Int.max_value()))
+  expect packed.view().slice(start, end) is none
+}
+
+test "a slice of a slice never shows its neighbors" (seed: Int, cuts: [u8; 4], moves: List<Move>) {
+  values = plain.sample(seed, 600)
+  packed = Packed.of(values)
+  outer = try packed.view().slice(cuts[0], values.size - cuts[1] % 8)
+  inner = try outer.slice(cuts[2], outer.size - cuts[3] % 8)
+  expected = values[Int(cuts[0]) + cuts[2]..values.size - cuts[1] % 8 - cuts[3] % 8]
+  expect inner.get(inner.size) is none and inner.get(-1) is none
+  expect inner.values() == expected
+  expect_cursor_follows(inner, expected, moves)
+}
+
+test "lists join at every alignment of both" {
+  values = plain.sample(0, 300)
+  packed = Packed.of(values)
+  size = each(0..=4)
+  start = each(0..=4)
+  for count in [0, 1, 2, 3, 4, 5, 6, 7, 8, 9, 290] {
+    joined = join([try packed.view().slice(0, size), try packed.view().slice(start, start + count)])
+    expect_holds(joined, values[..size].list() + values[start..start + count].list())
+  }
+}
+
+test "a list that's cut into pieces joins back up" (seed: Int, count: u8, sizes: List<u8>) {
+  packed = Packed.of(plain.sample(seed, count))
+  var cursor = packed.view().cursor(), pieces = List<View>()
+  for size in sizes { pieces.push(cursor.next_slice(size % 16)) }
+  pieces.push(cursor.next_slice(cursor.remaining()))
+  expect join(pieces) == packed
+  expect join([]) == Packed.new()
 }

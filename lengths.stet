@@ -27,6 +27,44 @@ pub inline fn get(control: [u8], position: Size) -> Length {
   Int((control[position / 4] >> (2 * (position % 4))) & 3) + 1
 }
 
+// Adds a length to a stream that has `size` of them.
+pub inline fn push(edit control: List<u8>, size: Size, length: Length) {
+  require control.size == control_size(size)
+
+  if size % 4 == 0 { control.push(0) }
+  control[size / 4] |= u8(length - 1) << (2 * (size % 4))
+}
+
+// Adds `count` lengths from position `start` of another stream, to one that has `size` of them.
+pub fn extend(edit control: List<u8>, size: Size, from: [u8], start: Size, count: Size) {
+  require control.size == control_size(size), start + count <= 4 * from.size
+  claim control.size == control_size(size + count)
+
+  head = min(count, size.round_up(4) - size)
+  for i in 0..head { push(edit control, size + i, get(from, start + i)) }
+
+  whole = (count - head) / 4
+  control.grow_by(whole, 0)
+  copy_whole_bytes(from, start + head, edit control.last_items(whole))
+
+  for i in head + 4 * whole..count { push(edit control, size + i, get(from, start + i)) }
+}
+
+// Fills `out` with the codes from position `start` on, which may be partway through a byte.
+simd fn copy_whole_bytes(from: [u8], start: Size, edit out: [u8]) {
+  require start + 4 * out.size <= 4 * from.size
+
+  if out.is_empty() { return }
+  low = from[start / 4..][..out.size]
+  if start % 4 == 0 { return out.copy_from(low) }
+
+  high = from[start / 4 + 1..][..out.size]
+  shift = 2 * (start % 4)
+  for i in 0..out.size {
+    out[i] = u8.wrap((u16(low[i]) | (u16(high[i]) << 8)) >> shift)
+  }
+}
+
 // Returns how many data bytes the values at start..end take.
 pub fn total(control: [u8], start: Size, end: Size) -> Size {
   require start <= end <= 4 * control.size
