@@ -1,0 +1,78 @@
+// Times each call on lists of a few sizes. The values' lengths are random, from one to four bytes.
+import groupvarint { Packed, View }
+import random
+
+// Each timing covers this many values, and the best of several is reported.
+const values_per_round = 10_000_000
+const rounds = 7
+
+// Short lists are many and different, or the processor would learn their branches.
+fn list_count(size: Size) -> Size { max(1, 100_000 / size) }
+
+// `call` is given the number of the list to work on.
+inline fn report<E>(name: Str, size: Size, call: fn(Int) -> Int fails E) fails E {
+  passes = values_per_round / (size * list_count(size))
+  var best = 1h, checksum = 0
+  for _ in 0..rounds {
+    start = Clock.monotonic()
+    for _ in 0..passes {
+      for list in 0..list_count(size) { checksum = checksum +% call(list) }
+    }
+
+    best = min(best, Clock.monotonic() - start)
+  }
+
+  // Printing the checksum keeps the compiler from dropping the work.
+  nanoseconds = best.float_seconds() * 1e9 / F64(values_per_round)
+  Console.print("  {name.pad_end(22)} {nanoseconds.to_fixed(3)} ns a value  ({checksum % 1000})")
+}
+
+fn time_lists_of(size: Size) {
+  var rng = random.new(1)
+  lists = List.filled_by(list_count(size), _ => {
+    List.filled_by(size, _ => u32(rng.below(1 << (8 * rng.between(1, 4)))))
+  })
+
+  encoded = lists.map(values => groupvarint.encode(values))
+  var views = List<View>()
+  for bytes in encoded { views.push(View.parse(bytes)) }
+
+  var message = List<u8>(), buffer = List.filled(size, u32(0))
+  Console.print("{size.with_commas()} values")
+  report("encode", size, i => groupvarint.encode(lists[i]).size)
+  report("encode_into", size, i => {
+    message.clear()
+    groupvarint.encode_into(lists[i], edit message)
+    message.size
+  })
+
+  report("push", size, i => {
+    var packed = Packed.new()
+    for value in lists[i] { packed.push(value) }
+    packed.data.size
+  })
+
+  report("decode", size, i => groupvarint.decode(encoded[i])[size - 1])
+  report("parse", size, i => View.parse(encoded[i]).size)
+  report("decode_into", size, i => {
+    views[i].decode_into(edit buffer)
+    buffer[size - 1]
+  })
+
+  report("next", size, i => {
+    var sum = 0
+    for value in views[i].cursor() { sum += value }
+    sum
+  })
+
+  report("skip to the last", size, i => views[i].get(size - 1) else panic("the list is short"))
+  report("join, unaligned", size, i => {
+    var cursor = views[i].cursor()
+    first = cursor.next_slice(1)
+    groupvarint.join([cursor.next_slice(size - 1), first]).data.size
+  })
+}
+
+fn main() {
+  for size in [10, 1000, 10_000_000] { time_lists_of(size) }
+}
