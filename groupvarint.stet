@@ -36,8 +36,9 @@ pub fn encode_into(values: [u32], edit out: List<u8>) {
   writing.write_control(values, edit out[control_start..])
 
   data_start = out.size
-  out.grow_by(lengths.total(out[control_start..], 0, values.size), 0)
+  out.grow_by(lengths.total(out[control_start..], 0, values.size) + writing.slack, 0)
   writing.write_data(values, out[control_start..data_start], edit out[data_start..])
+  out.truncate(out.size - writing.slack)
 }
 
 pub fn decode(bytes: [u8]) -> List<u32> fails Damaged {
@@ -91,8 +92,9 @@ pub fn Packed.extend(edit self, values: [u32]) {
   writing.write_control(rest, edit @control[control_start..])
 
   data_start = @data.size
-  @data.grow_by(lengths.total(@control[control_start..], 0, rest.size), 0)
+  @data.grow_by(lengths.total(@control[control_start..], 0, rest.size) + writing.slack, 0)
   writing.write_data(rest, @control[control_start..], edit @data[data_start..])
+  @data.truncate(@data.size - writing.slack)
   @size += rest.size
 }
 

@@ -4,6 +4,9 @@ import masks
 import ./groups
 import ./lengths
 
+// How far past its data a store can reach. A shuffle writes 16 bytes, and a group has at least 4.
+pub const slack = groups.max_size - 4
+
 // Writes the values' codes from the start of `control`, with zeros in what's left of the last byte.
 pub simd fn write_control(values: [u32], edit control: [u8]) {
   require control.size == lengths.control_size(values.size)
@@ -48,11 +51,11 @@ inline fn sixteen_codes(values: [u32], start: Size) -> u32 {
   masks.bitmask_x32(k => flags[k] >= 0x80)
 }
 
-// Writes the values' bytes. `control` is what write_control made, and `data` has the size it gives.
+// Writes the values' bytes. `control` is what write_control made, and `data` has the size that it
+// gives, and then `slack` more bytes that are left holding anything.
 pub simd fn write_data(values: [u32], control: [u8], edit data: [u8]) {
   require control.size == lengths.control_size(values.size)
 
-  // A shuffle stores 16 bytes whatever the group's size, so it stops short of the end of the data.
   whole = control[..values.size / 4]
   var group: Size = 0, offset: Size = 0
   while group + 4 <= whole.size and offset + 4 * groups.max_size <= data.size {
@@ -63,15 +66,13 @@ pub simd fn write_data(values: [u32], control: [u8], edit data: [u8]) {
     group += 4
   }
 
-  while group < whole.size and offset + groups.max_size <= data.size {
-    offset += write_group(values, group, whole[group], edit data, offset)
-    group += 1
+  for last in group..whole.size {
+    offset += write_group(values, last, whole[last], edit data, offset)
   }
 
-  for value in values[4 * group..] {
-    length = lengths.needed_for(value)
-    for i in 0..length { data[offset + i] = u8.wrap(value >> (8 * i)) }
-    offset += length
+  for value in values[4 * whole.size..] {
+    data.store_le32(offset, value)
+    offset += lengths.needed_for(value)
   }
 }
 

@@ -6,14 +6,13 @@ fn expect_plain_streams(values: [u32]) {
   write_control(values, edit control)
   expect control == plain.control(values)
 
-  var data = List.filled(plain.data(values).size, u8(0xa5))
+  var data = List.filled(plain.data(values).size + slack, u8(0xa5))
   write_data(values, control, edit data)
-  expect data == plain.data(values)
+  expect data[..data.size - slack] == plain.data(values)
 }
 
 test "every group gets its control byte and the right shuffle" {
-  // The padding keeps the last groups from being written a value at a time.
-  expect_plain_streams(plain.every_group() + List.filled(64, u32(0)))
+  expect_plain_streams(plain.every_group())
 }
 
 test "zero bytes inside a value don't change its length" {
