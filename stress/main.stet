@@ -1,0 +1,113 @@
+// Checks the package as it's really built, since the other tests run its vector code a lane at a
+// time. The argument is the size of the longest list to try.
+import groupvarint { Packed, View }
+import leb128
+import random
+
+type Mismatch { what: Text }
+
+fn ensure(holds: Bool, what: Str) {
+  if not holds { fail Mismatch { what } }
+}
+
+// This calls none of the package.
+fn plain_encode(values: [u32]) -> List<u8> {
+  var bytes = List<u8>()
+  leb128.put(edit bytes, u64(values.size))
+  control_start = bytes.size
+  bytes.grow_by(values.size.ceil_div(4), 0)
+  for i, value in values {
+    length = max(1, value.bit_width().ceil_div(8))
+    bytes[control_start + i / 4] += u8((length - 1) << (2 * (i % 4)))
+    bytes.extend(value.le_bytes()[..length])
+  }
+
+  bytes
+}
+
+fn check_list(size: Size, longest: Int, edit rng: random.Rng) {
+  values = List.filled_by(size, _ => u32(rng.below(1 << (8 * rng.between(1, longest)))))
+  var bytes = groupvarint.encode(values)
+  ensure(bytes == plain_encode(values), "encoding {size} values")
+  ensure(groupvarint.decode(bytes) == values, "decoding {size} values")
+
+  view = View.parse(bytes)
+  cut = rng.below(size + 1)
+  ensure(view.get(cut) == values.get(cut), "skipping to {cut} of {size}")
+
+  var cursor = view.cursor()
+  front = cursor.next_slice(cut)
+  back = cursor.next_slice(size - cut)
+  ensure(back.values() == values[cut..], "slicing at {cut} of {size}")
+
+  var swapped = Packed.of(values[cut..])
+  swapped.extend(values[..cut])
+  ensure(groupvarint.join([back, front]) == swapped, "joining at {cut} of {size}")
+
+  if cut < size and values[cut] > 0xff {
+    bytes_after = values[cut + 1..].sum(value => max(1, value.bit_width().ceil_div(8)))
+    bytes[bytes.size - bytes_after - 1] = 0
+    ensure(overlong_position(bytes) == cut, "a zero on top at {cut} of {size}")
+  }
+}
+
+fn overlong_position(bytes: [u8]) -> Size? {
+  _ = View.parse(bytes) catch :overlong(position) { return position }
+  none
+}
+
+// Each of these steps is small, so this would take hours if one went over the whole list.
+fn check_small_steps(steps: Size) {
+  var packed = Packed.new(), joined = Packed.new(), message = List<u8>()
+  for _ in 0..steps { packed.extend([1, 0x100, 0x1_0000, 0x100_0000, 0]) }
+
+  var cursor = packed.view().cursor()
+  while cursor.remaining() > 0 {
+    piece = cursor.next_slice(5)
+    joined.append(piece)
+    piece.write(edit message)
+  }
+
+  ensure(joined == packed and message.size == 14 * steps, "building a list in small steps")
+}
+
+// Each block has 65,536 values in a row, so all but the first have values of just one length.
+fn check_every_u32() {
+  var values = List.filled(0x1_0000, u32(0)), decoded = List.filled(0x1_0000, u32(0))
+  var bytes = List<u8>()
+  for block in 0..0x1_0000 {
+    base = u32(block) << 16
+    for i, edit value in values { value = base | u32.wrap(i) }
+    bytes.clear()
+    groupvarint.encode_into(values, edit bytes)
+    View.parse(bytes).decode_into(edit decoded)
+
+    data_size = if block == 0 {
+      0x100 + 2 * 0xff00
+    } else if block < 0x100 {
+      0x3_0000
+    } else {
+      0x4_0000
+    }
+
+    ensure(decoded == values and bytes.size == 3 + 0x4000 + data_size, "block {block}")
+  }
+}
+
+fn main() -> u8 {
+  largest = Env.args().first()?.to_int() else {
+    Log.line("usage: stress SIZE")
+    return 2
+  }
+
+  var rng = random.new(1)
+  for size in 0..2000 {
+    for longest in 1..=4 { check_list(size, longest, edit rng) }
+  }
+
+  check_list(largest, 4, edit rng)
+  check_small_steps(1_000_000)
+  check_every_u32()
+  Console.print("ok")
+  0
+}
