@@ -68,7 +68,8 @@ simd fn copy_whole_bytes(from: [u8], start: Size, edit out: [u8]) {
 // Returns how many data bytes the values at start..end take.
 pub fn total(control: [u8], start: Size, end: Size) -> Size {
   require start <= end <= 4 * control.size
-  tested claim result == range_list(start, end).sum(position => get(control, position))
+  tested claim result
+    == range_list(start, end).sum(i => Int(control[i / 4] >> (2 * (i % 4))) % 4 + 1)
 
   // Whole control bytes are added up, and then the two ends are corrected.
   codes = sum_of_codes(control[start / 4..end / 4])

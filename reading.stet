@@ -15,6 +15,7 @@ pub inline fn decode_one(data: [u8], offset: Size, length: Length) -> u32 {
 // shuffled.
 pub simd fn decode(control: [u8], start: Size, data: [u8], edit out: [u32]) -> Size {
   require start + out.size <= 4 * control.size
+  require lengths.total(control, start, start + out.size) <= data.size
 
   head = min(out.size, start.round_up(4) - start)
   var offset = decode_singly(control, start, data, edit out[..head])

@@ -51,10 +51,11 @@ inline fn sixteen_codes(values: [u32], start: Size) -> u32 {
   masks.bitmask_x32(k => flags[k] >= 0x80)
 }
 
-// Writes the values' bytes. `control` is what write_control made, and `data` has the size that it
-// gives, and then `slack` more bytes that are left holding anything.
+// Writes the values' bytes. `control` is what write_control made. The slack at the end of `data`
+// is left holding anything.
 pub simd fn write_data(values: [u32], control: [u8], edit data: [u8]) {
   require control.size == lengths.control_size(values.size)
+  require data.size == lengths.total(control, 0, values.size) + slack
 
   whole = control[..values.size / 4]
   var group: Size = 0, offset: Size = 0

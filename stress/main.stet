@@ -4,7 +4,7 @@ import groupvarint { Packed, View }
 import leb128
 import random
 
-type Mismatch { what: Text }
+data Mismatch { what: Text }
 
 fn ensure(holds: Bool, what: Str) {
   if not holds { fail Mismatch { what } }
