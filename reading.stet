@@ -20,38 +20,44 @@ pub simd fn decode(control: [u8], start: Size, data: [u8], edit out: [u32]) -> S
   head = min(out.size, start.round_up(4) - start)
   var offset = decode_singly(control, start, data, edit out[..head])
 
-  // A shuffle loads 16 bytes whatever the group's size, so it stops short of the end of the data.
   whole = control[(start + head) / 4..][..(out.size - head) / 4]
   edit rest = out[head..]
   var group: Size = 0
   while group + 4 <= whole.size and offset + 4 * groups.max_size <= data.size {
     for k in 0..4 {
-      offset += decode_group(whole[group + k], data, offset, edit rest, group + k)
+      offset += decode_group(whole[group + k], data, offset, 0, edit rest, group + k)
     }
 
     group += 4
   }
 
-  while group < whole.size and offset + groups.max_size <= data.size {
-    offset += decode_group(whole[group], data, offset, edit rest, group)
+  while group < whole.size and data.size >= groups.max_size {
+    // Near the end of the data, this loads its last 16 bytes and picks from further along them.
+    window = min(offset, data.size - groups.max_size)
+    offset += decode_group(whole[group], data, window, u8(offset - window), edit rest, group)
     group += 1
   }
 
   offset + decode_singly(control, start + head + 4 * group, data[offset..], edit rest[4 * group..])
 }
 
+// Decodes the group that starts `lead` bytes into the 16 at `window`, and returns its size.
 inline fn decode_group(
   control: u8,
   data: [u8],
-  offset: Size,
+  window: Size,
+  lead: u8,
   edit out: [u32],
   group: Size,
 ) -> Size {
-  require offset + groups.max_size <= data.size, 4 * group + 4 <= out.size
+  require window + groups.max_size <= data.size, lead < groups.max_size, 4 * group + 4 <= out.size
 
-  var packed = [u8(0); groups.max_size]
-  for k in 0..groups.max_size { packed[k] = data[offset + k] }
-  spread = groups.shuffle(packed, groups.spreads[control])
+  var packed = [u8(0); groups.max_size], picks = [u8(0); groups.max_size]
+  for k in 0..groups.max_size { packed[k] = data[window + k] }
+
+  // A pick is at most 0x80, so this never wraps, and one that asked for a zero still does.
+  for k in 0..groups.max_size { picks[k] = groups.spreads[control][k] +% lead }
+  spread = groups.shuffle(packed, picks)
   for lane in 0..4 { out[4 * group + lane] = spread.load_le32(4 * lane) }
   groups.sizes[control]
 }

@@ -8,9 +8,15 @@ fn expect_range_decodes(values: [u32], start: Size, end: Size) {
 }
 
 test "every control byte selects the right shuffle" {
-  // The padding keeps the last groups from being decoded a value at a time.
+  // The padding keeps the last groups in the main loop.
   values = plain.every_group() + List.filled(64, u32(0))
   expect_range_decodes(values, 0, 1024)
+}
+
+test "every control byte decodes as the last of the data" {
+  group = each(0..256)
+  values = List.filled(4, u32.max_value()) + plain.every_group()[4 * group..][..4].list()
+  expect_range_decodes(values, 0, 8)
 }
 
 test "a range decodes wherever it starts and ends" {
