@@ -42,7 +42,7 @@ pub fn encode_into(values: [u32], edit out: List<u8>) {
 }
 
 pub fn decode(bytes: [u8]) -> List<u32> fails Damaged {
-  // A false count can't fill the caller's memory.
+  // A small input can't stand for a huge list.
   claim if succeeds { result.size <= 4 * bytes.size }
 
   View.parse(bytes).values()
@@ -250,6 +250,7 @@ pub Cursor is Iterator {
   fn next(edit self) -> u32? {
     claim (result is none) == ((old self).remaining() == 0)
     claim @position == old @position + min(1, (old self).remaining())
+    claim @remaining() == max(0, (old self).remaining() - 1)
 
     if @remaining() == 0 { return none }
     length = lengths.get(@view.control, @view.first + @position)
@@ -277,6 +278,7 @@ pub fn Cursor.skip(edit self, count: Size) -> ignorable Size {
 pub fn Cursor.next_slice(edit self, count: Size) -> View {
   claim result.size == min(count, (old self).remaining())
   claim @position == old @position + result.size
+  claim @remaining() == (old self).remaining() - result.size
 
   first = @view.first + @position
   offset = @offset
