@@ -10,3 +10,7 @@
 3. Skipping lands on the same value as decoding one at a time.
 4. A stream whose lengths disagree with its data is rejected before I see any value, and no bytes can crash the reader.
 5. Slicing or joining lists gives the same bytes as encoding those values afresh.
+
+## Other rules
+- A stream with several faults is rejected for the first of these: its count, its control size, a stray length, its data size, and then its first overlong value.
+- A count that's padded with needless LEB128 bytes is rejected, as is one above 2^56.

@@ -1,3 +1,73 @@
 # groupvarint
+Stores each u32 in the fewest whole bytes that hold it, from one to four. It suits messages and indexes whose numbers are mostly small but sometimes large. The lengths are kept apart from the data, four to a control byte, so one 16-byte shuffle decodes four values, and a cursor can skip ahead without touching the data.
 
-Stores each u32 in one to four bytes, and keeps the lengths apart from the data, so that four values decode with one shuffle.
+Add this folder to your program with `stet add DIR local/groupvarint`, and then:
+
+    import local/groupvarint { Packed, View }
+
+    fn main() {
+      bytes = groupvarint.encode([7, 300, 70_000, 9])
+
+      view = View.parse(bytes)               // Fails if the bytes are damaged.
+      Console.print("{view.values()}")       // [7, 300, 70000, 9]
+
+      var cursor = view.cursor()
+      cursor.skip(2)
+      Console.print("{cursor.next() else panic("there are four")}")  // 70000
+
+      middle = view.slice(1, 3) else panic("there are four")
+      joined = groupvarint.join([middle, Packed.of([1]).view()])
+      Console.print("{joined.view().values()}")  // [300, 70000, 1]
+    }
+
+demo/main.stet is a longer example.
+
+## Calls
+A `Packed` owns a list and can grow. A `View` borrows one that has been checked, so reading it can't fail. A `Cursor` moves forward through a View.
+
+| To | Call |
+|-|-|
+| Turn values into bytes, and back | `encode(values)`, `decode(bytes)` |
+| Put a list inside a message | `encode_into(values, edit out)` or `view.write(edit out)`. `View.parse_prefix(bytes)` returns the list and what follows it |
+| Build a list | `Packed.new()` or `Packed.of(values)`, then `push(value)`, `extend(values)` and `append(view)`. `view()` reads it |
+| Store the two streams apart | A Packed's `size`, `control` and `data`, and `View.from_streams(count, control, data)` |
+| Check bytes without decoding them | `View.parse(bytes)` |
+| Read a View | `size`, `values()`, `decode_into(edit out)` for a buffer of the same size, `get(position)`, `to_bytes()` |
+| Move through one | `view.cursor()`, then `next()` or `for`, `skip(count)`, `read(edit buffer)`, `next_slice(count)`, `position`, `remaining()` |
+| Slice and join, without decoding | `view.slice(start, end)`, which copies nothing, and `join(views)` |
+
+`get` and `slice` return none outside the list. They add up the lengths from its start, so use a cursor to visit many places. `skip`, `read` and `next_slice` stop at the end of the list, and their result says how far they got. A negative count, or a buffer of the wrong size for `decode_into`, is the caller's bug, and panics.
+
+## The format
+A list is its count in LEB128, the control stream, and then the data stream. The two streams are laid out as in Stream VByte.
+
+    [7, 300, 70000, 9]   04   00_10_01_00   07  2c 01  70 11 01  09
+                      count   control       data
+
+Each control byte has four lengths, less one, starting from its lowest bits. Values are little-endian. A list has only one encoding, and anything else fails with a `Damaged` that says why: a bad count, a stream of the wrong size, a length for a value past the end, or a value that takes more bytes than it needs. There's no checksum, so a changed data byte usually just gives another value.
+
+## Speed
+These are nanoseconds a value on one core of a 2.1 GHz Xeon, for values of random lengths. To measure your own machine, build the benchmark with `stet build bench/main.stet -o tmp/bench`, and run tmp/bench.
+
+| Values in the list | 10 | 1,000 | 10 million |
+|-|-:|-:|-:|
+| `encode_into` | 3.1 | 0.29 | 0.55 |
+| `View.parse` | 2.3 | 0.23 | 0.21 |
+| `decode_into` | 2.8 | 0.19 | 0.28 |
+| `next` | 2.5 | 1.8 | 1.9 |
+| `skip`, to the last value | 1.4 | 0.02 | 0.01 |
+
+## What's proved, and what's tested
+These are proved, for calls that return:
+- The function that picks one value's length gives the fewest bytes that hold it, and at least one.
+- `next`, `skip`, `read` and `next_slice` advance a cursor's position by the number of values asked for, or to the end of the list. `next` is none only there.
+- `get` and `slice` return none exactly when they're asked for something outside the list. A slice or a join has the right number of values.
+- `decode` returns at most four values for each byte that it's given.
+
+The rest is only tested, against a slow, plain version of the format (plain.tests):
+- Values come back as they were stored, and every way of writing a list gives each value the fewest bytes.
+- Skipping lands on the same value as decoding one at a time.
+- Damaged streams are rejected, valid ones are accepted, and neither makes the reader panic.
+- Slices and joins have the same bytes as their values encoded afresh.
+
+test/stress.sh also runs the real vector instructions on every u32, and on a list of 20 million values. Each index that isn't proved is checked at run time, so a bug would panic, and not read outside a stream.
