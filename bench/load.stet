@@ -1,0 +1,203 @@
+// Times the work of a message writer and an index writer, as TICKET.md describes it. The argument
+// is the number of rounds. It prints each part's best time, and a checksum to compare builds by.
+import groupvarint { Packed, View }
+import random
+
+const message_count = 1_000_000
+const list_count = 100_000
+const fetch_count = 20_000
+
+// Many lists, one after another. The nth is at starts[n]..starts[n + 1].
+type Lists { values: List<u32>, starts: List<Int> }
+
+fn Lists.generate(sizes: [Int], edit rng: random.Rng) -> Lists {
+  var starts: List<Int> = [0]
+  for i, size in sizes { starts.push(starts[i] + size) }
+  Lists { values: List.filled_by(starts[sizes.size], _ => any_value(edit rng)), starts }
+}
+
+fn Lists.count(self) -> Int { @starts.size - 1 }
+fn Lists.list(self, n: Int) -> [u32] { @values[@starts[n]..@starts[n + 1]] }
+
+fn any_value(edit rng: random.Rng) -> u32 {
+  u32(match rng.below(100) {
+    0..=79 => rng.between(0, 0xff)
+    80..=93 => rng.between(0x100, 0xffff)
+    94..=97 => rng.between(0x1_0000, 0xff_ffff)
+    else => rng.between(0x100_0000, 0xffff_ffff)
+  })
+}
+
+fn any_skip(edit rng: random.Rng) -> Int {
+  rng.between(0, if rng.below(10) == 0 { 500 } else { 15 })
+}
+
+fn write_messages(messages: Lists, edit out: List<u8>) -> Int {
+  out.clear()
+  for n in 0..messages.count() { groupvarint.encode_into(messages.list(n), edit out) }
+  out.size
+}
+
+fn read_messages(bytes: [u8], edit buffer: [u32]) -> Int {
+  var rest = bytes, sum = 0
+  while not rest.is_empty() {
+    (view, after) = View.parse_prefix(rest)
+    view.decode_into(edit buffer[..view.size])
+    sum += buffer[view.size - 1]
+    rest = after
+  }
+
+  sum
+}
+
+fn write_index(lists: Lists, edit out: List<u8>) -> Int {
+  out.clear()
+  for n in 0..lists.count() {
+    if n % 2 == 0 {
+      groupvarint.encode_into(lists.list(n), edit out)
+    } else {
+      var packed = Packed.new()
+      for value in lists.list(n) { packed.push(value) }
+      packed.view().write(edit out)
+    }
+  }
+
+  out.size
+}
+
+fn open_index(bytes: [u8]) -> List<View> {
+  var views = List<View>(), rest = bytes
+  while not rest.is_empty() {
+    (view, after) = View.parse_prefix(rest)
+    views.push(view)
+    rest = after
+  }
+
+  views
+}
+
+fn decode_whole(views: [View], edit buffer: [u32]) -> Int {
+  var sum = 0
+  for view in views {
+    view.decode_into(edit buffer[..view.size])
+    sum += buffer[view.size - 1]
+  }
+
+  sum
+}
+
+fn read_in_batches(views: [View]) -> Int {
+  var sum = 0, batch = [u32(0); 128]
+  for view in views {
+    var cursor = view.cursor()
+    while cursor.remaining() > 0 {
+      count = cursor.read(edit batch)
+      sum += batch[count - 1]
+    }
+  }
+
+  sum
+}
+
+fn walk(views: [View]) -> Int {
+  var sum = 0
+  for view in views {
+    for value in view.cursor() { sum += value }
+  }
+
+  sum
+}
+
+fn walk_with_skips(views: [View], skips: [Int]) -> Int {
+  var sum = 0, turn = 0
+  for view in views {
+    var cursor = view.cursor()
+    while cursor.next() is some(value) {
+      sum += value
+      cursor.skip(skips[turn])
+      turn = if turn + 1 == skips.size { 0 } else { turn + 1 }
+    }
+  }
+
+  sum
+}
+
+fn fetch(views: [View], places: [(Int, Int)]) -> Int {
+  places.sum(((n, position)) => Int(views[n].get(position) else panic("it's in the list")))
+}
+
+fn cut_ranges(views: [View], ranges: [(Int, Int)], edit out: List<u8>) -> Int {
+  out.clear()
+  for n, view in views {
+    (start, end) = ranges[n]
+    front = view.slice(0, start) else panic("it's in the list")
+    back = view.slice(end, view.size) else panic("it's in the list")
+    groupvarint.join([front, back]).view().write(edit out)
+  }
+
+  out.size
+}
+
+data Part { best: Duration, checksum: Int }
+
+inline fn time<E>(edit parts: Map<Text, Part>, name: Str, work: fn() -> Int fails E) fails E {
+  start = Clock.monotonic()
+  checksum = work()
+  took = Clock.monotonic() - start
+  edit part = parts.get_or_insert(name, Part { best: took, checksum })
+  part.best = min(part.best, took)
+}
+
+fn hash(bytes: [u8]) -> Int {
+  var sum = 0
+  for byte in bytes { sum = sum *% 31 +% Int(byte) }
+  sum
+}
+
+fn main() {
+  rounds = Env.args().first()?.to_int() else 20
+
+  var rng = random.new(1)
+  messages = Lists.generate(List.filled_by(message_count, _ => rng.between(1, 40)), edit rng)
+  lists = Lists.generate(List.filled_by(list_count, n => 2_000_000 / (n + 1)), edit rng)
+  skips = List.filled_by(100_000, _ => any_skip(edit rng))
+  places = List.filled_by(fetch_count, _ => {
+    n = rng.below(100)
+    (n, rng.below(lists.list(n).size))
+  })
+
+  ranges = List.filled_by(list_count, n => {
+    (a, b) = (rng.between(0, lists.list(n).size), rng.between(0, lists.list(n).size))
+    (min(a, b), max(a, b))
+  })
+
+  var mail = List<u8>(), index = List<u8>(), cut = List<u8>(), parts = Map<Text, Part>()
+  var buffer = List.filled(lists.list(0).size, u32(0))
+  for _ in 0..rounds {
+    time(edit parts, "write messages", () => write_messages(messages, edit mail))
+    time(edit parts, "read messages", () => read_messages(mail, edit buffer))
+    time(edit parts, "write the index", () => write_index(lists, edit index))
+    time(edit parts, "open", () => open_index(index).size)
+    views = open_index(index)
+    time(edit parts, "decode whole", () => decode_whole(views, edit buffer))
+    time(edit parts, "read by 128", () => read_in_batches(views))
+    time(edit parts, "walk", () => walk(views))
+    time(edit parts, "walk with skips", () => walk_with_skips(views, skips))
+    time(edit parts, "fetch", () => fetch(views, places))
+    time(edit parts, "cut", () => cut_ranges(views, ranges, edit cut))
+  }
+
+  var total = 0s
+  for name, part in parts {
+    Console.print("{name.pad_end(16)} {milliseconds(part.best)}  ({part.checksum})")
+    total += part.best
+  }
+
+  Console.print(
+    "{"in all".pad_end(16)} {milliseconds(total)}  ({hash(mail) ^ hash(index) ^ hash(cut)})"
+  )
+}
+
+fn milliseconds(span: Duration) -> Text {
+  "{(1000.0 * span.float_seconds()).to_fixed(1).pad_start(6)} ms"
+}
