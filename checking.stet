@@ -1,5 +1,8 @@
 // Decides whether two streams from outside agree. Everything else in the package relies on this.
+import lanes { Lanes }
 import masks
+import cpu/simd512
+import ./blocks
 import ./groups
 import ./lengths
 
@@ -32,47 +35,106 @@ Damaged is Shown {
   }
 }
 
-pub fn check(count: Size, control: [u8], data: [u8]) fails Damaged {
+// Checks two streams that have to be exactly `count` values.
+pub inline fn check(count: Size, control: [u8], data: [u8]) fails Damaged {
   claim if succeeds { control.size == lengths.control_size(count) }
 
-  expected_control = lengths.control_size(count)
-  if control.size != expected_control {
-    fail :control_size(Sizes { expected: expected_control, found: control.size })
+  expected = lengths.control_size(count)
+  if control.size != expected { fail :control_size(Sizes { expected, found: control.size }) }
+  if measure(count, control, data) != data.size { fail find_damage(count, control, data) }
+}
+
+// Checks the values at the start of two streams that may run on, and returns the size of their
+// data.
+pub inline fn check_prefix(count: Size, control: [u8], data: [u8]) -> Size fails Damaged {
+  require count <= 4 * control.size
+  claim if succeeds { result <= data.size }
+
+  measure(count, control, data)
+    else fail find_damage(count, control, data.first_items(lengths.total(control, 0, count)))
+}
+
+// Does all of the checking in one pass. It returns the size of the values' data, or none if
+// anything is wrong with them. The streams may run on.
+simd fn measure(count: Size, control: [u8], data: [u8]) -> Size? {
+  require count <= 4 * control.size
+  claim if result is some(size) { size <= data.size }
+
+  simd512.enable()
+  var byte: Size = 0, rest = data, left = count
+  while left > blocks.value_count {
+    rest = rest[try measure_block(control.load_le64(byte), blocks.value_count, rest)..]
+    byte += blocks.group_count
+    left -= blocks.value_count
   }
 
-  if count % 4 != 0 and control[count / 4] >> (2 * (count % 4)) != 0 { fail :stray_length }
+  codes = blocks.first_codes(blocks.codes_at(control, byte), (left + 3) & ~3)
+  if blocks.first_codes(codes, left) != codes { return none }
+  data.size - rest.size + try measure_block(codes, left, rest)
+}
 
-  expected_data = lengths.total(control, 0, count)
-  if data.size != expected_data {
-    fail :data_size(Sizes { expected: expected_data, found: data.size })
+// The codes after the first `count` are zero.
+inline fn measure_block(codes: u64, count: blocks.Count, data: [u8]) -> Size? {
+  claim if result is some(size) { size <= data.size }
+
+  size = count + blocks.sum_of_codes(codes)
+  data.prefetch(blocks.prefetch_distance)
+  if data.size >= blocks.max_size {
+    if may_have_zero(Lanes<64>.load(data, 0), size) and has_overlong(codes, data) { return none }
+  } else {
+    if size > data.size { return none }
+    front = Lanes<64>.load_partial(data, 0, min(size, 64))
+    if may_have_zero(front, size) and has_overlong(codes, blocks.padded(data)) { return none }
   }
 
-  // Slices and joins copy bytes as they are, so they'd pass an overlong value on to other lists.
-  if find_overlong(count, control, data) is some(position) { fail :overlong(position) }
+  size
+}
+
+// Most blocks have no zero byte at all, and then it doesn't matter where their values end.
+inline fn may_have_zero(front: [u8; 64], size: Size) -> Bool {
+  masks.first_set_bit(masks.bitmask_x64(k => front[k] == 0)) < size
+}
+
+// Slices and joins copy bytes as they are, so they'd pass an overlong value on to other lists.
+inline fn has_overlong(codes: u64, data: [u8]) -> Bool {
+  require data.size >= blocks.max_size
+
+  var lowest = [u8(0xff); groups.max_size], offset: Size = 0
+  for group in 0..blocks.group_count {
+    control = blocks.control_byte(codes, group)
+    for k in 0..groups.max_size {
+      lowest[k] = min(lowest[k], data[offset + k] | groups.may_be_zero[control][k])
+    }
+
+    offset += groups.sizes[control]
+  }
+
+  masks.bitmask_x16(k => lowest[k] == 0) != 0
+}
+
+// Names the first fault of streams that are known to have one.
+fn find_damage(count: Size, control: [u8], data: [u8]) -> Damaged {
+  require count <= 4 * control.size
+
+  if count % 4 != 0 and control[count / 4] >> (2 * (count % 4)) != 0 { return :stray_length }
+
+  expected = lengths.total(control, 0, count)
+  if data.size != expected { return :data_size(Sizes { expected, found: data.size }) }
+  :overlong(find_overlong(count, control, data) else panic("there's no other kind of damage"))
 }
 
 // Finds the first value that has several bytes, with a zero on top.
-simd fn find_overlong(count: Size, control: [u8], data: [u8]) -> Size? {
+fn find_overlong(count: Size, control: [u8], data: [u8]) -> Size? {
   require count <= 4 * control.size
 
-  // This passes over good groups, four at a time. The loop below finds the exact position.
-  whole = control[..count / 4]
-  var group: Size = 0, offset: Size = 0
-  while group + 4 <= whole.size and offset + 4 * groups.max_size <= data.size {
-    var zero_tops = [u8(0); groups.max_size], end = offset
-    for code in whole[group..group + 4] {
-      for k in 0..groups.max_size {
-        zero_tops[k] |= if data[end + k] == 0 { groups.top_bytes[code][k] } else { 0 }
-      }
-
-      end += groups.sizes[code]
-    }
-
-    if masks.bitmask_x16(k => zero_tops[k] >= 0x80) != 0 { break }
-    (group, offset) = (group + 4, end)
+  // This passes over good blocks. The loop below finds the exact position.
+  var start: Size = 0, offset: Size = 0
+  while start + blocks.value_count <= count {
+    offset += measure(blocks.value_count, control[start / 4..], data[offset..]) else break
+    start += blocks.value_count
   }
 
-  for position in 4 * group..count {
+  for position in start..count {
     length = lengths.get(control, position)
     offset += length
     if (length > 1) & (data[offset - 1] == 0) { return position }

@@ -58,5 +58,54 @@ test "streams pass exactly when they encode some list" (seed: Int, size: u8, har
     } else {
       expect check(count, control, data) succeeds
     }
+
+    expect fault_of(count, control, data) == plain_fault(count, control, data)
+  }
+}
+
+fn fault_of(count: Size, control: [u8], data: [u8]) -> Damaged? {
+  check(count, control, data) catch damage { return damage }
+  none
+}
+
+// The order of the faults is a rule in NOTES.md.
+fn plain_fault(count: Size, control: [u8], data: [u8]) -> Damaged? {
+  expected = count.ceil_div(4)
+  if control.size != expected {
+    return :control_size(Sizes { expected, found: control.size })
+  }
+
+  codes = List.filled_by(4 * control.size, i => Int(control[i / 4]) / 4.pow(i % 4) % 4)
+  if codes[count..].any(code => code != 0) { return :stray_length }
+
+  size = count + codes.sum()
+  if data.size != size {
+    return :data_size(Sizes { expected: size, found: data.size })
+  }
+
+  var end = 0
+  for position, code in codes[..count] {
+    end += code + 1
+    if code > 0 and data[end - 1] == 0 { return :overlong(position) }
+  }
+
+  none
+}
+
+test "a lone zero is noticed anywhere, whatever follows the streams" {
+  values = List.filled_by(each(1, 31, 32, 33, 70), i => u32(if i % 3 == 0 { 0x0101 } else { 1 }))
+  after = List.filled(each(0, 200), u8(each(0, 0xff)))
+  control = plain.control(values)
+  data = plain.data(values)
+  expect check_prefix(values.size, control + after, data + after) == data.size
+
+  for at in 0..data.size {
+    var changed = copy data
+    changed[at] = 0
+    if plain_fault(values.size, control, changed) is some(:overlong(position)) {
+      expect check_prefix(values.size, control + after, changed + after) fails :overlong(position)
+    } else {
+      expect check_prefix(values.size, control + after, changed + after) == data.size
+    }
   }
 }

@@ -5,7 +5,7 @@ import ./lengths
 pub const max_size = 16
 
 pub type Row = [u8; max_size]
-pub type GroupSize = u8 where 4 <= it <= max_size
+pub type GroupSize = Int where 4 <= it <= max_size
 
 // A shuffle writes a zero wherever its pick has this bit.
 const zero_pick: u8 = 0x80
@@ -18,8 +18,8 @@ pub const spreads: [Row; 256] = make_spreads()
 // The opposite shuffles, which pack four u32s down to a group's data.
 pub const packs: [Row; 256] = make_packs()
 
-// Has 0xff at each byte of a group's data that can't be zero: the top one of a value with several.
-pub const top_bytes: [Row; 256] = make_top_bytes()
+// Has 0xff at each byte that may be zero, which is all but the top one of a value with several.
+pub const may_be_zero: [Row; 256] = make_may_be_zero()
 
 // Compiles to a single instruction, when it's inlined in a simd function.
 pub inline fn shuffle(row: Row, picks: Row) -> Row {
@@ -33,7 +33,7 @@ pub inline fn shuffle(row: Row, picks: Row) -> Row {
 
 fn make_sizes() -> [GroupSize; 256] {
   var by_control: [GroupSize; 256] = [4; 256]
-  for control in 0..256 { by_control[control] = u8(lengths.total([u8(control)], 0, 4)) }
+  for control in 0..256 { by_control[control] = lengths.total([u8(control)], 0, 4) }
   by_control
 }
 
@@ -55,14 +55,14 @@ fn make_packs() -> [Row; 256] {
   by_control
 }
 
-fn make_top_bytes() -> [Row; 256] {
-  var by_control = [[u8(0); max_size]; 256]
+fn make_may_be_zero() -> [Row; 256] {
+  var by_control = [[u8(0xff); max_size]; 256]
   for control in 0..256 {
     var end = 0
     for lane in 0..4 {
       length = lengths.get([u8(control)], lane)
       end += length
-      if length > 1 { by_control[control][end - 1] = 0xff }
+      if length > 1 { by_control[control][end - 1] = 0 }
     }
   }
 

@@ -103,7 +103,7 @@ pub fn Packed.append(edit self, view: View) {
   claim @size == old @size + view.size
 
   lengths.extend(edit @control, @size, view.control, view.first, view.size)
-  @data.extend(view.data)
+  @data.extend(view.own_data())
   @size += view.size
 }
 
@@ -113,24 +113,31 @@ pub fn join(views: [View]) -> Packed {
 
   var joined = Packed.new()
   joined.control.reserve(lengths.control_size(views.sum(view => view.size)))
-  joined.data.reserve(views.sum(view => view.data.size))
+  joined.data.reserve(views.sum(view => view.data_size))
   for view in views { joined.append(view) }
   joined
 }
 
 pub fn Packed.view(self) -> View {
-  View { size: @size, control: @control, first: 0, data: @data }
+  View { size: @size, control: @control, first: 0, data: @data, data_size: @data.size }
 }
 
 // An encoded list that borrows its streams. They're known to agree, so reading it can't fail.
+//
+// Both streams may run on past the list. Those bytes never affect a result, but they let the end of
+// the list be read with whole loads.
 pub type View {
   pub readonly size: Size,
   control: [u8],
   // The position in `control` of the first value's code.
   first: Size,
-  // Exactly the bytes of these values.
+  // It starts at the first value.
   data: [u8],
-} where first + size <= 4 * control.size
+  // How many of those bytes are the list's.
+  data_size: Size,
+} where first + size <= 4 * control.size and data_size <= data.size
+
+inline fn View.own_data(self) -> [u8] { @data[..@data_size] }
 
 // Checks all of two streams that are kept apart, and that should hold `count` values.
 pub fn View.from_streams(count: Int, control: [u8], data: [u8]) -> View fails Damaged {
@@ -138,39 +145,53 @@ pub fn View.from_streams(count: Int, control: [u8], data: [u8]) -> View fails Da
 
   size = Size.of(count) else fail :bad_count
   checking.check(size, control, data)
-  View { size, control, first: 0, data }
+  View { size, control, first: 0, data, data_size: data.size }
 }
 
 // Checks all of the bytes, which have to be one encoded list and nothing more.
-pub fn View.parse(bytes: [u8]) -> View fails Damaged {
-  (count, control, data) = split_streams(bytes)
-  View.from_streams(count, control, data)
+pub inline fn View.parse(bytes: [u8]) -> View fails Damaged {
+  (size, streams) = split_count(bytes)
+  control_size = lengths.control_size(size)
+  data = streams[control_size..]
+  checking.check(size, streams[..control_size], data)
+  View { size, control: streams, first: 0, data, data_size: data.size }
 }
 
 // Checks the list that the bytes start with, and also returns the bytes that follow it.
-pub fn View.parse_prefix(bytes: [u8]) -> (View, [u8]) fails Damaged {
-  (count, control, rest) = split_streams(bytes)
-
-  // If the data is cut short, from_streams says by how much.
-  data = rest.first_items(lengths.total(control, 0, count))
-  (View.from_streams(count, control, data), rest[data.size..])
+pub inline fn View.parse_prefix(bytes: [u8]) -> (View, [u8]) fails Damaged {
+  (size, streams) = split_count(bytes)
+  data = streams[lengths.control_size(size)..]
+  data_size = checking.check_prefix(size, streams, data)
+  (View { size, control: streams, first: 0, data, data_size }, data[data_size..])
 }
 
-// Returns the count, the control stream and all that follows it.
-fn split_streams(bytes: [u8]) -> (Size, [u8], [u8]) fails Damaged {
-  claim if succeeds { result.1.size == lengths.control_size(result.0) }
+// Returns the count, and the bytes after it, which hold at least its control stream.
+inline fn split_count(bytes: [u8]) -> (Size, [u8]) fails Damaged {
+  claim if succeeds {
+    result.0 <= 4 * result.1.size and result.1.size <= bytes.size
+  }
 
-  var start = 0
-  number = leb128.read(bytes, edit start) else fail :bad_count
+  (count, rest) = if bytes.first() is some(byte) and byte < 0x80 {
+    (Size(byte), bytes[1..])
+  } else {
+    split_long_count(bytes)
+  }
+
+  expected = lengths.control_size(count)
+  if rest.size < expected { fail :control_size(Sizes { expected, found: rest.size }) }
+  (count, rest)
+}
+
+fn split_long_count(bytes: [u8]) -> (Size, [u8]) fails Damaged {
+  claim if succeeds { result.1.size <= bytes.size }
+
+  var end = 0
+  number = leb128.read(bytes, edit end) else fail :bad_count
   count = Size.of(number) else fail :bad_count
 
   // A padded count would give a list a second encoding, and callers may compare or hash the bytes.
-  if start > 1 and bytes[start - 1] == 0 { fail :bad_count }
-
-  rest = bytes[start..]
-  expected = lengths.control_size(count)
-  if rest.size < expected { fail :control_size(Sizes { expected, found: rest.size }) }
-  (count, rest[..expected], rest[expected..])
+  if end > 1 and bytes[end - 1] == 0 { fail :bad_count }
+  (count, bytes[end..])
 }
 
 pub fn View.values(self) -> List<u32> {
@@ -212,10 +233,10 @@ pub fn View.write(self, edit out: List<u8>) {
   var control = List<u8>()
   lengths.extend(edit control, 0, @control, @first, @size)
 
-  out.reserve(leb128.max_size + control.size + @data.size)
+  out.reserve(leb128.max_size + control.size + @data_size)
   leb128.put(edit out, u64(@size))
   out.extend(control)
-  out.extend(@data)
+  out.extend(@own_data())
 }
 
 pub fn View.cursor(self) -> Cursor {
@@ -283,7 +304,13 @@ pub fn Cursor.next_slice(edit self, count: Size) -> View {
   first = @view.first + @position
   offset = @offset
   size = @skip(count)
-  View { size, control: @view.control, first, data: @view.data[offset..@offset] }
+  View {
+    size,
+    control: @view.control,
+    first,
+    data: @view.data[offset..],
+    data_size: @offset - offset,
+  }
 }
 
 // Decodes the next values into the start of a buffer, which is several times faster than calling

@@ -1,5 +1,6 @@
 // The control stream, which has a two-bit code for each value: its length in bytes, less one. Each
 // byte holds four codes, starting from its lowest bits. Nothing here looks at the data stream.
+import ./blocks
 
 pub type Length = Int where 1 <= it <= 4
 
@@ -79,17 +80,12 @@ pub fn total(control: [u8], start: Size, end: Size) -> Size {
 // Adds up the codes that come before the position in its own control byte.
 inline fn sum_earlier_in_byte(control: [u8], position: Size) -> Int {
   if position % 4 == 0 { return 0 }
-  sum_in_word(u64(control[position / 4]) & ((u64(1) << (2 * (position % 4))) - 1))
+  blocks.sum_of_codes(u64(control[position / 4]) & ((u64(1) << (2 * (position % 4))) - 1))
 }
 
 simd fn sum_of_codes(control: [u8]) -> Int {
   var sum = 0
   words = control.size / 8
-  for word in 0..words { sum += sum_in_word(control.load_le64(8 * word)) }
-  sum + sum_in_word(control[8 * words..].load_le64_padded())
-}
-
-// Adds up 32 codes. The high bit of each is worth two, so it's counted twice.
-inline fn sum_in_word(codes: u64) -> Int {
-  codes.count_ones() + (codes & 0xaaaa_aaaa_aaaa_aaaa).count_ones()
+  for word in 0..words { sum += blocks.sum_of_codes(control.load_le64(8 * word)) }
+  sum + blocks.sum_of_codes(control[8 * words..].load_le64_padded())
 }

@@ -1,0 +1,63 @@
+// A block is the 32 values whose codes fill a u64. Vector code does a whole block even when a list
+// ends partway through it, since that costs less than a mispredicted branch on how much is left.
+import lanes { Lanes }
+import ./groups
+
+pub const group_count = 8
+pub const value_count = 4 * group_count
+
+// The most data that a block can have.
+pub const max_size = groups.max_size * group_count
+
+pub type Count = Int where 0 <= it <= value_count
+
+// How many bytes ahead of its work a loop asks for memory.
+pub const prefetch_distance = 2048
+
+const code_masks: [u64; value_count + 1] = make_code_masks()
+
+// Returns the codes from a control byte on. Any that are past the end of the stream are zero.
+pub inline fn codes_at(control: [u8], byte: Size) -> u64 {
+  require byte <= control.size
+
+  if byte + 8 <= control.size {
+    control.load_le64(byte)
+  } else {
+    control[byte..].load_le64_padded()
+  }
+}
+
+// Keeps the first codes, and makes the others zero.
+pub inline fn first_codes(codes: u64, count: Count) -> u64 { codes & code_masks[count] }
+
+// Adds up the codes. The high bit of each is worth two, so it's counted twice.
+pub inline fn sum_of_codes(codes: u64) -> Int {
+  claim 0 <= result <= 3 * value_count
+
+  codes.count_ones() + (codes & 0xaaaa_aaaa_aaaa_aaaa).count_ones()
+}
+
+// Returns the control byte of one of a block's groups.
+pub inline fn control_byte(codes: u64, group: Int) -> u8 {
+  require 0 <= group < group_count
+
+  u8.wrap(codes >> (8 * group))
+}
+
+// Returns as many bytes as a block can have, with zeros for those that `data` lacks.
+pub inline fn padded(data: [u8]) -> [u8; max_size] {
+  split = min(data.size, 64)
+  low = Lanes<64>.load_partial(data, 0, split)
+  high = Lanes<64>.load_partial(data, split, min(data.size - split, 64))
+
+  var bytes = [u8(0); max_size]
+  for k in 0..64 { bytes[k] = low[k] }
+  for k in 0..64 { bytes[64 + k] = high[k] }
+  bytes
+}
+
+fn make_code_masks() -> [u64; value_count + 1] {
+  var by_count = [u64.max_value(); value_count + 1]
+  for count in 0..value_count { by_count[count] = (u64(1) << (2 * count)) - 1 }
+  by_count
+}
