@@ -87,9 +87,18 @@ test "a bad count is rejected before anything is allocated for it" {
   })
 }
 
-test "whatever is accepted is the one encoding of its values" (bytes: List<u8>) {
+fn expect_only_encoding(bytes: [u8]) {
   values = decode(bytes) catch _ { return }
   expect plain.encode(values) == bytes
+}
+
+test "whatever is accepted is the one encoding of its values" (bytes: List<u8>, seed: Int) {
+  expect_only_encoding(bytes)
+
+  // Random bytes are almost never accepted, but a real list with a few of them at its end often is.
+  var changed = plain.encode(plain.sample(seed, 40))
+  changed.last_items(min(bytes.size, 8)).copy_from(bytes.first_items(8))
+  expect_only_encoding(changed)
 }
 
 test "lists follow each other in a message" (lists: List<List<u32>>, trailer: List<u8>) {

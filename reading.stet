@@ -1,4 +1,8 @@
 // Turns the two streams back into values. The caller has already checked that they agree.
+import lanes { Lanes }
+import cpu/simd
+import cpu/simd512
+import ./blocks
 import ./groups
 import ./lengths { Length }
 
@@ -11,66 +15,90 @@ pub inline fn decode_one(data: [u8], offset: Size, length: Length) -> u32 {
 }
 
 // Fills `out` with the values from position `start` on, and returns how many data bytes they took.
-// `data` begins at the first of them. It may go on past the last, which lets more of them be
-// shuffled.
-pub simd fn decode(control: [u8], start: Size, data: [u8], edit out: [u32]) -> Size {
+// `data` begins at the first of them. Both streams may run on past the last, which is quicker.
+pub inline fn decode(control: [u8], start: Size, data: [u8], edit out: [u32]) -> Size {
   require start + out.size <= 4 * control.size
-  require lengths.total(control, start, start + out.size) <= data.size
 
-  head = min(out.size, start.round_up(4) - start)
-  var offset = decode_singly(control, start, data, edit out[..head])
+  if start % 4 == 0 { return decode_blocks(control[start / 4..], data, edit out) }
+  decode_from_mid_byte(control, start, data, edit out)
+}
 
-  whole = control[(start + head) / 4..][..(out.size - head) / 4]
-  edit rest = out[head..]
-  var group: Size = 0
-  while group + 4 <= whole.size and offset + 4 * groups.max_size <= data.size {
-    for k in 0..4 {
-      offset += decode_group(whole[group + k], data, offset, 0, edit rest, group + k)
+fn decode_from_mid_byte(control: [u8], start: Size, data: [u8], edit out: [u32]) -> Size {
+  require start + out.size <= 4 * control.size
+
+  // Once they're shifted down, these codes are control bytes like any others.
+  head = min(out.size, blocks.value_count - start % 4)
+  codes = blocks.codes_at(control, start / 4) >> (2 * (start % 4))
+  size = decode_blocks(codes.le_bytes(), data, edit out[..head])
+  if head == out.size { return size }
+  size + decode_blocks(control[(start + head) / 4..], data[size..], edit out[head..])
+}
+
+simd fn decode_blocks(control: [u8], data: [u8], edit out: [u32]) -> Size {
+  require out.size <= 4 * control.size
+
+  simd512.enable()
+  var byte: Size = 0, rest = data
+  while 4 * byte + blocks.value_count < out.size {
+    edit block = out[4 * byte..][..blocks.value_count]
+    codes = control[byte..][..blocks.group_count]
+    rest.prefetch(blocks.prefetch_distance)
+    size = if rest.size >= blocks.max_size {
+      decode_block(codes, rest, edit block)
+    } else {
+      decode_block(codes, blocks.padded(rest), edit block)
     }
 
-    group += 4
+    rest = rest[size..]
+    byte += blocks.group_count
   }
 
-  while group < whole.size and data.size >= groups.max_size {
-    // Near the end of the data, this loads its last 16 bytes and picks from further along them.
-    window = min(offset, data.size - groups.max_size)
-    offset += decode_group(whole[group], data, window, u8(offset - window), edit rest, group)
-    group += 1
+  edit last = out[4 * byte..]
+  codes = blocks.codes_at(control, byte)
+  if rest.size >= blocks.max_size and byte + blocks.group_count <= control.size {
+    decode_last_block(control[byte..], rest, edit last)
+  } else {
+    decode_last_block(codes.le_bytes(), blocks.padded(rest), edit last)
   }
 
-  offset + decode_singly(control, start + head + 4 * group, data[offset..], edit rest[4 * group..])
+  data.size - rest.size + last.size + blocks.sum_of_codes(blocks.first_codes(codes, last.size))
 }
 
-// Decodes the group that starts `lead` bytes into the 16 at `window`, and returns its size.
-inline fn decode_group(
-  control: u8,
-  data: [u8],
-  window: Size,
-  lead: u8,
-  edit out: [u32],
-  group: Size,
-) -> Size {
-  require window + groups.max_size <= data.size, lead < groups.max_size, 4 * group + 4 <= out.size
-
-  var packed = [u8(0); groups.max_size], picks = [u8(0); groups.max_size]
-  for k in 0..groups.max_size { packed[k] = data[window + k] }
-
-  // A pick is at most 0x80, so this never wraps, and one that asked for a zero still does.
-  for k in 0..groups.max_size { picks[k] = groups.spreads[control][k] +% lead }
-  spread = groups.shuffle(packed, picks)
-  for lane in 0..4 { out[4 * group + lane] = spread.load_le32(4 * lane) }
-  groups.sizes[control]
-}
-
-inline fn decode_singly(control: [u8], start: Size, data: [u8], edit out: [u32]) -> Size {
-  require start + out.size <= 4 * control.size
+inline fn decode_block(control: [u8], data: [u8], edit out: [u32]) -> Size {
+  require control.size == blocks.group_count, data.size >= blocks.max_size
+  require out.size == blocks.value_count
 
   var offset: Size = 0
-  for i, edit value in out {
-    length = lengths.get(control, start + i)
-    value = decode_one(data, offset, length)
-    offset += length
+  for group in 0..blocks.group_count {
+    code = control[group]
+    spread = simd.shuffle_u8x16(Lanes<16>.load(data, offset), groups.spreads[code])
+    offset += groups.sizes[code]
+    for lane in 0..4 { out[4 * group + lane] = spread.load_le32(4 * lane) }
   }
 
   offset
+}
+
+// Decodes a whole block, whatever follows the list, and stores only the values that `out` holds.
+inline fn decode_last_block(control: [u8], data: [u8], edit out: [u32]) {
+  require control.size >= blocks.group_count, data.size >= blocks.max_size
+  require out.size <= blocks.value_count
+
+  var offset: Size = 0
+  split = min(out.size, 16)
+  for half in 0..2 {
+    // Four groups share a row, so that one masked store does for them all.
+    var packed = [u8(0); 64], picks = [u8(0); 64], values = [u32(0); 16]
+    for group in 0..4 {
+      code = control[4 * half + group]
+      for k in 0..16 { packed[16 * group + k] = data[offset + k] }
+      for k in 0..16 { picks[16 * group + k] = groups.spreads[code][k] }
+      offset += groups.sizes[code]
+    }
+
+    spread = simd.shuffle_u8x64(packed, picks)
+    for k in 0..16 { values[k] = spread.load_le32(4 * k) }
+    (start, end) = if half == 0 { (0, split) } else { (split, out.size) }
+    lanes.store_partial(edit out, start, end - start, values)
+  }
 }

@@ -26,6 +26,14 @@ test "a range decodes wherever it starts and ends" {
   }
 }
 
+test "what follows the streams changes nothing" (seed: Int, count: u8, junk: u8) {
+  values = plain.sample(seed, count)
+  after = List.filled(200, junk)
+  var out = List.filled(count, u32(0xdead_beef))
+  used = decode(plain.control(values) + after, 0, plain.data(values) + after, edit out)
+  expect out == values and used == plain.data(values).size
+}
+
 test "any range decodes to its values" (seed: Int, before: u8, count: u8, after: u8) {
   values = plain.sample(seed, Int(before) + count + after)
   expect_range_decodes(values, before, Int(before) + count)
