@@ -27,6 +27,16 @@ pub inline fn codes_at(control: [u8], byte: Size) -> u64 {
   }
 }
 
+// How many codes `codes_from` is sure to return.
+pub const codes_per_load = value_count - 3
+
+// Returns the codes from a position on, which may be partway through a byte.
+pub inline fn codes_from(control: [u8], position: Size) -> u64 {
+  require position <= 4 * control.size
+
+  codes_at(control, position / 4) >> (2 * (position % 4))
+}
+
 // Keeps the first codes, and makes the others zero.
 pub inline fn first_codes(codes: u64, count: Count) -> u64 { codes & code_masks[count] }
 

@@ -12,7 +12,9 @@
 
 pub module
 
+import hint
 import leb128
+import ./blocks
 import ./checking
 import ./lengths
 import ./reading
@@ -263,23 +265,52 @@ pub type Cursor {
   pub readonly position: Size,
   // How many data bytes those take.
   offset: Size,
-} where position <= view.size
+  // Up to this position, `next` has the codes in hand, and can load four bytes for every value.
+  ready_end: Size = 0,
+  // Those codes, starting with the next value's.
+  codes: u64 = 0,
+} where position <= ready_end <= view.size and offset + 4 * (ready_end - position) <= view.data.size
 
 pub fn Cursor.remaining(self) -> Size { @view.size - @position }
 
 pub Cursor is Iterator {
-  fn next(edit self) -> u32? {
+  inline fn next(edit self) -> u32? {
     claim (result is none) == ((old self).remaining() == 0)
     claim @position == old @position + min(1, (old self).remaining())
     claim @remaining() == max(0, (old self).remaining() - 1)
 
-    if @remaining() == 0 { return none }
-    length = lengths.get(@view.control, @view.first + @position)
-    value = reading.decode_one(@view.data, @offset, length)
+    if @position == @ready_end {
+      hint.cold_path()
+      if @remaining() == 0 { return none }
+      @codes = blocks.codes_from(@view.control, @view.first + @position)
+      room = (@view.data.size - @offset) >> 2
+      if room == 0 {
+        hint.cold_path()
+        code = Int(@codes & 3)
+        value = reading.decode_one_padded(@view.data[@offset..], code)
+        @advance(1, code + 1)
+        return value
+      }
+
+      @ready_end = @position + min(min(@remaining(), room), blocks.codes_per_load)
+    }
+
+    code = Int(@codes & 3)
+    value = reading.decode_one(@view.data, @offset, code)
+    @codes >>= 2
     @position += 1
-    @offset += length
+    @offset += code + 1
     value
   }
+}
+
+// Moves past `count` values, which take `size` bytes.
+inline fn Cursor.advance(edit self, count: Size, size: Size) {
+  require @position + count <= @view.size
+
+  @position += count
+  @offset += size
+  @ready_end = @position
 }
 
 // Has the same effect as calling next that many times, but reads only the lengths. Returns how many
@@ -290,8 +321,7 @@ pub fn Cursor.skip(edit self, count: Size) -> ignorable Size {
 
   skipped = min(count, @remaining())
   start = @view.first + @position
-  @offset += lengths.total(@view.control, start, start + skipped)
-  @position += skipped
+  @advance(skipped, lengths.total(@view.control, start, start + skipped))
   skipped
 }
 
@@ -321,7 +351,6 @@ pub fn Cursor.read(edit self, edit out: [u32]) -> Size {
 
   count = min(out.size, @remaining())
   start = @view.first + @position
-  @offset += reading.decode(@view.control, start, @view.data[@offset..], edit out[..count])
-  @position += count
+  @advance(count, reading.decode(@view.control, start, @view.data[@offset..], edit out[..count]))
   count
 }

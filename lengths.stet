@@ -2,6 +2,7 @@
 // byte holds four codes, starting from its lowest bits. Nothing here looks at the data stream.
 import ./blocks
 
+pub type Code = Int where 0 <= it <= 3
 pub type Length = Int where 1 <= it <= 4
 
 // Returns the fewest whole bytes that hold the value.

@@ -4,14 +4,22 @@ import cpu/simd
 import cpu/simd512
 import ./blocks
 import ./groups
-import ./lengths { Length }
+import ./lengths { Code }
 
-// Decodes the value that takes `length` bytes at the offset.
-pub inline fn decode_one(data: [u8], offset: Size, length: Length) -> u32 {
-  require offset + length <= data.size
+const value_masks: [u32; 4] = [0xff, 0xffff, 0xff_ffff, 0xffff_ffff]
 
-  if offset + 4 > data.size { return u32(data[offset..offset + length].load_le64_padded()) }
-  data.load_le32(offset) & (u32.max_value() >> (32 - 8 * length))
+// Decodes the value that has this code, from data that has room for the longest.
+pub inline fn decode_one(data: [u8], offset: Size, code: Code) -> u32 {
+  require offset + 4 <= data.size
+
+  data.load_le32(offset) & value_masks[code]
+}
+
+// Decodes the value that has this code, from data that may end with it.
+pub inline fn decode_one_padded(data: [u8], code: Code) -> u32 {
+  require code < data.size
+
+  u32.wrap(data.load_le64_padded()) & value_masks[code]
 }
 
 // Fills `out` with the values from position `start` on, and returns how many data bytes they took.
@@ -28,7 +36,7 @@ fn decode_from_mid_byte(control: [u8], start: Size, data: [u8], edit out: [u32])
 
   // Once they're shifted down, these codes are control bytes like any others.
   head = min(out.size, blocks.value_count - start % 4)
-  codes = blocks.codes_at(control, start / 4) >> (2 * (start % 4))
+  codes = blocks.codes_from(control, start)
   size = decode_blocks(codes.le_bytes(), data, edit out[..head])
   if head == out.size { return size }
   size + decode_blocks(control[(start + head) / 4..], data[size..], edit out[head..])
