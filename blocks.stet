@@ -20,11 +20,8 @@ const code_masks: [u64; value_count + 1] = make_code_masks()
 pub inline fn codes_at(control: [u8], byte: Size) -> u64 {
   require byte <= control.size
 
-  if byte + 8 <= control.size {
-    control.load_le64(byte)
-  } else {
-    control[byte..].load_le64_padded()
-  }
+  if byte + 8 <= control.size { return control.load_le64(byte) }
+  control[byte..].load_le64_padded()
 }
 
 // How many codes `codes_from` is sure to return.

@@ -212,15 +212,36 @@ pub fn View.decode_into(self, edit out: [u32]) {
 }
 
 // Returns the values at start..end, or none if that range isn't in the list. It copies nothing, and
-// reads only the lengths up to `end`.
+// reads only lengths.
 pub fn View.slice(self, start: Int, end: Int) -> View? {
   claim (result is not none) == (0 <= start <= end <= @size)
   claim if result is some(slice) { slice.size == end - start }
 
   if not 0 <= start <= end <= @size { return none }
-  var cursor = @cursor()
-  cursor.skip(start)
-  cursor.next_slice(end - start)
+  offset = @offset_of(start)
+  data_size = if end - start < @size - end {
+    lengths.total(@control, @first + start, @first + end)
+  } else {
+    @offset_of(end) - offset
+  }
+
+  View {
+    size: end - start,
+    control: @control,
+    first: @first + start,
+    data: @data[offset..],
+    data_size,
+  }
+}
+
+// Returns how many data bytes come before a position. It adds up the lengths from the nearer end.
+inline fn View.offset_of(self, position: Size) -> Size {
+  require position <= @size
+
+  is_in_front = position <= @size - position
+  (start, end) = if is_in_front { (0, position) } else { (position, @size) }
+  total = lengths.total(@control, @first + start, @first + end)
+  if is_in_front { total } else { @data_size - total }
 }
 
 // Returns what `encode` would for these values, without decoding them.
@@ -247,15 +268,14 @@ pub fn View.cursor(self) -> Cursor {
   Cursor { view: self, position: 0, offset: 0 }
 }
 
-// Returns the value at a position. This adds up all of the lengths before it, so use a cursor to
-// visit several.
+// Returns the value at a position. This adds up lengths to find it, so use a cursor to visit
+// several that are near each other.
 pub fn View.get(self, position: Int) -> u32? {
   claim (result is not none) == (0 <= position < @size)
 
   if not 0 <= position < @size { return none }
-  var cursor = @cursor()
-  cursor.skip(position)
-  cursor.next()
+  code = lengths.get(@control, @first + position) - 1
+  reading.decode_one_padded(@data[@offset_of(position)..], code)
 }
 
 // Moves forward through a list. To come back to a place, keep a copy of the cursor.
@@ -315,13 +335,14 @@ inline fn Cursor.advance(edit self, count: Size, size: Size) {
 
 // Has the same effect as calling next that many times, but reads only the lengths. Returns how many
 // values it passed, which is fewer only if the list ended.
-pub fn Cursor.skip(edit self, count: Size) -> ignorable Size {
+pub inline fn Cursor.skip(edit self, count: Size) -> ignorable Size {
   claim result == min(count, (old self).remaining())
   claim @position == old @position + result and @remaining() == (old self).remaining() - result
 
   skipped = min(count, @remaining())
   start = @view.first + @position
   @advance(skipped, lengths.total(@view.control, start, start + skipped))
+  @view.data.prefetch(@offset + blocks.prefetch_distance)
   skipped
 }
 

@@ -1,5 +1,8 @@
 // The control stream, which has a two-bit code for each value: its length in bytes, less one. Each
 // byte holds four codes, starting from its lowest bits. Nothing here looks at the data stream.
+import lanes { Lanes }
+import cpu/simd
+import cpu/simd512
 import ./blocks
 
 pub type Code = Int where 0 <= it <= 3
@@ -68,25 +71,53 @@ simd fn copy_whole_bytes(from: [u8], start: Size, edit out: [u8]) {
 }
 
 // Returns how many data bytes the values at start..end take.
-pub fn total(control: [u8], start: Size, end: Size) -> Size {
+pub inline fn total(control: [u8], start: Size, end: Size) -> Size {
   require start <= end <= 4 * control.size
   tested claim result
     == range_list(start, end).sum(i => Int(control[i / 4] >> (2 * (i % 4))) % 4 + 1)
 
-  // Whole control bytes are added up, and then the two ends are corrected.
-  codes = sum_of_codes(control[start / 4..end / 4])
-  end - start + codes + sum_earlier_in_byte(control, end) - sum_earlier_in_byte(control, start)
+  count = end - start
+  if count > blocks.codes_per_load { return total_of_many(control, start, end) }
+  count + blocks.sum_of_codes(blocks.first_codes(blocks.codes_from(control, start), count))
 }
 
-// Adds up the codes that come before the position in its own control byte.
-inline fn sum_earlier_in_byte(control: [u8], position: Size) -> Int {
-  if position % 4 == 0 { return 0 }
-  blocks.sum_of_codes(u64(control[position / 4]) & ((u64(1) << (2 * (position % 4))) - 1))
+simd fn total_of_many(control: [u8], start: Size, end: Size) -> Size {
+  require start < end <= 4 * control.size
+
+  // Whole control bytes are added up, and then the codes outside the range are taken off.
+  bytes = control[start / 4..control_size(end)]
+  before = blocks.first_codes(bytes[0], start % 4)
+  after = u64(bytes[bytes.size - 1]) >> (2 * ((end + 3) % 4) + 2)
+
+  var sums = [u64(0); 8], rest = bytes
+  while rest.size > 64 {
+    add_codes(Lanes<64>.load(rest, 0), edit sums)
+    rest = rest[64..]
+  }
+
+  add_codes(Lanes<64>.load_partial(rest, 0, rest.size), edit sums)
+  var sum: u64 = 0
+  for k in 0..8 { sum = sum +% sums[k] }
+  end - start + Int(sum) - blocks.sum_of_codes(before | (after << 8))
 }
 
-simd fn sum_of_codes(control: [u8]) -> Int {
-  var sum = 0
-  words = control.size / 8
-  for word in 0..words { sum += blocks.sum_of_codes(control.load_le64(8 * word)) }
-  sum + blocks.sum_of_codes(control[8 * words..].load_le64_padded())
+// What the two codes in half of a byte add up to, repeated for each 16 bytes of a row.
+const half_byte_sums: [u8; 64] = make_half_byte_sums()
+
+fn make_half_byte_sums() -> [u8; 64] {
+  var sums = [u8(0); 64]
+  for k in 0..64 { sums[k] = u8(k % 4 + k % 16 / 4) }
+  sums
+}
+
+// The sums can't wrap, since a slice has at most 2^56 bytes and each adds at most 12.
+inline fn add_codes(row: [u8; 64], edit sums: [u64; 8]) {
+  var low = [u8(0); 64], high = [u8(0); 64], both = [u8(0); 64]
+  for k in 0..64 { (low[k], high[k]) = (row[k] & 15, row[k] >> 4) }
+  low_sums = simd.shuffle_u8x64(half_byte_sums, low)
+  high_sums = simd.shuffle_u8x64(half_byte_sums, high)
+  for k in 0..64 { both[k] = low_sums[k] +% high_sums[k] }
+
+  eights = simd512.sum_abs_diff_u8x64(both, [0; 64])
+  for k in 0..8 { sums[k] = sums[k] +% eights[k] }
 }

@@ -24,3 +24,14 @@ test "every range adds up to its lengths, within a byte and across words" {
     }
   }
 }
+
+test "long ranges add up across rows, even when every length is the longest" {
+  is_longest = each(true, false)
+  control = List.filled_by(200, i => if is_longest { 0xff } else { u8.wrap(i * 149 + 27) })
+  start = each(0..=4)
+  var expected = 0
+  for end in start..=4 * control.size {
+    expect total(control, start, end) == expected
+    if end < 4 * control.size { expected += get(control, end) }
+  }
+}
