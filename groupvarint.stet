@@ -25,23 +25,14 @@ pub type Sizes = checking.Sizes
 
 pub fn encode(values: [u32]) -> List<u8> {
   var bytes = List<u8>()
+  bytes.reserve(writing.room_for(values.size))
   encode_into(values, edit bytes)
+  bytes.shrink_to_fit()
   bytes
 }
 
 // Adds the encoded list to the end of a message. View.parse_prefix finds where it ends.
-pub fn encode_into(values: [u32], edit out: List<u8>) {
-  leb128.put(edit out, u64(values.size))
-
-  control_start = out.size
-  out.grow_by(lengths.control_size(values.size), 0)
-  writing.write_control(values, edit out[control_start..])
-
-  data_start = out.size
-  out.grow_by(lengths.total(out[control_start..], 0, values.size) + writing.slack, 0)
-  writing.write_data(values, out[control_start..data_start], edit out[data_start..])
-  out.truncate(out.size - writing.slack)
-}
+pub fn encode_into(values: [u32], edit out: List<u8>) { writing.append_list(values, edit out) }
 
 pub fn decode(bytes: [u8]) -> List<u32> fails Damaged {
   // A small input can't stand for a huge list.
@@ -65,6 +56,7 @@ pub fn Packed.new() -> Packed { Packed {} }
 pub fn Packed.of(values: [u32]) -> Packed {
   var packed = Packed.new()
   packed.extend(values)
+  packed.data.shrink_to_fit()
   packed
 }
 
@@ -89,14 +81,7 @@ pub fn Packed.extend(edit self, values: [u32]) {
   for value in values[..head] { @push(value) }
 
   rest = values[head..]
-  control_start = @control.size
-  @control.grow_by(lengths.control_size(rest.size), 0)
-  writing.write_control(rest, edit @control[control_start..])
-
-  data_start = @data.size
-  @data.grow_by(lengths.total(@control[control_start..], 0, rest.size) + writing.slack, 0)
-  writing.write_data(rest, @control[control_start..], edit @data[data_start..])
-  @data.truncate(@data.size - writing.slack)
+  writing.append_streams(rest, edit @control, edit @data)
   @size += rest.size
 }
 

@@ -1,34 +1,163 @@
-// Turns values into the two streams. The control stream comes first, since it gives the exact size
-// of the data, and so no buffer has to be allocated for the worst case.
+// Turns values into the two streams, in one pass. Each step makes room for the most data that it
+// could have, and then gives back what it didn't use. A list only grows without a call if that's by
+// a constant of up to 128 bytes.
+import hint
+import lanes { Lanes }
+import leb128
 import masks
+import cpu/filters
+import cpu/simd
+import cpu/simd512
+import ./blocks
 import ./groups
 import ./lengths
 
-// How far past its data a store can reach. A shuffle writes 16 bytes, and a group has at least 4.
-pub const slack = groups.max_size - 4
+// Half of a block's values.
+type Half = [u32; 16]
 
-// Writes the values' codes from the start of `control`, with zeros in what's left of the last byte.
-pub simd fn write_control(values: [u32], edit control: [u8]) {
-  require control.size == lengths.control_size(values.size)
+// Adds a list to the end of a message.
+pub simd fn append_list(values: [u32], edit out: List<u8>) {
+  simd512.enable()
+  if values.size > blocks.value_count { return append_long_list(values, edit out) }
 
-  blocks = values.size / 16
-  for block in 0..blocks {
-    control.store_le32(4 * block, sixteen_codes(values, 16 * block))
+  prefetch(values)
+  (low, high) = padded_halves(values)
+  start = out.size
+  out.grow_by(16, 0)
+  out[start] = u8(values.size)
+  out.store_le64(start + 1, codes_of(low, high))
+  out.truncate(start + 1 + lengths.control_size(values.size))
+  append_padded(low, high, values.size, edit out)
+}
+
+simd fn append_long_list(values: [u32], edit out: List<u8>) {
+  hint.no_inline()
+  simd512.enable()
+  control_size = lengths.control_size(values.size)
+  if values.size < 128 {
+    start = out.size
+    out.grow_by(64, 0)
+    out[start] = u8(values.size)
+    out.truncate(start + 1 + control_size)
+  } else {
+    out.reserve(room_for(values.size))
+    leb128.put(edit out, u64(values.size))
+    out.grow_by(control_size, 0)
   }
 
-  var codes: u32 = 0
-  for i, value in values[16 * blocks..] { codes |= u32(lengths.needed_for(value) - 1) << (2 * i) }
-  for i, edit byte in control[4 * blocks..] { byte = u8.wrap(codes >> (8 * i)) }
+  var byte = out.size - control_size, rest = values
+  while rest.size > blocks.value_count {
+    codes = append_block(rest, edit out)
+    out.store_le64(byte, codes)
+    byte += blocks.group_count
+    rest = rest[blocks.value_count..]
+  }
+
+  (low, high) = padded_halves(rest)
+  store_last_codes(codes_of(low, high), rest.size, edit out, byte)
+  append_padded(low, high, rest.size, edit out)
+}
+
+// Adds values to two streams. `control` has no partly used byte.
+pub simd fn append_streams(values: [u32], edit control: List<u8>, edit data: List<u8>) {
+  claim control.size == old control.size + lengths.control_size(values.size)
+
+  simd512.enable()
+  var byte = control.size, rest = values
+  control.grow_by(lengths.control_size(values.size), 0)
+  data.reserve(room_for(values.size))
+  while rest.size > blocks.value_count {
+    control.store_le64(byte, append_block(rest, edit data))
+    byte += blocks.group_count
+    rest = rest[blocks.value_count..]
+  }
+
+  (low, high) = padded_halves(rest)
+  store_last_codes(codes_of(low, high), rest.size, edit control, byte)
+  append_padded(low, high, rest.size, edit data)
+}
+
+// A first guess at the room that's needed to write this many values, if most are small.
+pub inline fn room_for(count: Size) -> Int { count + count / 2 + blocks.max_size }
+
+// Adds the data of the first block of values, and returns their codes.
+inline fn append_block(values: [u32], edit data: List<u8>) -> u64 {
+  require values.size >= blocks.value_count
+
+  prefetch(values)
+  codes = codes_of(Lanes<16>.load(values, 0), Lanes<16>.load(values, 16))
+  start = data.size
+  data.grow_by(blocks.max_size, 0)
+  edit room = data[start..]
+  var offset: Size = 0
+  for group in 0..blocks.group_count {
+    code = blocks.control_byte(codes, group)
+    var spread = [u8(0); groups.max_size]
+    for lane in 0..4 { spread.store_le32(4 * lane, values[4 * group + lane]) }
+    lanes.store(edit room, offset, simd.shuffle_u8x16(spread, groups.packs[code]))
+    offset += groups.sizes[code]
+  }
+
+  data.truncate(start + offset)
+  codes
+}
+
+// A block's values take two cache lines.
+inline fn prefetch(values: [u32]) {
+  values.prefetch(blocks.prefetch_distance / 4)
+  values.prefetch(blocks.prefetch_distance / 4 + 16)
+}
+
+// Fills up a list's last block with zeros.
+inline fn padded_halves(values: [u32]) -> (Half, Half) {
+  require values.size <= blocks.value_count
+
+  split = min(values.size, 16)
+  (
+    Lanes<16>.load_partial(values, 0, split),
+    Lanes<16>.load_partial(values, split, values.size - split),
+  )
+}
+
+inline fn store_last_codes(codes: u64, count: blocks.Count, edit control: [u8], byte: Size) {
+  var row = [u8(0); 16]
+  row.store_le64(0, codes)
+  lanes.store_partial(edit control, byte, lengths.control_size(count), row)
+}
+
+// Adds the data of a last block that has `count` values. With AVX-512, this is quicker than
+// append_block's shuffles. Without it, it's slower, so it isn't used for the bulk of a list.
+inline fn append_padded(low: Half, high: Half, count: blocks.Count, edit data: List<u8>) {
+  append_half(low, edit data)
+  append_half(high, edit data)
+
+  // Each zero that fills up the block took one byte.
+  data.truncate(data.size - (blocks.value_count - count))
+}
+
+inline fn append_half(values: Half, edit data: List<u8>) {
+  // A byte is kept if it's the lowest, or if it or any above it isn't zero.
+  var smeared = [u32(0); 16], bytes = [u8(0); 64], kept = [u8(0); 64]
+  for k in 0..16 { smeared[k] = values[k] | (values[k] >> 8) | 1 }
+  for k in 0..16 { kept.store_le32(4 * k, smeared[k] | (smeared[k] >> 16)) }
+  for k in 0..16 { bytes.store_le32(4 * k, values[k]) }
+
+  start = data.size
+  data.grow_by(64, 0)
+  end = filters.append_selected_u8(bytes, masks.bitmask_x64(k => kept[k] != 0), edit data, start)
+  data.truncate(end)
+}
+
+inline fn codes_of(low: Half, high: Half) -> u64 {
+  u64(sixteen_codes(low)) | (u64(sixteen_codes(high)) << 32)
 }
 
 // Returns four control bytes. This is Stream VByte's way to get them with no branch or shift: it
 // moves the two bits of each code to the tops of two bytes, where one instruction collects them.
-inline fn sixteen_codes(values: [u32], start: Size) -> u32 {
-  require start + 16 <= values.size
-
+inline fn sixteen_codes(values: Half) -> u32 {
   // Each byte becomes 0 or 1.
   var bytes = [u8(0); 64]
-  for k in 0..16 { bytes.store_le32(4 * k, values[start + k]) }
+  for k in 0..16 { bytes.store_le32(4 * k, values[k]) }
   for k in 0..64 { bytes[k] = min(bytes[k], 1) }
 
   // Each half of a value becomes 0 if it's zero, 1 if it uses only its low byte, and otherwise
@@ -49,46 +178,4 @@ inline fn sixteen_codes(values: [u32], start: Size) -> u32 {
 
   for k in 0..16 { flags.store_le16(2 * k, sums[k]) }
   masks.bitmask_x32(k => flags[k] >= 0x80)
-}
-
-// Writes the values' bytes. `control` is what write_control made. The slack at the end of `data`
-// is left holding anything.
-pub simd fn write_data(values: [u32], control: [u8], edit data: [u8]) {
-  require control.size == lengths.control_size(values.size)
-  require data.size == lengths.total(control, 0, values.size) + slack
-
-  whole = control[..values.size / 4]
-  var group: Size = 0, offset: Size = 0
-  while group + 4 <= whole.size and offset + 4 * groups.max_size <= data.size {
-    for k in 0..4 {
-      offset += write_group(values, group + k, whole[group + k], edit data, offset)
-    }
-
-    group += 4
-  }
-
-  for last in group..whole.size {
-    offset += write_group(values, last, whole[last], edit data, offset)
-  }
-
-  for value in values[4 * whole.size..] {
-    data.store_le32(offset, value)
-    offset += lengths.needed_for(value)
-  }
-}
-
-inline fn write_group(
-  values: [u32],
-  group: Size,
-  control: u8,
-  edit data: [u8],
-  offset: Size,
-) -> Size {
-  require 4 * group + 4 <= values.size, offset + groups.max_size <= data.size
-
-  var spread = [u8(0); groups.max_size]
-  for lane in 0..4 { spread.store_le32(4 * lane, values[4 * group + lane]) }
-  packed = groups.shuffle(spread, groups.packs[control])
-  for k in 0..groups.max_size { data[offset + k] = packed[k] }
-  groups.sizes[control]
 }
