@@ -60,16 +60,24 @@ pub fn Packed.of(values: [u32]) -> Packed {
   packed
 }
 
-pub fn Packed.push(edit self, value: u32) {
+pub inline fn Packed.push(edit self, value: u32) {
   claim @size == old @size + 1
 
+  // Taking the record apart lets a caller's loop keep its lists in registers, which halves the
+  // time.
+  Packed { size, control: old_control, data: old_data } = replace(edit self, Packed {})
+  var control = old_control, data = old_data
+
+  // This spares a short list two moves. The first test is one that `lengths.push` makes anyway.
+  if size % 4 == 0 and size == 0 { data.reserve(64) }
   length = lengths.needed_for(value)
-  lengths.push(edit @control, @size, length)
+  lengths.push(edit control, size, length)
 
   // Writing all four bytes and taking some back is quicker than a branch on the length.
-  @data.put_le32(value)
-  @data.truncate(@data.size - 4 + length)
-  @size += 1
+  start = data.size
+  data.extend(value.le_bytes())
+  data.truncate(start + length)
+  self = Packed { size: size + 1, control, data }
 }
 
 // Adds the values at the end. It's several times faster than pushing each one.

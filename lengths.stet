@@ -16,8 +16,15 @@ pub inline fn needed_for(value: u32) -> Length {
   // No byte is wasted.
   claim result == 1 or Int(value) >= 1 << (8 * (result - 1))
 
-  1 + Int(value > 0xff) + Int(value > 0xffff) + Int(value > 0xff_ffff)
+  by_leading_zeros[value.leading_zeros()]
 }
+
+const by_leading_zeros: [Length; 33] = [
+  4, 4, 4, 4, 4, 4, 4, 4,
+  3, 3, 3, 3, 3, 3, 3, 3,
+  2, 2, 2, 2, 2, 2, 2, 2,
+  1, 1, 1, 1, 1, 1, 1, 1, 1,
+]
 
 // Returns how many control bytes that many values take.
 pub inline fn control_size(count: Size) -> Size {
