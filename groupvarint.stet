@@ -13,7 +13,9 @@
 pub module
 
 import hint
+import lanes { Lanes }
 import leb128
+import cpu/simd512
 import ./blocks
 import ./checking
 import ./lengths
@@ -94,11 +96,12 @@ pub fn Packed.extend(edit self, values: [u32]) {
 }
 
 // Adds an encoded list at the end, without decoding it.
-pub fn Packed.append(edit self, view: View) {
+pub simd fn Packed.append(edit self, view: View) {
   claim @size == old @size + view.size
 
+  simd512.enable()
   lengths.extend(edit @control, @size, view.control, view.first, view.size)
-  @data.extend(view.own_data())
+  view.append_data(edit @data)
   @size += view.size
 }
 
@@ -107,8 +110,8 @@ pub fn join(views: [View]) -> Packed {
   claim result.size == views.sum(view => view.size)
 
   var joined = Packed.new()
-  joined.control.reserve(lengths.control_size(views.sum(view => view.size)))
-  joined.data.reserve(views.sum(view => view.data_size))
+  joined.control.reserve(lengths.control_size(views.sum(view => view.size)) + lengths.slack)
+  joined.data.reserve(views.sum(view => view.data_size) + data_slack)
   for view in views { joined.append(view) }
   joined
 }
@@ -132,7 +135,17 @@ pub type View {
   data_size: Size,
 } where first + size <= 4 * control.size and data_size <= data.size
 
-inline fn View.own_data(self) -> [u8] { @data[..@data_size] }
+// How far past its end a list grows for a moment, while a view's data is added to it.
+const data_slack = 64
+
+inline fn View.append_data(self, edit out: List<u8>) {
+  if @data_size > data_slack { return out.extend(@data[..@data_size]) }
+
+  // Copying a fixed amount takes no call, and no branch on the size.
+  start = out.size
+  out.extend(Lanes<data_slack>.load_partial(@data, 0, @data_size))
+  out.truncate(start + @data_size)
+}
 
 // Checks all of two streams that are kept apart, and that should hold `count` values.
 pub fn View.from_streams(count: Int, control: [u8], data: [u8]) -> View fails Damaged {
@@ -206,7 +219,7 @@ pub fn View.decode_into(self, edit out: [u32]) {
 
 // Returns the values at start..end, or none if that range isn't in the list. It copies nothing, and
 // reads only lengths.
-pub fn View.slice(self, start: Int, end: Int) -> View? {
+pub inline fn View.slice(self, start: Int, end: Int) -> View? {
   claim (result is not none) == (0 <= start <= end <= @size)
   claim if result is some(slice) { slice.size == end - start }
 
@@ -240,19 +253,29 @@ inline fn View.offset_of(self, position: Size) -> Size {
 // Returns what `encode` would for these values, without decoding them.
 pub fn View.to_bytes(self) -> List<u8> {
   var bytes = List<u8>()
+  bytes.reserve(@room_to_write())
   @write(edit bytes)
+  bytes.shrink_to_fit()
   bytes
 }
 
 // Adds the same bytes to the end of a message.
-pub fn View.write(self, edit out: List<u8>) {
-  var control = List<u8>()
-  lengths.extend(edit control, 0, @control, @first, @size)
+pub simd fn View.write(self, edit out: List<u8>) {
+  simd512.enable()
+  if @size < 128 {
+    out.push(u8(@size))
+  } else {
+    out.reserve(@room_to_write())
+    leb128.put(edit out, u64(@size))
+  }
 
-  out.reserve(leb128.max_size + control.size + @data_size)
-  leb128.put(edit out, u64(@size))
-  out.extend(control)
-  out.extend(@own_data())
+  // The bytes that are there already stand in for whole control bytes.
+  lengths.extend(edit out, 4 * out.size, @control, @first, @size)
+  @append_data(edit out)
+}
+
+inline fn View.room_to_write(self) -> Int {
+  leb128.max_size + lengths.control_size(@size) + @data_size + data_slack
 }
 
 pub fn View.cursor(self) -> Cursor {

@@ -116,6 +116,19 @@ test "lists follow each other in a message" (lists: List<List<u32>>, trailer: Li
   expect rest == trailer
 }
 
+test "a view that's written into a message leaves what was there" (
+  before: List<u8>,
+  seed: Int,
+  count: u16,
+  start: u8,
+) {
+  values = plain.sample(seed, Int(start) + count % 400)
+  packed = Packed.of(values)
+  var message = copy before
+  (try packed.view().slice(start, values.size)).write(edit message)
+  expect message == before + plain.encode(values[start..])
+}
+
 fn reason(bytes: [u8]) -> Text {
   _ = decode(bytes) catch damage { return "{damage}" }
   "accepted"
@@ -236,7 +249,7 @@ test "lists join at every alignment of both" {
   packed = Packed.of(values)
   size = each(0..=4)
   start = each(0..=4)
-  for count in [0, 1, 2, 3, 4, 5, 6, 7, 8, 9, 290] {
+  for count in [0, 1, 2, 3, 4, 5, 6, 7, 8, 9, 28, 29, 30, 53, 54, 57, 58, 256, 257, 290] {
     joined = join([try packed.view().slice(0, size), try packed.view().slice(start, start + count)])
     expect_holds(joined, values[..size].list() + values[start..start + count].list())
   }

@@ -47,19 +47,54 @@ pub inline fn push(edit control: List<u8>, size: Size, length: Length) {
   control[size / 4] |= u8(length - 1) << (2 * (size % 4))
 }
 
+// How far past its end a control stream grows for a moment, while lengths are added to it.
+pub const slack = 8
+
 // Adds `count` lengths from position `start` of another stream, to one that has `size` of them.
-pub fn extend(edit control: List<u8>, size: Size, from: [u8], start: Size, count: Size) {
+pub inline fn extend(edit control: List<u8>, size: Size, from: [u8], start: Size, count: Size) {
   require control.size == control_size(size), start + count <= 4 * from.size
   claim control.size == control_size(size + count)
 
-  head = min(count, size.round_up(4) - size)
-  for i in 0..head { push(edit control, size + i, get(from, start + i)) }
+  if count > blocks.codes_per_load {
+    return extend_by_many(edit control, size, from, start, count)
+  }
 
-  whole = (count - head) / 4
-  control.grow_by(whole, 0)
-  copy_whole_bytes(from, start + head, edit control.last_items(whole))
+  extend_by_few(edit control, size, from, start, count)
+}
 
-  for i in head + 4 * whole..count { push(edit control, size + i, get(from, start + i)) }
+inline fn extend_by_few(edit control: List<u8>, size: Size, from: [u8], start: Size, count: Size) {
+  require control.size == control_size(size), start + count <= 4 * from.size
+  require count <= blocks.codes_per_load
+  claim control.size == control_size(size + count)
+
+  codes = blocks.first_codes(blocks.codes_from(from, start), count)
+  control.grow_by(slack, 0)
+  control.store_le64(size / 4, u64(control[size / 4]) | (codes <<% (2 * (size % 4))))
+  control.truncate(control_size(size + count))
+}
+
+fn extend_by_many(edit control: List<u8>, size: Size, from: [u8], start: Size, count: Size) {
+  require control.size == control_size(size), start + count <= 4 * from.size
+  require count > blocks.codes_per_load
+  claim control.size == control_size(size + count)
+
+  // This ends on a whole byte.
+  var done: Size = 28 - size % 4
+  extend_by_few(edit control, size, from, start, done)
+  if count > 256 {
+    whole = (count - done) / 4
+    control.grow_by(whole, 0)
+    copy_whole_bytes(from, start + done, edit control.last_items(whole))
+    done += 4 * whole
+  }
+
+  while count - done > blocks.codes_per_load {
+    control.put_le64(blocks.codes_from(from, start + done))
+    control.truncate(control.size - 1)
+    done += 28
+  }
+
+  extend_by_few(edit control, size + done, from, start + done, count - done)
 }
 
 // Fills `out` with the codes from position `start` on, which may be partway through a byte.
