@@ -1,10 +1,12 @@
 // Decides whether two streams from outside agree. Everything else in the package relies on this.
+import hint
 import lanes { Lanes }
 import masks
 import cpu/simd512
 import ./blocks
 import ./groups
 import ./lengths
+import ./marks { Marks }
 
 pub data Sizes { expected: Size, found: Size }
 
@@ -36,22 +38,52 @@ Damaged is Shown {
 }
 
 // Checks two streams that have to be exactly `count` values.
-pub inline fn check(count: Size, control: [u8], data: [u8]) fails Damaged {
+pub inline fn check(count: Size, control: [u8], data: [u8]) -> Marks fails Damaged {
   claim if succeeds { control.size == lengths.control_size(count) }
 
   expected = lengths.control_size(count)
   if control.size != expected { fail :control_size(Sizes { expected, found: control.size }) }
-  if measure(count, control, data) != data.size { fail find_damage(count, control, data) }
+  if survey(count, control, data) is some(found) and found.data_size == data.size {
+    return found.marks
+  }
+
+  fail find_damage(count, control, data)
 }
 
-// Checks the values at the start of two streams that may run on, and returns the size of their
-// data.
-pub inline fn check_prefix(count: Size, control: [u8], data: [u8]) -> Size fails Damaged {
-  require count <= 4 * control.size
-  claim if succeeds { result <= data.size }
+// What checking a list finds out.
+pub data Survey { data_size: Size, marks: Marks }
 
-  measure(count, control, data)
+// Checks the values at the start of two streams that may run on.
+pub inline fn check_prefix(count: Size, control: [u8], data: [u8]) -> Survey fails Damaged {
+  require count <= 4 * control.size
+  claim if succeeds { result.data_size <= data.size }
+
+  survey(count, control, data)
     else fail find_damage(count, control, data.first_items(lengths.total(control, 0, count)))
+}
+
+inline fn survey(count: Size, control: [u8], data: [u8]) -> Survey? {
+  require count <= 4 * control.size
+  claim if result is some(found) { found.data_size <= data.size }
+
+  if marks.are_kept_for(count) { return survey_in_parts(count, control, data) }
+  Survey { data_size: try measure(count, control, data), marks: marks.unknown }
+}
+
+fn survey_in_parts(count: Size, control: [u8], data: [u8]) -> Survey? {
+  require count <= 4 * control.size, marks.are_kept_for(count)
+  claim if result is some(found) { found.data_size <= data.size }
+
+  hint.no_inline()
+  part = marks.part_size(count)
+  var found = marks.unknown, offset: Size = 0
+  for number in 0..3 {
+    offset += try measure(part, control[number * (part / 4)..], data[offset..])
+    found[number] = u32(offset)
+  }
+
+  offset += try measure(count - 3 * part, control[3 * (part / 4)..], data[offset..])
+  Survey { data_size: offset, marks: found }
 }
 
 // Does all of the checking in one pass. It returns the size of the values' data, or none if

@@ -64,7 +64,7 @@ test "streams pass exactly when they encode some list" (seed: Int, size: u8, har
 }
 
 fn fault_of(count: Size, control: [u8], data: [u8]) -> Damaged? {
-  check(count, control, data) catch damage { return damage }
+  _ = check(count, control, data) catch damage { return damage }
   none
 }
 
@@ -97,7 +97,7 @@ test "a lone zero is noticed anywhere, whatever follows the streams" {
   after = List.filled(each(0, 200), u8(each(0, 0xff)))
   control = plain.control(values)
   data = plain.data(values)
-  expect check_prefix(values.size, control + after, data + after) == data.size
+  expect check_prefix(values.size, control + after, data + after).data_size == data.size
 
   for at in 0..data.size {
     var changed = copy data
@@ -105,7 +105,28 @@ test "a lone zero is noticed anywhere, whatever follows the streams" {
     if plain_fault(values.size, control, changed) is some(:overlong(position)) {
       expect check_prefix(values.size, control + after, changed + after) fails :overlong(position)
     } else {
-      expect check_prefix(values.size, control + after, changed + after) == data.size
+      expect check_prefix(values.size, control + after, changed + after).data_size == data.size
     }
+  }
+}
+
+test "a list that's checked in parts is rejected for a fault in any of them" {
+  values = List.filled(4099, u32(0x0101))
+  control = plain.control(values)
+  var data = plain.data(values)
+  expect check(4099, control, data) == [2048, 4096, 6144]
+  expect check(4099, control, data + [1]) fails :data_size(Sizes { expected: 8198, found: 8199 })
+  for size in [0, 2047, 2048, 6144, 8197] {
+    expect check_prefix(4099, control, data[..size]) fails :data_size(Sizes {
+      expected: 8198,
+      found: size,
+    })
+  }
+
+  expect check(4099, control[..1024].list() + [0b01_01_01_01], data) fails :stray_length
+  for position in [0, 1023, 1024, 2047, 2048, 3071, 3072, 4098] {
+    data[2 * position + 1] = 0
+    expect check(4099, control, data) fails :overlong(position)
+    data[2 * position + 1] = 1
   }
 }

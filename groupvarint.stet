@@ -19,6 +19,7 @@ import cpu/simd512
 import ./blocks
 import ./checking
 import ./lengths
+import ./marks { Marks, Place }
 import ./reading
 import ./writing
 
@@ -120,6 +121,8 @@ pub fn Packed.view(self) -> View {
   View { size: @size, control: @control, first: 0, data: @data, data_size: @data.size }
 }
 
+type InByte = u8 where it < 4
+
 // An encoded list that borrows its streams. They're known to agree, so reading it can't fail.
 //
 // Both streams may run on past the list. Those bytes never affect a result, but they let the end of
@@ -128,12 +131,13 @@ pub type View {
   pub readonly size: Size,
   control: [u8],
   // The position in `control` of the first value's code.
-  first: Size,
+  first: InByte,
   // It starts at the first value.
   data: [u8],
   // How many of those bytes are the list's.
   data_size: Size,
-} where first + size <= 4 * control.size and data_size <= data.size
+  marks: Marks = marks.unknown,
+} where size + first <= 4 * control.size and data_size <= data.size
 
 // How far past its end a list grows for a moment, while a view's data is added to it.
 const data_slack = 64
@@ -152,8 +156,8 @@ pub fn View.from_streams(count: Int, control: [u8], data: [u8]) -> View fails Da
   claim if succeeds { result.size == count }
 
   size = Size.of(count) else fail :bad_count
-  checking.check(size, control, data)
-  View { size, control, first: 0, data, data_size: data.size }
+  found = checking.check(size, control, data)
+  View { size, control, first: 0, data, data_size: data.size, marks: found }
 }
 
 // Checks all of the bytes, which have to be one encoded list and nothing more.
@@ -161,16 +165,25 @@ pub inline fn View.parse(bytes: [u8]) -> View fails Damaged {
   (size, streams) = split_count(bytes)
   control_size = lengths.control_size(size)
   data = streams[control_size..]
-  checking.check(size, streams[..control_size], data)
-  View { size, control: streams, first: 0, data, data_size: data.size }
+  found = checking.check(size, streams[..control_size], data)
+  View { size, control: streams, first: 0, data, data_size: data.size, marks: found }
 }
 
 // Checks the list that the bytes start with, and also returns the bytes that follow it.
 pub inline fn View.parse_prefix(bytes: [u8]) -> (View, [u8]) fails Damaged {
   (size, streams) = split_count(bytes)
   data = streams[lengths.control_size(size)..]
-  data_size = checking.check_prefix(size, streams, data)
-  (View { size, control: streams, first: 0, data, data_size }, data[data_size..])
+  found = checking.check_prefix(size, streams, data)
+  view = View {
+    size,
+    control: streams,
+    first: 0,
+    data,
+    data_size: found.data_size,
+    marks: found.marks,
+  }
+
+  (view, data[found.data_size..])
 }
 
 // Returns the count, and the bytes after it, which hold at least its control stream.
@@ -193,6 +206,7 @@ inline fn split_count(bytes: [u8]) -> (Size, [u8]) fails Damaged {
 fn split_long_count(bytes: [u8]) -> (Size, [u8]) fails Damaged {
   claim if succeeds { result.1.size <= bytes.size }
 
+  hint.no_inline()
   var end = 0
   number = leb128.read(bytes, edit end) else fail :bad_count
   count = Size.of(number) else fail :bad_count
@@ -225,29 +239,52 @@ pub inline fn View.slice(self, start: Int, end: Int) -> View? {
 
   if not 0 <= start <= end <= @size { return none }
   offset = @offset_of(start)
-  data_size = if end - start < @size - end {
-    lengths.total(@control, @first + start, @first + end)
-  } else {
-    @offset_of(end) - offset
-  }
+  var known = @place_near(end)
+  if end - start < (known.position - end).abs() { known = Place { position: start, offset } }
+  @part(start, end - start, offset, @offset_from(known, end) - offset)
+}
 
+// Makes a view of `size` values from position `start`, given where their data is.
+inline fn View.part(self, start: Size, size: Size, offset: Size, data_size: Size) -> View {
+  require start + size <= @size
+  claim result.size == size
+
+  first = start + @first
   View {
-    size: end - start,
-    control: @control,
-    first: @first + start,
+    size,
+    control: @control[first / 4..],
+    first: u8(first % 4),
     data: @data[offset..],
     data_size,
   }
 }
 
-// Returns how many data bytes come before a position. It adds up the lengths from the nearer end.
+// Returns how many data bytes the values at start..end take.
+inline fn View.total(self, start: Size, end: Size) -> Size {
+  require start <= end <= @size
+
+  lengths.total(@control, start + @first, end + @first)
+}
+
+// Returns how many data bytes come before a position.
 inline fn View.offset_of(self, position: Size) -> Size {
   require position <= @size
 
-  is_in_front = position <= @size - position
-  (start, end) = if is_in_front { (0, position) } else { (position, @size) }
-  total = lengths.total(@control, @first + start, @first + end)
-  if is_in_front { total } else { @data_size - total }
+  @offset_from(@place_near(position), position)
+}
+
+inline fn View.place_near(self, position: Size) -> Place {
+  require position <= @size
+  claim result.position <= @size
+
+  marks.nearest(@marks, Place { position: @size, offset: @data_size }, position)
+}
+
+inline fn View.offset_from(self, known: Place, position: Size) -> Size {
+  require known.position <= @size, position <= @size
+
+  between = @total(min(known.position, position), max(known.position, position))
+  if known.position <= position { known.offset + between } else { known.offset - between }
 }
 
 // Returns what `encode` would for these values, without decoding them.
@@ -290,7 +327,7 @@ pub fn View.get(self, position: Int) -> u32? {
   claim (result is not none) == (0 <= position < @size)
 
   if not 0 <= position < @size { return none }
-  code = lengths.get(@control, @first + position) - 1
+  code = lengths.get(@control, position + @first) - 1
   reading.decode_one_padded(@data[@offset_of(position)..], code)
 }
 
@@ -318,7 +355,7 @@ pub Cursor is Iterator {
     if @position == @ready_end {
       hint.cold_path()
       if @remaining() == 0 { return none }
-      @codes = blocks.codes_from(@view.control, @view.first + @position)
+      @codes = blocks.codes_from(@view.control, @position + @view.first)
       room = (@view.data.size - @offset) >> 2
       if room == 0 {
         hint.cold_path()
@@ -356,8 +393,7 @@ pub inline fn Cursor.skip(edit self, count: Size) -> ignorable Size {
   claim @position == old @position + result and @remaining() == (old self).remaining() - result
 
   skipped = min(count, @remaining())
-  start = @view.first + @position
-  @advance(skipped, lengths.total(@view.control, start, start + skipped))
+  @advance(skipped, @view.total(@position, @position + skipped))
   @view.data.prefetch(@offset + blocks.prefetch_distance)
   skipped
 }
@@ -368,16 +404,9 @@ pub fn Cursor.next_slice(edit self, count: Size) -> View {
   claim @position == old @position + result.size
   claim @remaining() == (old self).remaining() - result.size
 
-  first = @view.first + @position
-  offset = @offset
+  (start, offset) = (@position, @offset)
   size = @skip(count)
-  View {
-    size,
-    control: @view.control,
-    first,
-    data: @view.data[offset..],
-    data_size: @offset - offset,
-  }
+  @view.part(start, size, offset, @offset - offset)
 }
 
 // Decodes the next values into the start of a buffer, which is several times faster than calling
@@ -387,7 +416,7 @@ pub fn Cursor.read(edit self, edit out: [u32]) -> Size {
   claim @position == old @position + result and @remaining() == (old self).remaining() - result
 
   count = min(out.size, @remaining())
-  start = @view.first + @position
+  start = @position + @view.first
   @advance(count, reading.decode(@view.control, start, @view.data[@offset..], edit out[..count]))
   count
 }

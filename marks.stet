@@ -1,0 +1,33 @@
+// A long list is checked in four parts, and remembers where their data starts. Finding a position
+// then adds up the lengths from the nearest mark, and not from an end of the list.
+
+// Where the data of the second, third and fourth parts starts. They're zero if that isn't known.
+pub type Marks = [u32; 3]
+
+pub const unknown: Marks = [0; 3]
+
+// A position, and how many data bytes come before it.
+pub data Place { position: Size, offset: Size }
+
+// A shorter list is quick to add up anyway, and a longer one's marks might not fit.
+pub inline fn are_kept_for(count: Size) -> Bool { 4096 <= count <= 1 << 30 }
+
+// How many values each part has, which is a whole number of control bytes. The last has the rest.
+pub inline fn part_size(count: Size) -> Size { 4 * (count / 16) }
+
+// Returns a known place that's near the position, in a list that ends at `end`.
+pub inline fn nearest(marks: Marks, end: Place, position: Size) -> Place {
+  require position <= end.position
+  claim result.position <= end.position
+
+  start = Place { position: 0, offset: 0 }
+  if marks[0] == 0 {
+    return if 2 * position <= end.position { start } else { end }
+  }
+
+  part = part_size(end.position)
+  number = (position + part / 2) / part
+  if number == 0 { return start }
+  if number > 3 { return end }
+  Place { position: number * part, offset: marks[number - 1] }
+}
