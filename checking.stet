@@ -66,6 +66,10 @@ inline fn survey(count: Size, control: [u8], data: [u8]) -> Survey? {
   require count <= 4 * control.size
   claim if result is some(found) { found.data_size <= data.size }
 
+  if count <= blocks.value_count {
+    return Survey { data_size: try measure_short(count, control, data), marks: marks.unknown }
+  }
+
   if marks.are_kept_for(count) { return survey_in_parts(count, control, data) }
   Survey { data_size: try measure(count, control, data), marks: marks.unknown }
 }
@@ -86,12 +90,32 @@ fn survey_in_parts(count: Size, control: [u8], data: [u8]) -> Survey? {
   Survey { data_size: offset, marks: found }
 }
 
+// The same as `measure`, for a list of one block. Its usual path has no registers to save.
+simd fn measure_short(count: blocks.Count, control: [u8], data: [u8]) -> Size? {
+  require count <= 4 * control.size
+  claim if result is some(size) { size <= data.size }
+
+  simd512.enable()
+  if control.size >= blocks.group_count and data.size >= 64 {
+    codes = blocks.first_codes(control.load_le64(0), (count + 3) & ~3)
+    size = count + blocks.sum_of_codes(codes)
+    data.prefetch(blocks.prefetch_distance)
+    if blocks.first_codes(codes, count) == codes
+        and not may_have_zero(Lanes<64>.load(data, 0), size) {
+      return size
+    }
+  }
+
+  measure(count, control, data)
+}
+
 // Does all of the checking in one pass. It returns the size of the values' data, or none if
 // anything is wrong with them. The streams may run on.
 simd fn measure(count: Size, control: [u8], data: [u8]) -> Size? {
   require count <= 4 * control.size
   claim if result is some(size) { size <= data.size }
 
+  hint.no_inline()
   simd512.enable()
   var byte: Size = 0, rest = data, left = count
   while left > blocks.value_count {

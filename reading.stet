@@ -27,8 +27,24 @@ pub inline fn decode_one_padded(data: [u8], code: Code) -> u32 {
 pub inline fn decode(control: [u8], start: Size, data: [u8], edit out: [u32]) -> Size {
   require start + out.size <= 4 * control.size
 
-  if start % 4 == 0 { return decode_blocks(control[start / 4..], data, edit out) }
-  decode_from_mid_byte(control, start, data, edit out)
+  if start % 4 != 0 { return decode_from_mid_byte(control, start, data, edit out) }
+  rest = control[start / 4..]
+  if out.size <= blocks.value_count
+      and rest.size >= blocks.group_count
+      and data.size >= blocks.max_size {
+    decode_short(rest, data, edit out)
+    return out.size + blocks.sum_of_codes(blocks.first_codes(rest.load_le64(0), out.size))
+  }
+
+  decode_blocks(rest, data, edit out)
+}
+
+simd fn decode_short(control: [u8], data: [u8], edit out: [u32]) {
+  require control.size >= blocks.group_count, data.size >= blocks.max_size
+  require out.size <= blocks.value_count
+
+  simd512.enable()
+  decode_last_block(control, data, edit out)
 }
 
 fn decode_from_mid_byte(control: [u8], start: Size, data: [u8], edit out: [u32]) -> Size {
@@ -51,6 +67,8 @@ simd fn decode_blocks(control: [u8], data: [u8], edit out: [u32]) -> Size {
     edit block = out[4 * byte..][..blocks.value_count]
     codes = control[byte..][..blocks.group_count]
     rest.prefetch(blocks.prefetch_distance)
+    block.prefetch(512)
+    block.prefetch(528)
     size = if rest.size >= blocks.max_size {
       decode_block(codes, rest, edit block)
     } else {

@@ -26,8 +26,7 @@ pub simd fn append_list(values: [u32], edit out: List<u8>) {
   out.grow_by(16, 0)
   out[start] = u8(values.size)
   out.store_le64(start + 1, codes_of(low, high))
-  out.truncate(start + 1 + lengths.control_size(values.size))
-  append_padded(low, high, values.size, edit out)
+  append_padded(low, high, values.size, edit out, start + 1 + lengths.control_size(values.size))
 }
 
 simd fn append_long_list(values: [u32], edit out: List<u8>) {
@@ -55,7 +54,7 @@ simd fn append_long_list(values: [u32], edit out: List<u8>) {
 
   (low, high) = padded_halves(rest)
   store_last_codes(codes_of(low, high), rest.size, edit out, byte)
-  append_padded(low, high, rest.size, edit out)
+  append_padded(low, high, rest.size, edit out, out.size)
 }
 
 // Adds values to two streams. `control` has no partly used byte.
@@ -74,7 +73,7 @@ pub simd fn append_streams(values: [u32], edit control: List<u8>, edit data: Lis
 
   (low, high) = padded_halves(rest)
   store_last_codes(codes_of(low, high), rest.size, edit control, byte)
-  append_padded(low, high, rest.size, edit data)
+  append_padded(low, high, rest.size, edit data, data.size)
 }
 
 // A first guess at the room that's needed to write this many values, if most are small.
@@ -88,6 +87,7 @@ inline fn append_block(values: [u32], edit data: List<u8>) -> u64 {
   codes = codes_of(Lanes<16>.load(values, 0), Lanes<16>.load(values, 16))
   start = data.size
   data.grow_by(blocks.max_size, 0)
+  data.prefetch(start + 1024)
   edit room = data[start..]
   var offset: Size = 0
   for group in 0..blocks.group_count {
@@ -127,25 +127,33 @@ inline fn store_last_codes(codes: u64, count: blocks.Count, edit control: [u8], 
 
 // Adds the data of a last block that has `count` values. With AVX-512, this is quicker than
 // append_block's shuffles. Without it, it's slower, so it isn't used for the bulk of a list.
-inline fn append_padded(low: Half, high: Half, count: blocks.Count, edit data: List<u8>) {
-  append_half(low, edit data)
-  append_half(high, edit data)
+inline fn append_padded(
+  low: Half,
+  high: Half,
+  count: blocks.Count,
+  edit data: List<u8>,
+  start: Size,
+) {
+  require start <= data.size
+
+  data.grow_by(blocks.max_size, 0)
+  data.prefetch(start + 1024)
+  end = write_half(high, edit data, write_half(low, edit data, start))
 
   // Each zero that fills up the block took one byte.
-  data.truncate(data.size - (blocks.value_count - count))
+  data.truncate(end - (blocks.value_count - count))
 }
 
-inline fn append_half(values: Half, edit data: List<u8>) {
+inline fn write_half(values: Half, edit data: [u8], start: Size) -> Size {
+  require start + 64 <= data.size
+
   // A byte is kept if it's the lowest, or if it or any above it isn't zero.
   var smeared = [u32(0); 16], bytes = [u8(0); 64], kept = [u8(0); 64]
   for k in 0..16 { smeared[k] = values[k] | (values[k] >> 8) | 1 }
   for k in 0..16 { kept.store_le32(4 * k, smeared[k] | (smeared[k] >> 16)) }
   for k in 0..16 { bytes.store_le32(4 * k, values[k]) }
 
-  start = data.size
-  data.grow_by(64, 0)
-  end = filters.append_selected_u8(bytes, masks.bitmask_x64(k => kept[k] != 0), edit data, start)
-  data.truncate(end)
+  filters.append_selected_u8(bytes, masks.bitmask_x64(k => kept[k] != 0), edit data, start)
 }
 
 inline fn codes_of(low: Half, high: Half) -> u64 {
