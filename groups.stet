@@ -21,16 +21,6 @@ pub const packs: [Row; 256] = make_packs()
 // Has 0xff at each byte that may be zero, which is all but the top one of a value with several.
 pub const may_be_zero: [Row; 256] = make_may_be_zero()
 
-// Compiles to a single instruction, when it's inlined in a simd function.
-pub inline fn shuffle(row: Row, picks: Row) -> Row {
-  var shuffled = [u8(0); max_size]
-  for k in 0..max_size {
-    shuffled[k] = if picks[k] >= zero_pick { 0 } else { row[picks[k] & 15] }
-  }
-
-  shuffled
-}
-
 fn make_sizes() -> [GroupSize; 256] {
   var by_control: [GroupSize; 256] = [4; 256]
   for control in 0..256 { by_control[control] = lengths.total([u8(control)], 0, 4) }

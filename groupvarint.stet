@@ -327,8 +327,8 @@ pub fn View.get(self, position: Int) -> u32? {
   claim (result is not none) == (0 <= position < @size)
 
   if not 0 <= position < @size { return none }
-  code = lengths.get(@control, position + @first) - 1
-  reading.decode_one_padded(@data[@offset_of(position)..], code)
+  control = u8.wrap(blocks.codes_from(@control, position + @first))
+  reading.decode_one(control, @data, @offset_of(position)).0
 }
 
 // Moves forward through a list. To come back to a place, keep a copy of the cursor.
@@ -338,11 +338,11 @@ pub type Cursor {
   pub readonly position: Size,
   // How many data bytes those take.
   offset: Size,
-  // Up to this position, `next` has the codes in hand, and can load four bytes for every value.
+  // Up to this position, `next` has the codes in hand.
   ready_end: Size = 0,
   // Those codes, starting with the next value's.
   codes: u64 = 0,
-} where position <= ready_end <= view.size and offset + 4 * (ready_end - position) <= view.data.size
+} where position <= ready_end <= view.size
 
 pub fn Cursor.remaining(self) -> Size { @view.size - @position }
 
@@ -356,23 +356,13 @@ pub Cursor is Iterator {
       hint.cold_path()
       if @remaining() == 0 { return none }
       @codes = blocks.codes_from(@view.control, @position + @view.first)
-      room = (@view.data.size - @offset) >> 2
-      if room == 0 {
-        hint.cold_path()
-        code = Int(@codes & 3)
-        value = reading.decode_one_padded(@view.data[@offset..], code)
-        @advance(1, code + 1)
-        return value
-      }
-
-      @ready_end = @position + min(min(@remaining(), room), blocks.codes_per_load)
+      @ready_end = @position + min(@remaining(), blocks.codes_per_load)
     }
 
-    code = Int(@codes & 3)
-    value = reading.decode_one(@view.data, @offset, code)
+    (value, length) = reading.decode_one(u8.wrap(@codes), @view.data, @offset)
     @codes >>= 2
     @position += 1
-    @offset += code + 1
+    @offset += length
     value
   }
 }

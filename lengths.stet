@@ -5,7 +5,6 @@ import cpu/simd
 import cpu/simd512
 import ./blocks
 
-pub type Code = Int where 0 <= it <= 3
 pub type Length = Int where 1 <= it <= 4
 
 // Returns the fewest whole bytes that hold the value.

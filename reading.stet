@@ -1,25 +1,39 @@
 // Turns the two streams back into values. The caller has already checked that they agree.
+import hint
 import lanes { Lanes }
 import cpu/simd
 import cpu/simd512
 import ./blocks
 import ./groups
-import ./lengths { Code }
+import ./lengths { Length }
 
-const value_masks: [u32; 4] = [0xff, 0xffff, 0xff_ffff, 0xffff_ffff]
+// What the first code of each control byte stands for. Using the whole byte as the index saves an
+// instruction for each value, and sharing a record saves a register.
+data FirstCodes { masks: [u32; 256], lengths: [Length; 256] }
 
-// Decodes the value that has this code, from data that has room for the longest.
-pub inline fn decode_one(data: [u8], offset: Size, code: Code) -> u32 {
-  require offset + 4 <= data.size
+const first_codes: FirstCodes = make_first_codes()
 
-  data.load_le32(offset) & value_masks[code]
+fn make_first_codes() -> FirstCodes {
+  var by_control = FirstCodes { masks: [0; 256], lengths: [1; 256] }
+  for control in 0..256 {
+    length = lengths.get([u8(control)], 0)
+    by_control.masks[control] = u32.max_value() >> (32 - 8 * length)
+    by_control.lengths[control] = length
+  }
+
+  by_control
 }
 
-// Decodes the value that has this code, from data that may end with it.
-pub inline fn decode_one_padded(data: [u8], code: Code) -> u32 {
-  require code < data.size
+// Returns the value at the offset, and its length, which is the first in the control byte.
+pub inline fn decode_one(control: u8, data: [u8], offset: Size) -> (u32, Length) {
+  bytes = if offset < data.size - 3 {
+    data.load_le32(offset)
+  } else {
+    hint.cold_path()
+    u32.wrap(data[offset..].load_le64_padded())
+  }
 
-  u32.wrap(data.load_le64_padded()) & value_masks[code]
+  (bytes & first_codes.masks[control], first_codes.lengths[control])
 }
 
 // Fills `out` with the values from position `start` on, and returns how many data bytes they took.
