@@ -59,7 +59,6 @@ pub fn Packed.new() -> Packed { Packed {} }
 pub fn Packed.of(values: [u32]) -> Packed {
   var packed = Packed.new()
   packed.extend(values)
-  packed.data.shrink_to_fit()
   packed
 }
 
@@ -216,10 +215,18 @@ fn split_long_count(bytes: [u8]) -> (Size, [u8]) fails Damaged {
   (count, bytes[end..])
 }
 
-pub fn View.values(self) -> List<u32> {
+pub inline fn View.values(self) -> List<u32> {
   claim result.size == @size
 
-  var values = List.filled(@size, u32(0))
+  // Making room for a whole block takes no branch on a short list's size.
+  var values = List<u32>()
+  if @size <= blocks.value_count {
+    values.grow_by(blocks.value_count, 0)
+    values.truncate(@size)
+  } else {
+    values = List.filled(@size, u32(0))
+  }
+
   @decode_into(edit values)
   values
 }
