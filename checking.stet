@@ -1,5 +1,4 @@
 // Decides whether two streams from outside agree. Everything else in the package relies on this.
-import hint
 import lanes { Lanes }
 import masks
 import cpu/simd512
@@ -78,7 +77,6 @@ fn survey_in_parts(count: Size, control: [u8], data: [u8]) -> Survey? {
   require count <= 4 * control.size, marks.are_kept_for(count)
   claim if result is some(found) { found.data_size <= data.size }
 
-  hint.no_inline()
   part = marks.part_size(count)
   var found = marks.unknown, offset: Size = 0
   for number in 0..3 {
@@ -115,7 +113,6 @@ simd fn measure(count: Size, control: [u8], data: [u8]) -> Size? {
   require count <= 4 * control.size
   claim if result is some(size) { size <= data.size }
 
-  hint.no_inline()
   simd512.enable()
   var byte: Size = 0, rest = data, left = count
   while left > blocks.value_count {

@@ -12,7 +12,6 @@
 
 pub module
 
-import hint
 import lanes { Lanes }
 import leb128
 import cpu/simd512
@@ -205,7 +204,6 @@ inline fn split_count(bytes: [u8]) -> (Size, [u8]) fails Damaged {
 fn split_long_count(bytes: [u8]) -> (Size, [u8]) fails Damaged {
   claim if succeeds { result.1.size <= bytes.size }
 
-  hint.no_inline()
   var end = 0
   number = leb128.read(bytes, edit end) else fail :bad_count
   count = Size.of(number) else fail :bad_count
@@ -359,19 +357,24 @@ pub Cursor is Iterator {
     claim @position == old @position + min(1, (old self).remaining())
     claim @remaining() == max(0, (old self).remaining() - 1)
 
-    if @position == @ready_end {
-      hint.cold_path()
-      if @remaining() == 0 { return none }
-      @codes = blocks.codes_from(@view.control, @position + @view.first)
-      @ready_end = @position + min(@remaining(), blocks.codes_per_load)
-    }
-
-    (value, length) = reading.decode_one(u8.wrap(@codes), @view.data, @offset)
-    @codes >>= 2
-    @position += 1
-    @offset += length
-    value
+    // With the usual case first, a caller's loop jumps only once for each value.
+    if @position < @ready_end { return @next_ready() }
+    if @remaining() == 0 { return none }
+    @codes = blocks.codes_from(@view.control, @position + @view.first)
+    @ready_end = @position + min(@remaining(), blocks.codes_per_load)
+    @next_ready()
   }
+}
+
+inline fn Cursor.next_ready(edit self) -> u32 {
+  require @position < @ready_end
+  claim @position == old @position + 1 and @view.size == old @view.size
+
+  (value, length) = reading.decode_one(u8.wrap(@codes), @view.data, @offset)
+  @codes >>= 2
+  @position += 1
+  @offset += length
+  value
 }
 
 // Moves past `count` values, which take `size` bytes.

@@ -1,5 +1,4 @@
 // Turns the two streams back into values. The caller has already checked that they agree.
-import hint
 import lanes { Lanes }
 import cpu/simd
 import cpu/simd512
@@ -29,7 +28,6 @@ pub inline fn decode_one(control: u8, data: [u8], offset: Size) -> (u32, Length)
   bytes = if offset < data.size - 3 {
     data.load_le32(offset)
   } else {
-    hint.cold_path()
     u32.wrap(data[offset..].load_le64_padded())
   }
 

@@ -1,7 +1,6 @@
 // Turns values into the two streams, in one pass. Each step makes room for the most data that it
 // could have, and then gives back what it didn't use. A list only grows without a call if that's by
 // a constant of up to 128 bytes.
-import hint
 import lanes { Lanes }
 import leb128
 import masks
@@ -30,7 +29,6 @@ pub simd fn append_list(values: [u32], edit out: List<u8>) {
 }
 
 simd fn append_long_list(values: [u32], edit out: List<u8>) {
-  hint.no_inline()
   simd512.enable()
   control_size = lengths.control_size(values.size)
   if values.size < 128 {
