@@ -68,7 +68,7 @@ inline fn extend_by_few(edit control: List<u8>, size: Size, from: [u8], start: S
 
   codes = blocks.first_codes(blocks.codes_from(from, start), count)
   control.grow_by(slack, 0)
-  control.store_le64(size / 4, u64(control[size / 4]) | (codes <<% (2 * (size % 4))))
+  control.store_le64(size / 4, u64(control[size / 4]) | (codes << (2 * (size % 4))))
   control.truncate(control_size(size + count))
 }
 
@@ -138,27 +138,28 @@ simd fn total_of_many(control: [u8], start: Size, end: Size) -> Size {
 
   add_codes(Lanes<64>.load_partial(rest, 0, rest.size), edit sums)
   var sum: u64 = 0
-  for k in 0..8 { sum = sum +% sums[k] }
+  for k in 0..8 { sum += sums[k] }
   end - start + Int(sum) - blocks.sum_of_codes(before | (after << 8))
 }
 
-// What the two codes in half of a byte add up to, repeated for each 16 bytes of a row.
-const half_byte_sums: [u8; 64] = make_half_byte_sums()
+// The two codes in half of a byte add up to at most 6. One table adds them to 6 and the other takes
+// them from it, so the difference between a byte's two lookups is the sum of its four codes.
+const six_plus_codes: [u8; 64] = make_half_byte_table(1)
+const six_minus_codes: [u8; 64] = make_half_byte_table(-1)
 
-fn make_half_byte_sums() -> [u8; 64] {
-  var sums = [u8(0); 64]
-  for k in 0..64 { sums[k] = u8(k % 4 + k % 16 / 4) }
-  sums
+// A shuffle needs its table again in each 16 bytes of a row.
+fn make_half_byte_table(sign: Int) -> [u8; 64] {
+  var by_half = [u8(0); 64]
+  for k in 0..64 { by_half[k] = u8(6 + sign * (k % 4 + k % 16 / 4)) }
+  by_half
 }
 
-// The sums can't wrap, since a slice has at most 2^56 bytes and each adds at most 12.
 inline fn add_codes(row: [u8; 64], edit sums: [u64; 8]) {
-  var low = [u8(0); 64], high = [u8(0); 64], both = [u8(0); 64]
+  var low = [u8(0); 64], high = [u8(0); 64]
   for k in 0..64 { (low[k], high[k]) = (row[k] & 15, row[k] >> 4) }
-  low_sums = simd.shuffle_u8x64(half_byte_sums, low)
-  high_sums = simd.shuffle_u8x64(half_byte_sums, high)
-  for k in 0..64 { both[k] = low_sums[k] +% high_sums[k] }
-
-  eights = simd512.sum_abs_diff_u8x64(both, [0; 64])
-  for k in 0..8 { sums[k] = sums[k] +% eights[k] }
+  eights = simd512.sum_abs_diff_u8x64(
+    simd.shuffle_u8x64(six_plus_codes, low),
+    simd.shuffle_u8x64(six_minus_codes, high),
+  )
+  for k in 0..8 { sums[k] += eights[k] }
 }
