@@ -51,6 +51,54 @@ fn check_list(size: Size, longest: Int, edit rng: random.Rng) {
   }
 }
 
+// Lists inside a message are read with whole loads that run on into the next one.
+fn check_message(longest: Int, edit rng: random.Rng) {
+  lists = List.filled_by(3000, n => {
+    size = rng.below(if n % 100 == 0 { 10_000 } else { 80 })
+    List.filled_by(size, _ => u32(rng.below(1 << rng.between(1, 8 * longest))))
+  })
+
+  var message = List<u8>(), copied = List<u8>()
+  for values in lists { groupvarint.encode_into(values, edit message) }
+  ensure(message == lists.flat_map(values => plain_encode(values)), "writing a message")
+
+  var rest = message[..]
+  for values in lists {
+    (view, after) = View.parse_prefix(rest)
+    ensure(view.values() == values and view.cursor().list() == values, "reading a message")
+    check_moves(view, values, edit rng)
+
+    var pushed = Packed.new()
+    for value in values { pushed.push(value) }
+    ensure(pushed == Packed.of(values) and pushed == groupvarint.join([view]), "pushing")
+    view.write(edit copied)
+    rest = after
+  }
+
+  ensure(copied == message, "copying a message")
+}
+
+fn check_moves(view: View, values: [u32], edit rng: random.Rng) {
+  var cursor = view.cursor(), buffer = [u32(0); 130]
+  while cursor.remaining() > 0 {
+    (start, most) = (cursor.position, rng.below(1 << rng.below(8)))
+    match rng.below(3) {
+      0 => cursor.skip(most)
+      1 => {
+        count = cursor.read(edit buffer[..most])
+        ensure(buffer[..count] == values[start..start + count], "reading a batch")
+      }
+      else => {
+        slice = cursor.next_slice(most)
+        ensure(slice.to_bytes() == plain_encode(values[start..cursor.position]), "cutting a piece")
+      }
+    }
+
+    expected = values.get(cursor.position)
+    ensure(view.get(cursor.position) == expected and cursor.next() == expected, "moving a cursor")
+  }
+}
+
 fn overlong_position(bytes: [u8]) -> Size? {
   _ = View.parse(bytes) catch :overlong(position) { return position }
   none
@@ -105,6 +153,7 @@ fn main() -> u8 {
     for longest in 1..=4 { check_list(size, longest, edit rng) }
   }
 
+  for longest in 1..=4 { check_message(longest, edit rng) }
   check_list(largest, 4, edit rng)
   check_small_steps(1_000_000)
   check_every_u32()
