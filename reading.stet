@@ -48,7 +48,22 @@ pub inline fn decode(control: [u8], start: Size, data: [u8], edit out: [u32]) ->
     return out.size + blocks.sum_of_codes(blocks.first_codes(rest.load_le64(0), out.size))
   }
 
+  // Padding a whole block would cost one group more than it saves.
+  if 0 < out.size <= 4 { return decode_singly(rest[0], data, edit out) }
   decode_blocks(rest, data, edit out)
+}
+
+fn decode_singly(control: u8, data: [u8], edit out: [u32]) -> Size {
+  require out.size <= 4
+
+  var offset: Size = 0
+  for lane in 0..out.size {
+    (value, length) = decode_one(control >> (2 * lane), data, offset)
+    out[lane] = value
+    offset += length
+  }
+
+  offset
 }
 
 simd fn decode_short(control: [u8], data: [u8], edit out: [u32]) {
