@@ -36,7 +36,7 @@ A `Packed` owns a list and can grow. A `View` borrows one that has been checked,
 | Move through one | `view.cursor()`, then `next()` or `for`, `skip(count)`, `read(edit buffer)`, `next_slice(count)`, `position`, `remaining()` |
 | Slice and join, without decoding | `view.slice(start, end)`, which copies nothing, and `join(views)` |
 
-`get` and `slice` return none outside the list. They add up the lengths from its start, so use a cursor to visit many places. `skip`, `read` and `next_slice` stop at the end of the list, and their result says how far they got. A negative count, or a buffer of the wrong size for `decode_into`, is the caller's bug, and panics.
+`get` and `slice` return none outside the list. They add up lengths from the nearer end, or from one of three places that were noted when a long list was checked, so use a cursor to visit many places in order. `skip`, `read` and `next_slice` stop at the end of the list, and their result says how far they got. A negative count, or a buffer of the wrong size for `decode_into`, is the caller's bug, and panics.
 
 ## The format
 A list is its count in LEB128, the control stream, and then the data stream. The two streams are laid out as in Stream VByte.
@@ -47,19 +47,26 @@ A list is its count in LEB128, the control stream, and then the data stream. The
 Each control byte has four lengths, less one, starting from its lowest bits. Values are little-endian. A list has only one encoding, and anything else fails with a `Damaged` that says why: a bad count, a stream of the wrong size, a length for a value past the end, or a value that takes more bytes than it needs. There's no checksum, so a changed data byte usually just gives another value.
 
 ## Speed
-These are nanoseconds a value on one core of a 2.1 GHz Xeon, for values of random lengths. To measure your own machine, build the benchmark with `stet build bench/main.stet -o tmp/bench`, and run tmp/bench.
+These are nanoseconds a value on one core of a 2 GHz Xeon with AVX-512, for values of random lengths. To measure your own machine, build the benchmark with `stet build bench/main.stet -o tmp/bench`, and run tmp/bench.
 
 | Values in the list | 10 | 1,000 | 10 million |
 |-|-:|-:|-:|
-| `encode_into` | 3.1 | 0.29 | 0.55 |
-| `View.parse` | 2.3 | 0.23 | 0.21 |
-| `decode_into` | 2.8 | 0.19 | 0.28 |
-| `next` | 2.5 | 1.8 | 1.9 |
-| `skip`, to the last value | 1.4 | 0.02 | 0.01 |
+| `encode_into` | 0.9 | 0.32 | 0.50 |
+| `push` | 3.5 | 2.3 | 2.4 |
+| `View.parse` | 1.1 | 0.26 | 0.30 |
+| `decode_into` | 2.6 | 0.23 | 0.51 |
+| `next` | 2.4 | 1.1 | 1.1 |
+| `skip`, to the last value | 0.7 | 0.02 | 0.01 |
+
+bench/load.stet times a message writer and an index writer, whose values are mostly small. A message of 1 to 40 values takes 16 ns to write, and 21 ns to check and decode. A whole round takes 143 ms.
+
+- **Short lists rely on AVX-512's masks.** With only AVX2, those messages take 62 and 38 ns, and a round takes 217 ms. Long lists take about the same time either way.
+- **A list reads fastest with bytes after it,** as when `View.parse_prefix` finds it in a larger buffer.
+- **Lists keep some spare room.** A `List` that you write into needs up to 150 bytes beyond what it's given, a Packed has some too, and `values()` and `decode` allocate at least 128 bytes. `encode` and `to_bytes` give theirs back. A View is 64 bytes.
 
 ## What's proved, and what's tested
 These are proved, for calls that return:
-- The function that picks one value's length gives the fewest bytes that hold it, and at least one.
+- The function that picks a length for `push` gives the fewest bytes that hold the value, and at least one. Batches get their lengths from vector code, which is only tested.
 - `next`, `skip`, `read` and `next_slice` advance a cursor's position by the number of values asked for, or to the end of the list. `next` is none only there.
 - `get` and `slice` return none exactly when they're asked for something outside the list. A slice or a join has the right number of values.
 - `decode` returns at most four values for each byte that it's given.
@@ -70,4 +77,4 @@ The rest is only tested, against a slow, plain version of the format (plain.test
 - Damaged streams are rejected, valid ones are accepted, and neither makes the reader panic.
 - Slices and joins have the same bytes as their values encoded afresh.
 
-test/stress.sh also runs the real vector instructions on every u32, and on a list of 20 million values. Each index that isn't proved is checked at run time, so a bug would panic, and not read outside a stream.
+test/stress.sh also runs the real vector instructions on every u32, on lists inside a message, and on a list of 20 million values, with and without AVX-512. Each index that isn't proved is checked at run time, so a bug would panic, and not read outside a stream.

@@ -65,7 +65,12 @@ fn time_lists_of(size: Size) {
     sum
   })
 
-  report("skip to the last", size, i => views[i].get(size - 1) else panic("the list is short"))
+  report("skip to the last", size, i => {
+    var cursor = views[i].cursor()
+    cursor.skip(size - 1)
+    cursor.next() else panic("the list is short")
+  })
+
   report("join, unaligned", size, i => {
     var cursor = views[i].cursor()
     first = cursor.next_slice(1)
