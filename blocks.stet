@@ -1,6 +1,10 @@
 // A block is the 32 values whose codes fill a u64. Vector code does a whole block even when a list
 // ends partway through it, since that costs less than a mispredicted branch on how much is left.
+
+part proofs/blocks
+
 import lanes { Lanes }
+import ./format { Length, length_at }
 import ./groups
 
 pub const group_count = 8
@@ -16,9 +20,27 @@ pub const prefetch_distance = 2048
 
 const code_masks: [u64; value_count + 1] = make_code_masks()
 
+// The length that one of a block's codes stands for.
+pub spec fn length_from(codes: u64, lane: Int) -> Length {
+  if 0 <= lane < value_count { 1 + Int((codes >> (2 * lane)) & 3) } else { 1 }
+}
+
+// The lengths that a block's first codes stand for.
+pub spec fn lengths_from(codes: u64, count: Int) -> List<Length> {
+  opaque
+
+  claim result.size == max(count, 0)
+  claim every lane in 0..count { result[lane] == length_from(codes, lane) }
+
+  range_list(0, count).map(lane => length_from(codes, lane))
+}
+
 // Returns the codes from a control byte on. Any that are past the end of the stream are zero.
 pub inline fn codes_at(control: [u8], byte: Size) -> u64 {
   require byte <= control.size
+  claim every lane in 0..value_count {
+    length_from(result, lane) == length_at(control, 4 * byte + lane)
+  }
 
   if byte + 8 <= control.size { return control.load_le64(byte) }
   control[byte..].load_le64_padded()
@@ -30,18 +52,37 @@ pub const codes_per_load = value_count - 3
 // Returns the codes from a position on, which may be partway through a byte.
 pub inline fn codes_from(control: [u8], position: Size) -> u64 {
   require position <= 4 * control.size
+  claim every lane in 0..value_count - position % 4 {
+    length_from(result, lane) == length_at(control, position + lane)
+  }
 
   codes_at(control, position / 4) >> (2 * (position % 4))
 }
 
 // Keeps the first codes, and makes the others zero.
-pub inline fn first_codes(codes: u64, count: Count) -> u64 { codes & code_masks[count] }
+pub inline fn first_codes(codes: u64, count: Count) -> u64 {
+  claim every lane in 0..value_count {
+    length_from(result, lane) == if lane < count { length_from(codes, lane) } else { 1 }
+  }
+
+  codes & code_masks[count]
+}
 
 // Adds up the codes. The high bit of each is worth two, so it's counted twice.
 pub inline fn sum_of_codes(codes: u64) -> Int {
   claim 0 <= result <= 3 * value_count
+  claim value_count + result == lengths_from(codes, value_count).sum()
 
   codes.count_ones() + (codes & 0xaaaa_aaaa_aaaa_aaaa).count_ones()
+}
+
+// Returns how many data bytes a block's first values take.
+pub inline fn size_of_first(codes: u64, count: Count) -> Size {
+  claim count <= result <= max_size
+  claim result == lengths_from(codes, count).sum()
+
+  proof sum_of_first(codes, first_codes(codes, count), count)
+  count + sum_of_codes(first_codes(codes, count))
 }
 
 // Returns the control byte of one of a block's groups.

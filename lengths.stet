@@ -1,11 +1,13 @@
 // The control stream, which has a two-bit code for each value: its length in bytes, less one. Each
 // byte holds four codes, starting from its lowest bits. Nothing here looks at the data stream.
+
+part proofs/lengths
+
 import lanes { Lanes }
 import cpu/simd
 import cpu/simd512
 import ./blocks
-
-pub type Length = Int where 1 <= it <= 4
+import ./format { Length, code_sum, length_at, lengths_at, size_at }
 
 // Returns the fewest whole bytes that hold the value.
 pub inline fn needed_for(value: u32) -> Length {
@@ -34,6 +36,7 @@ pub inline fn control_size(count: Size) -> Size {
 
 pub inline fn get(control: [u8], position: Size) -> Length {
   require position < 4 * control.size
+  claim result == length_at(control, position)
 
   Int((control[position / 4] >> (2 * (position % 4))) & 3) + 1
 }
@@ -114,16 +117,18 @@ simd fn copy_whole_bytes(from: [u8], start: Size, edit out: [u8]) {
 // Returns how many data bytes the values at start..end take.
 pub inline fn total(control: [u8], start: Size, end: Size) -> Size {
   require start <= end <= 4 * control.size
-  tested claim result
-    == range_list(start, end).sum(i => Int(control[i / 4] >> (2 * (i % 4))) % 4 + 1)
+  claim result == size_at(control, start, end)
 
   count = end - start
   if count > blocks.codes_per_load { return total_of_many(control, start, end) }
-  count + blocks.sum_of_codes(blocks.first_codes(blocks.codes_from(control, start), count))
+  codes = blocks.codes_from(control, start)
+  prove blocks.lengths_from(codes, count) == lengths_at(control, start, end)
+  blocks.size_of_first(codes, count)
 }
 
 simd fn total_of_many(control: [u8], start: Size, end: Size) -> Size {
   require start < end <= 4 * control.size
+  claim result == size_at(control, start, end)
 
   // Whole control bytes are added up, and then the codes outside the range are taken off.
   bytes = control[start / 4..control_size(end)]
@@ -132,6 +137,8 @@ simd fn total_of_many(control: [u8], start: Size, end: Size) -> Size {
 
   var sums = [u64(0); 8], rest = bytes
   while rest.size > 64 {
+    invariant sums.sum() + rest.sum(byte => code_sum(byte)) == bytes.sum(byte => code_sum(byte))
+
     add_codes(Lanes<64>.load(rest, 0), edit sums)
     rest = rest[64..]
   }
@@ -139,6 +146,8 @@ simd fn total_of_many(control: [u8], start: Size, end: Size) -> Size {
   add_codes(Lanes<64>.load_partial(rest, 0, rest.size), edit sums)
   var sum: u64 = 0
   for k in 0..8 { sum += sums[k] }
+  prove sum == bytes.sum(byte => code_sum(byte))
+  proof size_by_whole_bytes(control, start, end, before | (after << 8))
   end - start + Int(sum) - blocks.sum_of_codes(before | (after << 8))
 }
 
@@ -155,11 +164,17 @@ fn make_half_byte_table(sign: Int) -> [u8; 64] {
 }
 
 inline fn add_codes(row: [u8; 64], edit sums: [u64; 8]) {
+  claim sums.sum() == (old sums).sum() + row.sum(byte => code_sum(byte))
+
   var low = [u8(0); 64], high = [u8(0); 64]
   for k in 0..64 { (low[k], high[k]) = (row[k] & 15, row[k] >> 4) }
-  eights = simd512.sum_abs_diff_u8x64(
-    simd.shuffle_u8x64(six_plus_codes, low),
-    simd.shuffle_u8x64(six_minus_codes, high),
-  )
+  plus = simd.shuffle_u8x64(six_plus_codes, low)
+  minus = simd.shuffle_u8x64(six_minus_codes, high)
+  prove every k in 0..64 { plus[k] == 6 + row[k] % 4 + row[k] / 4 % 4 }
+  prove every k in 0..64 { minus[k] == 6 - row[k] / 16 % 4 - row[k] / 64 }
+  prove every k in 0..64 { Int(plus[k]) - minus[k] == code_sum(row[k]) }
+  eights = simd512.sum_abs_diff_u8x64(plus, minus)
+  prove every k in 0..8 { eights[k] == sum_of_eight(row, 8 * k) }
+  proof sums_of_eights(row, eights)
   for k in 0..8 { sums[k] += eights[k] }
 }

@@ -3,8 +3,9 @@ import lanes { Lanes }
 import cpu/simd
 import cpu/simd512
 import ./blocks
+import ./format { Length }
 import ./groups
-import ./lengths { Length }
+import ./lengths
 
 // What the first code of each control byte stands for. Using the whole byte as the index saves an
 // instruction for each value, and sharing a record saves a register.
@@ -45,7 +46,7 @@ pub inline fn decode(control: [u8], start: Size, data: [u8], edit out: [u32]) ->
       and rest.size >= blocks.group_count
       and data.size >= blocks.max_size {
     decode_short(rest, data, edit out)
-    return out.size + blocks.sum_of_codes(blocks.first_codes(rest.load_le64(0), out.size))
+    return blocks.size_of_first(rest.load_le64(0), out.size)
   }
 
   // Padding a whole block would cost one group more than it saves.
@@ -114,7 +115,7 @@ simd fn decode_blocks(control: [u8], data: [u8], edit out: [u32]) -> Size {
     decode_last_block(codes.le_bytes(), blocks.padded(rest), edit last)
   }
 
-  data.size - rest.size + last.size + blocks.sum_of_codes(blocks.first_codes(codes, last.size))
+  data.size - rest.size + blocks.size_of_first(codes, last.size)
 }
 
 inline fn decode_block(control: [u8], data: [u8], edit out: [u32]) -> Size {
