@@ -4,7 +4,7 @@
 part proofs/blocks
 
 import lanes { Lanes }
-import ./format { Length, length_at }
+import ./format { Length, length_at, length_in }
 import ./groups
 
 pub const group_count = 8
@@ -88,6 +88,9 @@ pub inline fn size_of_first(codes: u64, count: Count) -> Size {
 // Returns the control byte of one of a block's groups.
 pub inline fn control_byte(codes: u64, group: Int) -> u8 {
   require 0 <= group < group_count
+  claim every lane in 0..4 {
+    length_in(result, lane) == length_from(codes, 4 * group + lane)
+  }
 
   u8.wrap(codes >> (8 * group))
 }

@@ -3,7 +3,72 @@
 
 part proofs/format
 
+import leb128
+
 pub type Length = Int where 1 <= it <= 4
+
+// Writing a list.
+
+// A list as one run of bytes.
+pub spec fn encoding(values: [u32]) -> List<u8> {
+  leb128.encoding(values.size) + control_of(values) + data_of(values)
+}
+
+// The fewest whole bytes that hold a value, and at least one.
+pub spec fn length_of(value: u32) -> Length {
+  if value < 0x100 { 1 } else if value < 0x1_0000 { 2 } else if value < 0x100_0000 { 3 } else { 4 }
+}
+
+pub spec fn lengths_of(values: [u32]) -> List<Length> {
+  opaque
+
+  claim result.size == values.size
+  claim every i in 0..values.size { result[i] == length_of(values[i]) }
+
+  values.map(value => length_of(value))
+}
+
+// That many of its bytes, lowest first.
+pub spec fn bytes_of(value: u32) -> List<u8> {
+  claim result.size == length_of(value)
+
+  all = [u8.wrap(value), u8.wrap(value >> 8), u8.wrap(value >> 16), u8.wrap(value >> 24)]
+  all[..length_of(value)]
+}
+
+// The data stream.
+pub spec fn data_of(values: [u32]) -> List<u8> {
+  opaque
+
+  claim values.size <= result.size <= 4 * values.size
+
+  last = values.last() else return []
+  data_of(values[..values.size - 1]) + bytes_of(last)
+}
+
+// The control stream. A byte has four lengths, less one, from its lowest bits up. What's left of
+// the last byte is zero.
+pub spec fn control_for(lengths: [Length]) -> List<u8> {
+  opaque
+
+  claim result.size == (lengths.size + 3) / 4
+  claim every i in 0..result.size { result[i] == control_byte_for(lengths, i) }
+
+  range_list(0, (lengths.size + 3) / 4).map(i => control_byte_for(lengths, i))
+}
+
+spec fn control_byte_for(lengths: [Length], i: Int) -> u8 {
+  u8(
+    code(lengths, 4 * i)
+      + 4 * code(lengths, 4 * i + 1)
+      + 16 * code(lengths, 4 * i + 2)
+      + 64 * code(lengths, 4 * i + 3)
+  )
+}
+
+spec fn code(lengths: [Length], position: Int) -> Int { (lengths.get(position) else 1) - 1 }
+
+pub spec fn control_of(values: [u32]) -> List<u8> { control_for(lengths_of(values)) }
 
 // Reading a control stream.
 

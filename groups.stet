@@ -1,4 +1,5 @@
 // A group is the four values that share a control byte. These tables are indexed by that byte.
+import ./format { length_in, start_in }
 import ./lengths
 
 // The most data that a group can have, which is also the size of its four u32s and of one vector.
@@ -20,6 +21,13 @@ pub const packs: [Row; 256] = make_packs()
 
 // Has 0xff at each byte that may be zero, which is all but the top one of a value with several.
 pub const may_be_zero: [Row; 256] = make_may_be_zero()
+
+pub proof fn size_is_right(control: u8) { claim sizes[control] == start_in(control, 4) }
+
+pub proof fn pack_is_right(control: u8, lane: Int, byte: Int) {
+  require 0 <= lane < 4, 0 <= byte < length_in(control, lane)
+  claim packs[control][start_in(control, lane) + byte] == 4 * lane + byte
+}
 
 fn make_sizes() -> [GroupSize; 256] {
   var by_control: [GroupSize; 256] = [4; 256]

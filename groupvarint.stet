@@ -17,6 +17,7 @@ import leb128
 import cpu/simd512
 import ./blocks
 import ./checking
+import ./format { encoding }
 import ./lengths
 import ./marks { Marks, Place }
 import ./reading
@@ -26,6 +27,8 @@ pub type Damaged = checking.Damaged
 pub type Sizes = checking.Sizes
 
 pub fn encode(values: [u32]) -> List<u8> {
+  claim result == encoding(values)
+
   var bytes = List<u8>()
   bytes.reserve(writing.room_for(values.size))
   encode_into(values, edit bytes)
@@ -34,7 +37,11 @@ pub fn encode(values: [u32]) -> List<u8> {
 }
 
 // Adds the encoded list to the end of a message. View.parse_prefix finds where it ends.
-pub fn encode_into(values: [u32], edit out: List<u8>) { writing.append_list(values, edit out) }
+pub fn encode_into(values: [u32], edit out: List<u8>) {
+  claim out == old out + encoding(values)
+
+  writing.append_list(values, edit out)
+}
 
 pub fn decode(bytes: [u8]) -> List<u32> fails Damaged {
   // A small input can't stand for a huge list.

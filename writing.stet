@@ -1,13 +1,17 @@
 // Turns values into the two streams, in one pass. Each step makes room for the most data that it
 // could have, and then gives back what it didn't use. A list only grows without a call if that's by
 // a constant of up to 128 bytes.
+
+part proofs/writing
+
 import lanes { Lanes }
 import leb128
 import masks
 import cpu/filters
 import cpu/simd
 import cpu/simd512
-import ./blocks
+import ./blocks { length_from }
+import ./format { bytes_of, control_of, data_of, encoding, length_in, length_of, start_in }
 import ./groups
 import ./lengths
 
@@ -16,6 +20,8 @@ type Half = [u32; 16]
 
 // Adds a list to the end of a message.
 pub simd fn append_list(values: [u32], edit out: List<u8>) {
+  claim out == old out + encoding(values)
+
   simd512.enable()
   if values.size > blocks.value_count { return append_long_list(values, edit out) }
 
@@ -24,11 +30,17 @@ pub simd fn append_list(values: [u32], edit out: List<u8>) {
   start = out.size
   out.grow_by(16, 0)
   out[start] = u8(values.size)
-  out.store_le64(start + 1, codes_of(low, high))
+  codes = codes_of(low, high)
+  out.store_le64(start + 1, codes)
+  proof codes_are_control(codes, values)
+  prove out[start + 1..start + 9] == codes.le_bytes()
+  prove out[..start + 1 + (values.size + 3) / 4] == old out + [u8(values.size)] + control_of(values)
   append_padded(low, high, values.size, edit out, start + 1 + lengths.control_size(values.size))
 }
 
 simd fn append_long_list(values: [u32], edit out: List<u8>) {
+  claim out == old out + encoding(values)
+
   simd512.enable()
   control_size = lengths.control_size(values.size)
   if values.size < 128 {
@@ -42,35 +54,63 @@ simd fn append_long_list(values: [u32], edit out: List<u8>) {
     out.grow_by(control_size, 0)
   }
 
+  spec header = old out + leb128.encoding(values.size)
+  spec data_start = header.size + control_size
   var byte = out.size - control_size, rest = values
   while rest.size > blocks.value_count {
+    spec done = 4 * (byte - header.size)
+
+    invariant 0 <= done <= values.size and rest == values[done..] and data_start <= out.size
+    invariant out[..byte] == header + control_of(values[..done])
+    invariant out[data_start..] == data_of(values[..done])
+
+    proof streams_grow(values, done, done + blocks.value_count)
     codes = append_block(rest, edit out)
     out.store_le64(byte, codes)
+    prove out[byte..byte + 8] == codes.le_bytes()
     byte += blocks.group_count
     rest = rest[blocks.value_count..]
   }
 
+  proof streams_grow(values, values.size - rest.size, values.size)
   (low, high) = padded_halves(rest)
-  store_last_codes(codes_of(low, high), rest.size, edit out, byte)
+  codes = codes_of(low, high)
+  proof codes_are_control(codes, rest)
+  store_last_codes(codes, rest.size, edit out, byte)
+  prove out == header + control_of(values) + data_of(values[..values.size - rest.size])
   append_padded(low, high, rest.size, edit out, out.size)
 }
 
 // Adds values to two streams. `control` has no partly used byte.
 pub simd fn append_streams(values: [u32], edit control: List<u8>, edit data: List<u8>) {
   claim control.size == old control.size + lengths.control_size(values.size)
+  claim control == old control + control_of(values)
+  claim data == old data + data_of(values)
 
   simd512.enable()
   var byte = control.size, rest = values
   control.grow_by(lengths.control_size(values.size), 0)
   data.reserve(room_for(values.size))
   while rest.size > blocks.value_count {
-    control.store_le64(byte, append_block(rest, edit data))
+    spec done = 4 * (byte - old control.size)
+
+    invariant 0 <= done <= values.size and rest == values[done..]
+    invariant control[..byte] == old control + control_of(values[..done])
+    invariant data == old data + data_of(values[..done])
+
+    proof streams_grow(values, done, done + blocks.value_count)
+    codes = append_block(rest, edit data)
+    control.store_le64(byte, codes)
+    prove control[byte..byte + 8] == codes.le_bytes()
     byte += blocks.group_count
     rest = rest[blocks.value_count..]
   }
 
+  proof streams_grow(values, values.size - rest.size, values.size)
   (low, high) = padded_halves(rest)
-  store_last_codes(codes_of(low, high), rest.size, edit control, byte)
+  codes = codes_of(low, high)
+  proof codes_are_control(codes, rest)
+  store_last_codes(codes, rest.size, edit control, byte)
   append_padded(low, high, rest.size, edit data, data.size)
 }
 
@@ -80,24 +120,42 @@ pub inline fn room_for(count: Size) -> Int { count + count / 2 + blocks.max_size
 // Adds the data of the first block of values, and returns their codes.
 inline fn append_block(values: [u32], edit data: List<u8>) -> u64 {
   require values.size >= blocks.value_count
+  claim result.le_bytes() == control_of(values[..blocks.value_count])
+  claim data == old data + data_of(values[..blocks.value_count])
 
   prefetch(values)
   codes = codes_of(Lanes<16>.load(values, 0), Lanes<16>.load(values, 16))
+  prove every k in 0..32 { length_from(codes, k) == length_of(values[k]) }
+  proof codes_are_control(codes, values[..blocks.value_count])
   start = data.size
   data.grow_by(blocks.max_size, 0)
   data.prefetch(start + 1024)
   edit room = data[start..]
   var offset: Size = 0
   for group in 0..blocks.group_count {
+    invariant offset <= groups.max_size * group and room[..offset] == data_of(values[..4 * group])
+
+    proof format.data_splits(values, 0, 4 * group, 4 * group + 4)
     code = blocks.control_byte(codes, group)
-    var spread = [u8(0); groups.max_size]
-    for lane in 0..4 { spread.store_le32(4 * lane, values[4 * group + lane]) }
-    lanes.store(edit room, offset, simd.shuffle_u8x16(spread, groups.packs[code]))
+    lanes.store(edit room, offset, pack_group(values[4 * group..][..4], code))
     offset += groups.sizes[code]
   }
 
   data.truncate(start + offset)
   codes
+}
+
+// Returns a row that starts with the data of four values, given their control byte.
+inline fn pack_group(values: [u32], control: u8) -> groups.Row {
+  require values.size == 4
+  proved require every lane in 0..4 { length_in(control, lane) == length_of(values[lane]) }
+  claim result[..groups.sizes[control]] == data_of(values)
+
+  var spread = [u8(0); groups.max_size]
+  for lane in 0..4 { spread.store_le32(4 * lane, values[lane]) }
+  packed = simd.shuffle_u8x16(spread, groups.packs[control])
+  proof packs_data(values, control, spread, packed)
+  packed
 }
 
 // A block's values take two cache lines.
@@ -109,6 +167,8 @@ inline fn prefetch(values: [u32]) {
 // Fills up a list's last block with zeros.
 inline fn padded_halves(values: [u32]) -> (Half, Half) {
   require values.size <= blocks.value_count
+  claim (result.0 + result.1)[..values.size] == values
+  claim every k in values.size..32 { (result.0 + result.1)[k] == 0 }
 
   split = min(values.size, 16)
   (
@@ -118,6 +178,10 @@ inline fn padded_halves(values: [u32]) -> (Half, Half) {
 }
 
 inline fn store_last_codes(codes: u64, count: blocks.Count, edit control: [u8], byte: Size) {
+  spec size = lengths.control_size(count)
+  require byte + lengths.control_size(count) <= control.size
+  claim control == (old control)[..byte] + codes.le_bytes()[..size] + (old control)[byte + size..]
+
   var row = [u8(0); 16]
   row.store_le64(0, codes)
   lanes.store_partial(edit control, byte, lengths.control_size(count), row)
@@ -133,17 +197,22 @@ inline fn append_padded(
   start: Size,
 ) {
   require start <= data.size
+  proved require every k in count..32 { (low + high)[k] == 0 }
+  claim data == (old data)[..start] + data_of((low + high)[..count])
 
   data.grow_by(blocks.max_size, 0)
   data.prefetch(start + 1024)
   end = write_half(high, edit data, write_half(low, edit data, start))
 
   // Each zero that fills up the block took one byte.
+  proof padding_is_last(low, high, count)
   data.truncate(end - (blocks.value_count - count))
 }
 
 inline fn write_half(values: Half, edit data: [u8], start: Size) -> Size {
   require start + 64 <= data.size
+  claim start + 16 <= result <= start + 64
+  claim data[..result] == (old data)[..start] + data_of(values)
 
   // A byte is kept if it's the lowest, or if it or any above it isn't zero.
   var smeared = [u32(0); 16], bytes = [u8(0); 64], kept = [u8(0); 64]
@@ -151,16 +220,24 @@ inline fn write_half(values: Half, edit data: [u8], start: Size) -> Size {
   for k in 0..16 { kept.store_le32(4 * k, smeared[k] | (smeared[k] >> 16)) }
   for k in 0..16 { bytes.store_le32(4 * k, values[k]) }
 
-  filters.append_selected_u8(bytes, masks.bitmask_x64(k => kept[k] != 0), edit data, start)
+  mask = masks.bitmask_x64(k => kept[k] != 0)
+  prove every k in 0..64 { bytes[k] == u8.wrap(values[k / 4] >> (8 * (k % 4))) }
+  prove every k in 0..64 { (kept[k] != 0) == (k % 4 < length_of(values[k / 4])) }
+  proof selects_data(values, bytes, mask, 16)
+  filters.append_selected_u8(bytes, mask, edit data, start)
 }
 
 inline fn codes_of(low: Half, high: Half) -> u64 {
+  claim every k in 0..32 { length_from(result, k) == length_of((low + high)[k]) }
+
   u64(sixteen_codes(low)) | (u64(sixteen_codes(high)) << 32)
 }
 
 // Returns four control bytes. This is Stream VByte's way to get them with no branch or shift: it
 // moves the two bits of each code to the tops of two bytes, where one instruction collects them.
 inline fn sixteen_codes(values: Half) -> u32 {
+  claim every k in 0..16 { length_from(result, k) == length_of(values[k]) }
+
   // Each byte becomes 0 or 1.
   var bytes = [u8(0); 64]
   for k in 0..16 { bytes.store_le32(4 * k, values[k]) }
@@ -183,5 +260,9 @@ inline fn sixteen_codes(values: Half) -> u32 {
   }
 
   for k in 0..16 { flags.store_le16(2 * k, sums[k]) }
+  prove every k in 0..16 {
+    length_of(values[k]) == 1 + Int(flags[2 * k] >= 0x80) + 2 * Int(flags[2 * k + 1] >= 0x80)
+  }
+
   masks.bitmask_x32(k => flags[k] >= 0x80)
 }

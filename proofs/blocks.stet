@@ -13,3 +13,9 @@ pub proof fn sum_of_first(codes: u64, first: u64, count: Int) {
   prove lengths_from(first, value_count)[..count] == lengths_from(codes, count)
   prove lengths_from(first, value_count)[count..].sum() == value_count - count
 }
+
+pub proof fn bytes_are_control(codes: u64) {
+  claim every lane in 0..value_count {
+    length_at(codes.le_bytes(), lane) == length_from(codes, lane)
+  }
+}

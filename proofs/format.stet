@@ -34,3 +34,72 @@ pub proof fn size_of_groups(control: [u8], start: Int, end: Int) {
     lengths_split(control, 4 * start, 4 * end - 4, 4 * end)
   }
 }
+
+// Where a value's data starts in its group. Lane 4 is the group's end.
+pub spec fn start_in(byte: u8, lane: Int) -> Int {
+  (if lane > 0 { length_in(byte, 0) } else { 0 })
+    + (if lane > 1 { length_in(byte, 1) } else { 0 })
+    + (if lane > 2 { length_in(byte, 2) } else { 0 })
+    + (if lane > 3 { length_in(byte, 3) } else { 0 })
+}
+
+pub proof fn data_joins(front: [u32], back: [u32]) {
+  claim data_of(front + back) == data_of(front) + data_of(back)
+}
+
+pub proof fn data_splits(values: [u32], start: Int, middle: Int, end: Int) {
+  require 0 <= start <= middle <= end <= values.size
+  claim data_of(values[start..end]) == data_of(values[start..middle]) + data_of(values[middle..end])
+
+  data_joins(values[start..middle], values[middle..end])
+}
+
+pub proof fn data_of_one(value: u32) { claim data_of([value]) == bytes_of(value) }
+
+pub proof fn data_of_four(values: [u32]) {
+  require values.size == 4
+  claim data_of(values)
+    == bytes_of(values[0]) + bytes_of(values[1]) + bytes_of(values[2]) + bytes_of(values[3])
+}
+
+pub proof fn size_of_data(values: [u32]) { claim data_of(values).size == lengths_of(values).sum() }
+
+// A control stream has these lengths, and then only zeros.
+pub spec fn spells(control: [u8], lengths: [Length]) -> Bool {
+  control.size == (lengths.size + 3) / 4
+    and every i in 0..4 * control.size { length_at(control, i) == (lengths.get(i) else 1) }
+}
+
+pub proof fn control_spells(lengths: [Length]) { claim spells(control_for(lengths), lengths) }
+
+pub proof fn only_control_spells(control: [u8], lengths: [Length]) {
+  require spells(control, lengths)
+  claim control == control_for(lengths)
+
+  prove every i in 0..control.size { control[i] == control_byte_for(lengths, i) } by {
+    prove length_at(control, 4 * i) == 1 + code(lengths, 4 * i)
+    prove length_at(control, 4 * i + 1) == 1 + code(lengths, 4 * i + 1)
+    prove length_at(control, 4 * i + 2) == 1 + code(lengths, 4 * i + 2)
+    prove length_at(control, 4 * i + 3) == 1 + code(lengths, 4 * i + 3)
+  }
+}
+
+pub proof fn control_joins(front: [Length], back: [Length]) {
+  require front.size % 4 == 0
+  claim control_for(front + back) == control_for(front) + control_for(back)
+}
+
+pub proof fn lengths_join(front: [u32], back: [u32]) {
+  claim lengths_of(front + back) == lengths_of(front) + lengths_of(back)
+}
+
+// Both streams of a list are those of its two parts, if it's cut between control bytes.
+pub proof fn streams_join(front: [u32], back: [u32]) {
+  require front.size % 4 == 0
+  claim control_of(front + back) == control_of(front) + control_of(back)
+  claim data_of(front + back) == data_of(front) + data_of(back)
+
+  lengths_join(front, back)
+  control_joins(lengths_of(front), lengths_of(back))
+  data_joins(front, back)
+}
