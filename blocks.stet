@@ -97,6 +97,8 @@ pub inline fn control_byte(codes: u64, group: Int) -> u8 {
 
 // Returns as many bytes as a block can have, with zeros for those that `data` lacks.
 pub inline fn padded(data: [u8]) -> [u8; max_size] {
+  claim every k in 0..max_size { result[k] == (data.get(k) else 0) }
+
   split = min(data.size, 64)
   low = Lanes<64>.load_partial(data, 0, split)
   high = Lanes<64>.load_partial(data, split, min(data.size - split, 64))

@@ -98,9 +98,44 @@ pub spec fn lengths_at(control: [u8], start: Int, end: Int) -> List<Length> {
   range_list(start, end).map(position => length_at(control, position))
 }
 
+// There's no stray length after the first `count`, in what's left of their last byte.
+pub spec fn ends_at(control: [u8], count: Int) -> Bool {
+  every position in count..(count + 3) / 4 * 4 { length_at(control, position) == 1 }
+}
+
 // How many data bytes the values at start..end take.
 pub spec fn size_at(control: [u8], start: Int, end: Int) -> Int {
   claim if start <= end { end - start <= result <= 4 * (end - start) }
 
   lengths_at(control, start, end).sum()
+}
+
+// Reading a data stream.
+
+// The value that has this many bytes at an offset. Past its end, a stream counts as zeros.
+pub spec fn value_at(data: [u8], offset: Int, length: Length) -> u32 {
+  u32(
+    byte_at(data, offset)
+      + (if length > 1 { 0x100 * byte_at(data, offset + 1) } else { 0 })
+      + (if length > 2 { 0x1_0000 * byte_at(data, offset + 2) } else { 0 })
+      + (if length > 3 { 0x100_0000 * byte_at(data, offset + 3) } else { 0 })
+  )
+}
+
+spec fn byte_at(data: [u8], offset: Int) -> Int { data.get(offset) else 0 }
+
+// The values that have these lengths, at the start of some data.
+pub spec fn values_in(lengths: [Length], data: [u8]) -> List<u32> {
+  opaque
+
+  claim result.size == lengths.size
+
+  last = lengths.last() else return []
+  before = lengths[..lengths.size - 1]
+  values_in(before, data) + [value_at(data, before.sum(), last)]
+}
+
+// The values at start..end, given data that begins with the first of them.
+pub spec fn values_at(control: [u8], start: Int, end: Int, data: [u8]) -> List<u32> {
+  values_in(lengths_at(control, start, end), data)
 }

@@ -24,6 +24,14 @@ pub const may_be_zero: [Row; 256] = make_may_be_zero()
 
 pub proof fn size_is_right(control: u8) { claim sizes[control] == start_in(control, 4) }
 
+pub proof fn spread_is_right(control: u8, lane: Int) {
+  require 0 <= lane < 4
+  claim every byte in 0..4 {
+    spreads[control][4 * lane + byte]
+      == if byte < length_in(control, lane) { start_in(control, lane) + byte } else { zero_pick }
+  }
+}
+
 pub proof fn pack_is_right(control: u8, lane: Int, byte: Int) {
   require 0 <= lane < 4, 0 <= byte < length_in(control, lane)
   claim packs[control][start_in(control, lane) + byte] == 4 * lane + byte

@@ -103,3 +103,102 @@ pub proof fn streams_join(front: [u32], back: [u32]) {
   control_joins(lengths_of(front), lengths_of(back))
   data_joins(front, back)
 }
+
+pub proof fn value_reads_back(value: u32, data: [u8], offset: Int) {
+  require appears_at(data, bytes_of(value), offset)
+  claim value_at(data, offset, length_of(value)) == value
+}
+
+// Reading undoes writing, whatever follows the data.
+pub proof fn values_read_back(values: [u32], data: [u8]) {
+  require data.starts_with(data_of(values))
+  decreases values.size
+  claim values_in(lengths_of(values), data) == values
+
+  if values.last() is some(last) {
+    before = values[..values.size - 1]
+    prove data_of(values) == data_of(before) + bytes_of(last)
+    prove lengths_of(values) == lengths_of(before) + [length_of(last)]
+    values_read_back(before, data)
+    size_of_data(before)
+    value_reads_back(last, data, data_of(before).size)
+  }
+}
+
+pub proof fn streams_read_back(values: [u32]) {
+  claim lengths_at(control_of(values), 0, values.size) == lengths_of(values)
+  claim values_in(lengths_of(values), data_of(values)) == values
+
+  control_spells(lengths_of(values))
+  values_read_back(values, data_of(values))
+}
+
+pub proof fn each_value(lengths: [Length], data: [u8]) {
+  claim every i in 0..lengths.size {
+    values_in(lengths, data)[i] == value_at(data, lengths[..i].sum(), lengths[i])
+  }
+}
+
+pub proof fn values_join(front: [Length], back: [Length], data: [u8]) {
+  require front.sum() <= data.size
+  decreases back.size
+  claim values_in(front + back, data)
+    == values_in(front, data) + values_in(back, data[front.sum()..])
+
+  if back.size > 0 { values_join(front, back[..back.size - 1], data) }
+}
+
+pub proof fn values_split(control: [u8], start: Int, middle: Int, end: Int, data: [u8]) {
+  require start <= middle <= end, size_at(control, start, end) <= data.size
+
+  spec offset = size_at(control, start, middle)
+  claim size_at(control, start, end) == offset + size_at(control, middle, end)
+  claim values_at(control, start, end, data)
+    == values_at(control, start, middle, data) + values_at(control, middle, end, data[offset..])
+
+  lengths_split(control, start, middle, end)
+  values_join(lengths_at(control, start, middle), lengths_at(control, middle, end), data)
+}
+
+// What follows the values' data doesn't affect them.
+pub proof fn same_data(lengths: [Length], data: [u8], other: [u8]) {
+  require lengths.sum() <= min(data.size, other.size)
+  require every k in 0..lengths.sum() { data[k] == other[k] }
+  decreases lengths.size
+  claim values_in(lengths, data) == values_in(lengths, other)
+
+  if lengths.size > 0 { same_data(lengths[..lengths.size - 1], data, other) }
+}
+
+pub proof fn control_dropped(control: [u8], bytes: Int, start: Int, end: Int) {
+  require 0 <= bytes <= control.size, 0 <= start <= end
+  claim lengths_at(control[bytes..], start, end)
+    == lengths_at(control, 4 * bytes + start, 4 * bytes + end)
+}
+
+// One value of streams that start together.
+pub spec fn nth_value(control: [u8], data: [u8], position: Int) -> u32 {
+  value_at(data, size_at(control, 0, position), length_at(control, position))
+}
+
+pub proof fn each_nth_value(control: [u8], count: Int, data: [u8]) {
+  claim every i in 0..count {
+    values_at(control, 0, count, data)[i] == nth_value(control, data, i)
+  }
+
+  each_value(lengths_at(control, 0, count), data)
+  prove every i in 0..count {
+    lengths_at(control, 0, count)[..i] == lengths_at(control, 0, i)
+  }
+}
+
+pub proof fn starts_in_group(control: [u8], group: Int) {
+  require 0 <= group < control.size
+  claim every lane in 0..5 {
+    size_at(control, 0, 4 * group + lane)
+      == size_at(control, 0, 4 * group) + start_in(control[group], lane)
+  } by {
+    lengths_split(control, 0, 4 * group, 4 * group + lane)
+    cases lane
+  }
+}
