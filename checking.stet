@@ -1,8 +1,12 @@
 // Decides whether two streams from outside agree. Everything else in the package relies on this.
+
+part proofs/checking
+
 import lanes { Lanes }
 import masks
 import cpu/simd512
 import ./blocks
+import ./format { agree, ends_at, is_overlong, lengths_at, size_at, start_with_list }
 import ./groups
 import ./lengths
 import ./marks { Marks }
@@ -36,9 +40,41 @@ Damaged is Shown {
   }
 }
 
+// The streams have this fault, and none of those that are named before it.
+pub spec fn is_first_fault(damage: Damaged, count: Int, control: [u8], data: [u8]) -> Bool {
+  control_size = (count + 3) / 4
+  if control.size != control_size {
+    damage is :control_size(sizes)
+      and sizes.expected == control_size
+      and sizes.found == control.size
+  } else {
+    is_first_fault_of_values(damage, count, control, data)
+  }
+}
+
+spec fn is_first_fault_of_values(damage: Damaged, count: Int, control: [u8], data: [u8]) -> Bool {
+  if not ends_at(control, count) { return damage is :stray_length }
+
+  size = size_at(control, 0, count)
+  if data.size != size {
+    return damage is :data_size(sizes) and sizes.expected == size and sizes.found == data.size
+  }
+
+  damage is :overlong(position)
+    and position < count
+    and is_overlong(control, data, position)
+    and every i in 0..position { not is_overlong(control, data, i) }
+}
+
 // Checks two streams that have to be exactly `count` values.
 pub inline fn check(count: Size, control: [u8], data: [u8]) -> Marks fails Damaged {
   claim if succeeds { control.size == lengths.control_size(count) }
+  claim succeeds
+    == (control.size == (count + 3) / 4
+      and data.size == size_at(control, 0, count)
+      and start_with_list(count, control, data))
+  claim if succeeds { marks.are_right(result, lengths_at(control, 0, count)) }
+  claim if fails damage { is_first_fault(damage, count, control, data) }
 
   expected = lengths.control_size(count)
   if control.size != expected { fail :control_size(Sizes { expected, found: control.size }) }
@@ -52,11 +88,27 @@ pub inline fn check(count: Size, control: [u8], data: [u8]) -> Marks fails Damag
 // What checking a list finds out.
 pub data Survey { data_size: Size, marks: Marks }
 
+pub spec fn Survey.is_right(self, count: Int, control: [u8]) -> Bool {
+  @data_size == size_at(control, 0, count)
+    and marks.are_right(@marks, lengths_at(control, 0, count))
+}
+
 // Checks the values at the start of two streams that may run on.
 pub inline fn check_prefix(count: Size, control: [u8], data: [u8]) -> Survey fails Damaged {
   require count <= 4 * control.size
   claim if succeeds { result.data_size <= data.size }
+  claim succeeds == start_with_list(count, control, data)
+  claim if succeeds { result.is_right(count, control) }
+  claim if fails damage {
+    is_first_fault_of_values(
+      damage,
+      count,
+      control,
+      data[..min(size_at(control, 0, count), data.size)],
+    )
+  }
 
+  proof cut_to_size(count, control, data)
   survey(count, control, data)
     else fail find_damage(count, control, data.first_items(lengths.total(control, 0, count)))
 }
@@ -64,6 +116,8 @@ pub inline fn check_prefix(count: Size, control: [u8], data: [u8]) -> Survey fai
 inline fn survey(count: Size, control: [u8], data: [u8]) -> Survey? {
   require count <= 4 * control.size
   claim if result is some(found) { found.data_size <= data.size }
+  claim (result is not none) == start_with_list(count, control, data)
+  claim if result is some(found) { found.is_right(count, control) }
 
   if count <= blocks.value_count {
     return Survey { data_size: try measure_short(count, control, data), marks: marks.unknown }
@@ -76,12 +130,31 @@ inline fn survey(count: Size, control: [u8], data: [u8]) -> Survey? {
 fn survey_in_parts(count: Size, control: [u8], data: [u8]) -> Survey? {
   require count <= 4 * control.size, marks.are_kept_for(count)
   claim if result is some(found) { found.data_size <= data.size }
+  claim (result is not none) == start_with_list(count, control, data)
+  claim if result is some(found) { found.is_right(count, control) }
 
   part = marks.part_size(count)
   var found = marks.unknown, offset: Size = 0
   for number in 0..3 {
+    invariant offset <= data.size and offset == size_at(control, 0, number * part)
+    invariant agree(lengths_at(control, 0, number * part), data)
+    invariant number < 1 or found[0] == size_at(control, 0, part)
+    invariant number < 2 or found[1] == size_at(control, 0, 2 * part)
+    invariant number < 3 or found[2] == size_at(control, 0, 3 * part)
+
+    prove number * part == 4 * (number * (part / 4)) and (number + 1) * part <= count by {
+      cases number
+    }
+
+    proof format.agree_up_to(control, number * part, part, data)
+    proof format.start_agrees(control, number * part + part, count, data)
     offset += try measure(part, control[number * (part / 4)..], data[offset..])
     found[number] = u32(offset)
+  }
+
+  proof last_part(count, control, 3 * part, data)
+  prove every end in 0..=count {
+    lengths_at(control, 0, count)[..end] == lengths_at(control, 0, end)
   }
 
   offset += try measure(count - 3 * part, control[3 * (part / 4)..], data[offset..])
@@ -92,11 +165,18 @@ fn survey_in_parts(count: Size, control: [u8], data: [u8]) -> Survey? {
 simd fn measure_short(count: blocks.Count, control: [u8], data: [u8]) -> Size? {
   require count <= 4 * control.size
   claim if result is some(size) { size <= data.size }
+  claim (result is not none) == start_with_list(count, control, data)
+  claim if result is some(size) { size == size_at(control, 0, count) }
 
   simd512.enable()
   if control.size >= blocks.group_count and data.size >= 64 {
     codes = blocks.first_codes(control.load_le64(0), (count + 3) & ~3)
     size = count + blocks.sum_of_codes(codes)
+    proof blocks.load_has_lengths(control, 0)
+    prove (count + 3) & ~3 == (count + 3) / 4 * 4
+    proof last_codes(control, count, codes)
+    proof block_size(codes, count)
+    proof no_zero_agrees(codes.le_bytes(), count, data)
     data.prefetch(blocks.prefetch_distance)
     if blocks.first_codes(codes, count) == codes
         and not may_have_zero(Lanes<64>.load(data, 0), size) {
@@ -112,30 +192,53 @@ simd fn measure_short(count: blocks.Count, control: [u8], data: [u8]) -> Size? {
 simd fn measure(count: Size, control: [u8], data: [u8]) -> Size? {
   require count <= 4 * control.size
   claim if result is some(size) { size <= data.size }
+  claim (result is not none) == start_with_list(count, control, data)
+  claim if result is some(size) { size == size_at(control, 0, count) }
 
   simd512.enable()
   var byte: Size = 0, rest = data, left = count
   while left > blocks.value_count {
+    spec offset = size_at(control, 0, 4 * byte)
+
+    invariant left == count - 4 * byte and offset <= data.size and rest == data[offset..]
+    invariant agree(lengths_at(control, 0, 4 * byte), data)
+
+    proof whole_codes(control, byte)
+    proof format.agree_up_to(control, 4 * byte, blocks.value_count, data)
+    proof format.start_agrees(control, 4 * byte + blocks.value_count, count, data)
     rest = rest[try measure_block(control.load_le64(byte), blocks.value_count, rest)..]
     byte += blocks.group_count
     left -= blocks.value_count
   }
 
   codes = blocks.first_codes(blocks.codes_at(control, byte), (left + 3) & ~3)
+  proof last_part(count, control, 4 * byte, data)
+  proof last_codes(control[byte..], left, codes)
   if blocks.first_codes(codes, left) != codes { return none }
   data.size - rest.size + try measure_block(codes, left, rest)
 }
 
-// The codes after the first `count` are zero.
 inline fn measure_block(codes: u64, count: blocks.Count, data: [u8]) -> Size? {
+  proved require blocks.first_codes(codes, count) == codes
   claim if result is some(size) { size <= data.size }
+  claim (result is not none) == agree(lengths_at(codes.le_bytes(), 0, count), data)
+  claim if result is some(size) { size == size_at(codes.le_bytes(), 0, count) }
 
   size = count + blocks.sum_of_codes(codes)
+  proof block_size(codes, count)
+  proof no_zero_agrees(codes.le_bytes(), count, data)
+  proof block_agrees(codes, count, data)
   data.prefetch(blocks.prefetch_distance)
   if data.size >= blocks.max_size {
     if may_have_zero(Lanes<64>.load(data, 0), size) and has_overlong(codes, data) { return none }
   } else {
     if size > data.size { return none }
+    proof block_agrees(codes, count, blocks.padded(data))
+    proof format.agree_on_same_data(
+      lengths_at(codes.le_bytes(), 0, count),
+      data,
+      blocks.padded(data),
+    )
     front = Lanes<64>.load_partial(data, 0, min(size, 64))
     if may_have_zero(front, size) and has_overlong(codes, blocks.padded(data)) { return none }
   }
@@ -145,20 +248,29 @@ inline fn measure_block(codes: u64, count: blocks.Count, data: [u8]) -> Size? {
 
 // Most blocks have no zero byte at all, and then it doesn't matter where their values end.
 inline fn may_have_zero(front: [u8; 64], size: Size) -> Bool {
+  claim result or (size <= 64 and every k in 0..size { front[k] != 0 })
+
   masks.first_set_bit(masks.bitmask_x64(k => front[k] == 0)) < size
 }
 
 // Slices and joins copy bytes as they are, so they'd pass an overlong value on to other lists.
 inline fn has_overlong(codes: u64, data: [u8]) -> Bool {
   require data.size >= blocks.max_size
+  claim result == has_overlong_before(codes.le_bytes(), data, blocks.value_count)
 
   var lowest = [u8(0xff); groups.max_size], offset: Size = 0
   for group in 0..blocks.group_count {
+    invariant offset <= groups.max_size * group
+    invariant offset == size_at(codes.le_bytes(), 0, 4 * group)
+    invariant lowest.has(0) == has_overlong_before(codes.le_bytes(), data, 4 * group)
+
     control = blocks.control_byte(codes, group)
+    spec before = lowest
     for k in 0..groups.max_size {
       lowest[k] = min(lowest[k], data[offset + k] | groups.may_be_zero[control][k])
     }
 
+    proof checks_group(codes.le_bytes(), group, data, before, lowest)
     offset += groups.sizes[control]
   }
 
@@ -168,26 +280,45 @@ inline fn has_overlong(codes: u64, data: [u8]) -> Bool {
 // Names the first fault of streams that are known to have one.
 fn find_damage(count: Size, control: [u8], data: [u8]) -> Damaged {
   require count <= 4 * control.size
+  proved require not start_with_list(count, control, data)
+    or data.size != size_at(control, 0, count)
+  claim is_first_fault_of_values(result, count, control, data)
 
+  proof stray_bits(control, count)
+  proof format.agree_by_values(control, count, data)
   if count % 4 != 0 and control[count / 4] >> (2 * (count % 4)) != 0 { return :stray_length }
 
   expected = lengths.total(control, 0, count)
   if data.size != expected { return :data_size(Sizes { expected, found: data.size }) }
-  :overlong(find_overlong(count, control, data) else panic("there's no other kind of damage"))
+  :overlong(find_overlong(count, control, data) else never)
 }
 
 // Finds the first value that has several bytes, with a zero on top.
 fn find_overlong(count: Size, control: [u8], data: [u8]) -> Size? {
   require count <= 4 * control.size
+  proved require size_at(control, 0, count) <= data.size
+  claim every i in 0..(result else count) { not is_overlong(control, data, i) }
+  claim if result is some(position) { position < count and is_overlong(control, data, position) }
 
   // This passes over good blocks. The loop below finds the exact position.
   var start: Size = 0, offset: Size = 0
   while start + blocks.value_count <= count {
+    invariant start % 4 == 0 and start <= count
+    invariant offset <= data.size and offset == size_at(control, 0, start)
+    invariant agree(lengths_at(control, 0, start), data)
+
+    proof format.agree_up_to(control, start, blocks.value_count, data)
     offset += measure(blocks.value_count, control[start / 4..], data[offset..]) else break
     start += blocks.value_count
   }
 
+  proof format.agree_by_values(control, start, data)
   for position in start..count {
+    invariant offset == size_at(control, 0, position)
+    invariant every i in 0..position { not is_overlong(control, data, i) }
+
+    proof format.overlong_is_zero_on_top(control, data, position)
+    proof format.lengths_split(control, 0, position + 1, count)
     length = lengths.get(control, position)
     offset += length
     if (length > 1) & (data[offset - 1] == 0) { return position }

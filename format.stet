@@ -139,3 +139,25 @@ pub spec fn values_in(lengths: [Length], data: [u8]) -> List<u32> {
 pub spec fn values_at(control: [u8], start: Int, end: Int, data: [u8]) -> List<u32> {
   values_in(lengths_at(control, start, end), data)
 }
+
+// Telling whether two streams agree.
+
+// The data is long enough for these lengths, and no value takes more bytes than it needs.
+pub spec fn agree(lengths: [Length], data: [u8]) -> Bool {
+  opaque
+
+  lengths.sum() <= data.size and lengths_of(values_in(lengths, data)) == lengths
+}
+
+// The streams start with a list of `count` values. Both may run on.
+pub spec fn start_with_list(count: Int, control: [u8], data: [u8]) -> Bool {
+  ends_at(control, count) and agree(lengths_at(control, 0, count), data)
+}
+
+// The value at a position takes more bytes than it needs.
+pub spec fn is_overlong(control: [u8], data: [u8], position: Int) -> Bool {
+  opaque
+
+  length = length_at(control, position)
+  length_of(value_at(data, size_at(control, 0, position), length)) < length
+}

@@ -1,5 +1,6 @@
 // A long list is checked in four parts, and remembers where their data starts. Finding a position
 // then adds up the lengths from the nearest mark, and not from an end of the list.
+import ./format { Length }
 
 // Where the data of the second, third and fourth parts starts. They're zero if that isn't known.
 pub type Marks = [u32; 3]
@@ -14,6 +15,16 @@ pub inline fn are_kept_for(count: Size) -> Bool { 4096 <= count <= 1 << 30 }
 
 // How many values each part has, which is a whole number of control bytes. The last has the rest.
 pub inline fn part_size(count: Size) -> Size { 4 * (count / 16) }
+
+// The marks are unknown, or else are right for a list with these lengths.
+pub spec fn are_right(marks: Marks, lengths: [Length]) -> Bool {
+  part = 4 * (lengths.size / 16)
+  marks[0] == 0
+    or (part > 0
+      and marks[0] == lengths[..part].sum()
+      and marks[1] == lengths[..2 * part].sum()
+      and marks[2] == lengths[..3 * part].sum())
+}
 
 // Returns a known place that's near the position, in a list that ends at `end`.
 pub inline fn nearest(marks: Marks, end: Place, position: Size) -> Place {

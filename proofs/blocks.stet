@@ -19,3 +19,15 @@ pub proof fn bytes_are_control(codes: u64) {
     length_at(codes.le_bytes(), lane) == length_from(codes, lane)
   }
 }
+
+pub proof fn same_lengths(a: u64, b: u64) {
+  require every lane in 0..32 { length_from(a, lane) == length_from(b, lane) }
+  claim a == b
+}
+
+pub proof fn load_has_lengths(control: [u8], byte: Size) {
+  require byte + 8 <= control.size
+  claim every lane in 0..value_count {
+    length_from(control.load_le64(byte), lane) == length_at(control, 4 * byte + lane)
+  }
+}

@@ -202,3 +202,70 @@ pub proof fn starts_in_group(control: [u8], group: Int) {
     cases lane
   }
 }
+
+pub proof fn agree_in_parts(front: [Length], back: [Length], data: [u8]) {
+  claim agree(front + back, data) == (agree(front, data) and agree(back, data[front.sum()..]))
+
+  if front.sum() <= data.size {
+    values_join(front, back, data)
+    first = values_in(front, data)
+    second = values_in(back, data[front.sum()..])
+    lengths_join(first, second)
+    prove (front + back)[..front.size] == front and (front + back)[front.size..] == back
+  }
+}
+
+// Values from a whole control byte on can be checked apart from those before them.
+pub proof fn agree_up_to(control: [u8], done: Int, count: Int, data: [u8]) {
+  require 0 <= done <= 4 * control.size, done % 4 == 0, 0 <= count
+
+  spec offset = size_at(control, 0, done)
+  spec next = lengths_at(control[done / 4..], 0, count)
+  claim size_at(control, 0, done + count) == offset + next.sum()
+  claim agree(lengths_at(control, 0, done + count), data)
+    == (agree(lengths_at(control, 0, done), data) and agree(next, data[offset..]))
+
+  lengths_split(control, 0, done, done + count)
+  control_dropped(control, done / 4, 0, count)
+  agree_in_parts(lengths_at(control, 0, done), next, data)
+}
+
+pub proof fn start_agrees(control: [u8], done: Int, count: Int, data: [u8]) {
+  require 0 <= done <= count
+  claim if agree(lengths_at(control, 0, count), data) { agree(lengths_at(control, 0, done), data) }
+
+  lengths_split(control, 0, done, count)
+  agree_in_parts(lengths_at(control, 0, done), lengths_at(control, done, count), data)
+}
+
+pub proof fn agree_by_values(control: [u8], count: Int, data: [u8]) {
+  require 0 <= count
+  claim agree(lengths_at(control, 0, count), data)
+    == (size_at(control, 0, count) <= data.size
+      and every i in 0..count { not is_overlong(control, data, i) })
+
+  each_nth_value(control, count, data)
+  prove every i in 0..count {
+    is_overlong(control, data, i)
+      == (lengths_of(values_at(control, 0, count, data))[i] != lengths_at(control, 0, count)[i])
+  }
+}
+
+pub proof fn overlong_is_zero_on_top(control: [u8], data: [u8], position: Int) {
+  require 0 <= position
+
+  spec end = size_at(control, 0, position + 1)
+  claim end == size_at(control, 0, position) + length_at(control, position)
+  claim is_overlong(control, data, position)
+    == (length_at(control, position) > 1 and (data.get(end - 1) else 0) == 0)
+
+  lengths_split(control, 0, position, position + 1)
+}
+
+pub proof fn agree_on_same_data(lengths: [Length], data: [u8], other: [u8]) {
+  require lengths.sum() <= min(data.size, other.size)
+  require every k in 0..lengths.sum() { data[k] == other[k] }
+  claim agree(lengths, data) == agree(lengths, other)
+
+  same_data(lengths, data, other)
+}
