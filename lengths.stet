@@ -7,7 +7,7 @@ import lanes { Lanes }
 import cpu/simd
 import cpu/simd512
 import ./blocks
-import ./format { Length, code_sum, length_at, lengths_at, size_at }
+import ./format { Length, code_sum, control_for, ends_at, length_at, lengths_at, size_at }
 
 // Returns the fewest whole bytes that hold the value.
 pub inline fn needed_for(value: u32) -> Length {
@@ -55,44 +55,80 @@ pub const slack = 8
 // Adds `count` lengths from position `start` of another stream, to one that has `size` of them.
 pub inline fn extend(edit control: List<u8>, size: Size, from: [u8], start: Size, count: Size) {
   require control.size == control_size(size), start + count <= 4 * from.size
+  proved require ends_at(control, size)
   claim control.size == control_size(size + count)
+  claim control
+    == control_for(lengths_at(old control, 0, size) + lengths_at(from, start, start + count))
 
   if count > blocks.codes_per_load {
-    return extend_by_many(edit control, size, from, start, count)
+    extend_by_many(edit control, size, from, start, count)
+  } else {
+    extend_by_few(edit control, size, from, start, count)
   }
 
-  extend_by_few(edit control, size, from, start, count)
+  proof format.only_control_spells(
+    control,
+    lengths_at(old control, 0, size) + lengths_at(from, start, start + count),
+  )
 }
 
 inline fn extend_by_few(edit control: List<u8>, size: Size, from: [u8], start: Size, count: Size) {
   require control.size == control_size(size), start + count <= 4 * from.size
   require count <= blocks.codes_per_load
+  proved require ends_at(control, size)
   claim control.size == control_size(size + count)
+  claim is_extended(control, old control, size, from, start, count)
 
   codes = blocks.first_codes(blocks.codes_from(from, start), count)
   control.grow_by(slack, 0)
-  control.store_le64(size / 4, u64(control[size / 4]) | (codes << (2 * (size % 4))))
+  word = u64(control[size / 4]) | (codes << (2 * (size % 4)))
+  prove every lane in size % 4..4 { format.length_in(control[size / 4], lane) == 1 } by {
+    prove length_at(old control, size / 4 * 4 + lane) == 1
+  }
+
+  proof merges_codes(control[size / 4], codes, size % 4)
+  control.store_le64(size / 4, word)
+  proof blocks.load_has_lengths(control, size / 4)
+  prove control.load_le64(size / 4) == word
+  prove every i in 0..size / 4 * 4 { length_at(control, i) == length_at(old control, i) }
+  prove every i in size / 4 * 4..size / 4 * 4 + 32 {
+    length_at(control, i) == blocks.length_from(word, i - size / 4 * 4)
+  }
+
   control.truncate(control_size(size + count))
 }
 
 fn extend_by_many(edit control: List<u8>, size: Size, from: [u8], start: Size, count: Size) {
   require control.size == control_size(size), start + count <= 4 * from.size
   require count > blocks.codes_per_load
+  proved require ends_at(control, size)
   claim control.size == control_size(size + count)
+  claim is_extended(control, old control, size, from, start, count)
 
   // This ends on a whole byte.
   var done: Size = 28 - size % 4
   extend_by_few(edit control, size, from, start, done)
   if count > 256 {
     whole = (count - done) / 4
+    spec before = control
     control.grow_by(whole, 0)
     copy_whole_bytes(from, start + done, edit control.last_items(whole))
+    prove control == before + control[before.size..]
+    proof adds_bytes(before, control[before.size..], old control, size, from, start, done)
     done += 4 * whole
   }
 
   while count - done > blocks.codes_per_load {
-    control.put_le64(blocks.codes_from(from, start + done))
+    invariant done <= count and size + done == 4 * control.size
+    invariant is_extended(control, old control, size, from, start, done)
+
+    spec before = control
+    codes = blocks.codes_from(from, start + done)
+    control.put_le64(codes)
     control.truncate(control.size - 1)
+    proof blocks.bytes_are_control(codes)
+    prove control == before + codes.le_bytes()[..7]
+    proof adds_bytes(before, codes.le_bytes()[..7], old control, size, from, start, done)
     done += 28
   }
 
@@ -102,6 +138,7 @@ fn extend_by_many(edit control: List<u8>, size: Size, from: [u8], start: Size, c
 // Fills `out` with the codes from position `start` on, which may be partway through a byte.
 simd fn copy_whole_bytes(from: [u8], start: Size, edit out: [u8]) {
   require start + 4 * out.size <= 4 * from.size
+  claim every i in 0..4 * out.size { length_at(out, i) == length_at(from, start + i) }
 
   if out.is_empty() { return }
   low = from[start / 4..][..out.size]
@@ -109,9 +146,17 @@ simd fn copy_whole_bytes(from: [u8], start: Size, edit out: [u8]) {
 
   high = from[start / 4 + 1..][..out.size]
   shift = 2 * (start % 4)
-  for i in 0..out.size {
-    out[i] = u8.wrap((u16(low[i]) | (u16(high[i]) << 8)) >> shift)
+  for i in 0..out.size { out[i] = straddling(low[i], high[i], shift) }
+  prove every i in 0..4 * out.size { length_at(out, i) == length_at(from, start + i) } by {
+    straddles(low[i / 4], high[i / 4], start % 4, i % 4)
   }
+}
+
+// Returns the byte that starts `shift` bits into the first of two.
+inline fn straddling(low: u8, high: u8, shift: Int) -> u8 {
+  require 0 <= shift < 8
+
+  u8.wrap((u16(low) | (u16(high) << 8)) >> shift)
 }
 
 // Returns how many data bytes the values at start..end take.

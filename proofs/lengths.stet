@@ -66,3 +66,72 @@ proof fn sums_of_eights(row: [u8], eights: [u64; 8]) {
     eights[..k].sum() == row[..8 * k].sum(byte => code_sum(byte))
   }
 }
+
+// `control` has the first `size` lengths of `before`, then `count` of `from`, and then only zeros.
+spec fn is_extended(
+  control: [u8],
+  before: [u8],
+  size: Int,
+  from: [u8],
+  start: Int,
+  count: Int,
+) -> Bool {
+  every i in 0..4 * control.size {
+    length_at(control, i)
+      == if i < size {
+        length_at(before, i)
+      } else if i < size + count {
+        length_at(from, start + i - size)
+      } else {
+        1
+      }
+  }
+}
+
+proof fn merges_codes(last: u8, codes: u64, used: Int) {
+  require 0 <= used < 4, every lane in used..4 { format.length_in(last, lane) == 1 }
+
+  spec word = u64(last) | (codes <<% (2 * used))
+  claim every lane in 0..32 {
+    blocks.length_from(word, lane)
+      == if lane < used {
+        format.length_in(last, lane)
+      } else {
+        blocks.length_from(codes, lane - used)
+      }
+  } by {
+    cases used
+  }
+
+  prove Int(last) < 1 << (2 * used) by { cases used }
+}
+
+proof fn straddles(low: u8, high: u8, used: Int, lane: Int) {
+  require 0 <= used < 4, 0 <= lane < 4
+  claim format.length_in(straddling(low, high, 2 * used), lane)
+    == if used + lane < 4 {
+      format.length_in(low, used + lane)
+    } else {
+      format.length_in(high, used + lane - 4)
+    }
+}
+
+proof fn adds_bytes(
+  control: [u8],
+  more: [u8],
+  before: [u8],
+  size: Int,
+  from: [u8],
+  start: Int,
+  done: Int,
+) {
+  require 0 <= done, size + done == 4 * control.size
+  require is_extended(control, before, size, from, start, done)
+  require every i in 0..4 * more.size { length_at(more, i) == length_at(from, start + done + i) }
+  claim is_extended(control + more, before, size, from, start, done + 4 * more.size)
+
+  prove every i in 0..4 * (control.size + more.size) {
+    length_at(control + more, i)
+      == if i < size + done { length_at(control, i) } else { length_at(more, i - size - done) }
+  }
+}
