@@ -12,12 +12,16 @@
 
 pub module
 
+part proofs/groupvarint
+
 import lanes { Lanes }
 import leb128
 import cpu/simd512
 import ./blocks
 import ./checking
-import ./format { encoding }
+import ./format {
+  Length, agree, control_of, data_of, encoding, lengths_at, lengths_of, size_at, values_in,
+}
 import ./lengths
 import ./marks { Marks, Place }
 import ./reading
@@ -56,13 +60,23 @@ pub type Packed {
   pub readonly control: List<u8> = [],
   pub readonly data: List<u8> = [],
 } where control.size == lengths.control_size(size)
+  claim @control == control_of(@items()) and @data == data_of(@items())
+
+// The list's values, for claims.
+pub spec fn Packed.items(self) -> List<u32> { values_in(lengths_at(@control, 0, @size), @data) }
 
 // A list has only one encoding, so two are equal exactly when their values are.
 pub Packed is Equal
 
-pub fn Packed.new() -> Packed { Packed {} }
+pub fn Packed.new() -> Packed {
+  claim result.items() == []
+
+  Packed {}
+}
 
 pub fn Packed.of(values: [u32]) -> Packed {
+  claim result.items() == values
+
   var packed = Packed.new()
   packed.extend(values)
   packed
@@ -70,6 +84,9 @@ pub fn Packed.of(values: [u32]) -> Packed {
 
 pub inline fn Packed.push(edit self, value: u32) {
   claim @size == old @size + 1
+  claim @items() == (old self).items() + [value]
+
+  spec before = @items()
 
   // Taking the record apart lets a caller's loop keep its lists in registers, which halves the
   // time.
@@ -79,24 +96,32 @@ pub inline fn Packed.push(edit self, value: u32) {
   // This spares a short list two moves. The first test is one that `lengths.push` makes anyway.
   if size % 4 == 0 and size == 0 { data.reserve(64) }
   length = lengths.needed_for(value)
+  proof format.control_spells(lengths_of(before))
   lengths.push(edit control, size, length)
 
   // Writing all four bytes and taking some back is quicker than a branch on the length.
   start = data.size
   data.extend(value.le_bytes())
   data.truncate(start + length)
+  proof pushed(before, value, control, data)
   self = Packed { size: size + 1, control, data }
 }
 
 // Adds the values at the end. It's several times faster than pushing each one.
 pub fn Packed.extend(edit self, values: [u32]) {
   claim @size == old @size + values.size
+  claim @items() == (old self).items() + values
 
   // The vector code starts at a new control byte.
   head = min(values.size, @size.round_up(4) - @size)
-  for value in values[..head] { @push(value) }
+  for at, value in values[..head] {
+    invariant @items() == (old self).items() + values[..at]
+
+    @push(value)
+  }
 
   rest = values[head..]
+  proof extended(@items(), rest)
   writing.append_streams(rest, edit @control, edit @data)
   @size += rest.size
 }
@@ -104,8 +129,10 @@ pub fn Packed.extend(edit self, values: [u32]) {
 // Adds an encoded list at the end, without decoding it.
 pub simd fn Packed.append(edit self, view: View) {
   claim @size == old @size + view.size
+  claim @items() == (old self).items() + view.items()
 
   simd512.enable()
+  proof appended(self, view)
   lengths.extend(edit @control, @size, view.control, view.first, view.size)
   view.append_data(edit @data)
   @size += view.size
@@ -114,15 +141,25 @@ pub simd fn Packed.append(edit self, view: View) {
 // Makes one list of several, without decoding them.
 pub fn join(views: [View]) -> Packed {
   claim result.size == views.sum(view => view.size)
+  claim result.items() == views.flat_map(view => view.items())
 
   var joined = Packed.new()
   joined.control.reserve(lengths.control_size(views.sum(view => view.size)) + lengths.slack)
   joined.data.reserve(views.sum(view => view.data_size) + data_slack)
-  for view in views { joined.append(view) }
+  for at, view in views {
+    invariant joined.items() == views[..at].flat_map(each => each.items())
+
+    joined.append(view)
+  }
+
   joined
 }
 
 pub fn Packed.view(self) -> View {
+  claim result.items() == @items()
+
+  proof format.written_agree(@items(), @data)
+  proof format.streams_read_back(@items())
   View { size: @size, control: @control, first: 0, data: @data, data_size: @data.size }
 }
 
@@ -143,11 +180,25 @@ pub type View {
   data_size: Size,
   marks: Marks = marks.unknown,
 } where size + first <= 4 * control.size and data_size <= data.size
+  claim agree(@lengths(), @data) and @data_size == @lengths().sum()
+  claim marks.are_right(@marks, @lengths())
+
+// The list's values, for claims.
+pub spec fn View.items(self) -> List<u32> { values_in(@lengths(), @data) }
+
+spec fn View.lengths(self) -> List<Length> { lengths_at(@control, @first, @first + @size) }
+
+// How many data bytes come before a position.
+spec fn View.size_before(self, position: Int) -> Int {
+  size_at(@control, @first, @first + position)
+}
 
 // How far past its end a list grows for a moment, while a view's data is added to it.
 const data_slack = 64
 
 inline fn View.append_data(self, edit out: List<u8>) {
+  claim out == old out + @data[..@data_size]
+
   if @data_size > data_slack { return out.extend(@data[..@data_size]) }
 
   // Copying a fixed amount takes no call, and no branch on the size.
@@ -222,6 +273,7 @@ fn split_long_count(bytes: [u8]) -> (Size, [u8]) fails Damaged {
 
 pub inline fn View.values(self) -> List<u32> {
   claim result.size == @size
+  claim result == @items()
 
   // Making room for a whole block takes no branch on a short list's size.
   var values = List<u32>()
@@ -239,6 +291,7 @@ pub inline fn View.values(self) -> List<u32> {
 // Decodes all of the values into a buffer of the same size.
 pub fn View.decode_into(self, edit out: [u32]) {
   require out.size == @size
+  claim out == @items()
 
   _ = reading.decode(@control, @first, @data, edit out)
 }
@@ -248,8 +301,10 @@ pub fn View.decode_into(self, edit out: [u32]) {
 pub inline fn View.slice(self, start: Int, end: Int) -> View? {
   claim (result is not none) == (0 <= start <= end <= @size)
   claim if result is some(slice) { slice.size == end - start }
+  claim if result is some(slice) { slice.items() == @items()[start..end] }
 
   if not 0 <= start <= end <= @size { return none }
+  proof @cuts(start, end)
   offset = @offset_of(start)
   var known = @place_near(end)
   if end - start < (known.position - end).abs() { known = Place { position: start, offset } }
@@ -259,9 +314,13 @@ pub inline fn View.slice(self, start: Int, end: Int) -> View? {
 // Makes a view of `size` values from position `start`, given where their data is.
 inline fn View.part(self, start: Size, size: Size, offset: Size, data_size: Size) -> View {
   require start + size <= @size
+  proved require offset == @size_before(start), offset + data_size == @size_before(start + size)
   claim result.size == size
+  claim result.items() == @items()[start..start + size]
 
   first = start + @first
+  proof @cuts(start, start + size)
+  proof format.control_dropped(@control, first / 4, first % 4, first % 4 + size)
   View {
     size,
     control: @control[first / 4..],
@@ -274,13 +333,15 @@ inline fn View.part(self, start: Size, size: Size, offset: Size, data_size: Size
 // Returns how many data bytes the values at start..end take.
 inline fn View.total(self, start: Size, end: Size) -> Size {
   require start <= end <= @size
+  claim @size_before(start) + result == @size_before(end)
 
+  proof @cuts(start, end)
   lengths.total(@control, start + @first, end + @first)
 }
 
-// Returns how many data bytes come before a position.
 inline fn View.offset_of(self, position: Size) -> Size {
   require position <= @size
+  claim result == @size_before(position)
 
   @offset_from(@place_near(position), position)
 }
@@ -288,12 +349,19 @@ inline fn View.offset_of(self, position: Size) -> Size {
 inline fn View.place_near(self, position: Size) -> Place {
   require position <= @size
   claim result.position <= @size
+  claim result.offset == @size_before(result.position)
+
+  prove every end in 0..=@size {
+    @lengths()[..end] == lengths_at(@control, @first, @first + end)
+  }
 
   marks.nearest(@marks, Place { position: @size, offset: @data_size }, position)
 }
 
 inline fn View.offset_from(self, known: Place, position: Size) -> Size {
   require known.position <= @size, position <= @size
+  proved require known.offset == @size_before(known.position)
+  claim result == @size_before(position)
 
   between = @total(min(known.position, position), max(known.position, position))
   if known.position <= position { known.offset + between } else { known.offset - between }
@@ -301,6 +369,8 @@ inline fn View.offset_from(self, known: Place, position: Size) -> Size {
 
 // Returns what `encode` would for these values, without decoding them.
 pub fn View.to_bytes(self) -> List<u8> {
+  claim result == encoding(@items())
+
   var bytes = List<u8>()
   bytes.reserve(@room_to_write())
   @write(edit bytes)
@@ -310,6 +380,8 @@ pub fn View.to_bytes(self) -> List<u8> {
 
 // Adds the same bytes to the end of a message.
 pub simd fn View.write(self, edit out: List<u8>) {
+  claim out == old out + encoding(@items())
+
   simd512.enable()
   if @size < 128 {
     out.push(u8(@size))
@@ -319,6 +391,8 @@ pub simd fn View.write(self, edit out: List<u8>) {
   }
 
   // The bytes that are there already stand in for whole control bytes.
+  proof format.agreed_are_written(@lengths(), @data)
+  proof format.control_after_bytes(out, @lengths())
   lengths.extend(edit out, 4 * out.size, @control, @first, @size)
   @append_data(edit out)
 }
@@ -337,9 +411,11 @@ pub fn View.cursor(self) -> Cursor {
 // several that are near each other.
 pub fn View.get(self, position: Int) -> u32? {
   claim (result is not none) == (0 <= position < @size)
+  claim result == @items().get(position)
 
   if not 0 <= position < @size { return none }
-  control = u8.wrap(blocks.codes_from(@control, position + @first))
+  proof @has_item(position)
+  control = blocks.control_byte(blocks.codes_from(@control, position + @first), 0)
   reading.decode_one(control, @data, @offset_of(position)).0
 }
 

@@ -7,7 +7,9 @@ import lanes { Lanes }
 import cpu/simd
 import cpu/simd512
 import ./blocks
-import ./format { Length, code_sum, control_for, ends_at, length_at, lengths_at, size_at }
+import ./format {
+  Length, code_sum, control_for, ends_at, length_at, length_of, lengths_at, size_at,
+}
 
 // Returns the fewest whole bytes that hold the value.
 pub inline fn needed_for(value: u32) -> Length {
@@ -16,6 +18,8 @@ pub inline fn needed_for(value: u32) -> Length {
 
   // No byte is wasted.
   claim result == 1 or Int(value) >= 1 << (8 * (result - 1))
+
+  claim result == length_of(value)
 
   by_leading_zeros[value.leading_zeros()]
 }
@@ -44,6 +48,11 @@ pub inline fn get(control: [u8], position: Size) -> Length {
 // Adds a length to a stream that has `size` of them.
 pub inline fn push(edit control: List<u8>, size: Size, length: Length) {
   require control.size == control_size(size)
+  proved require ends_at(control, size)
+  claim control.size == control_size(size + 1)
+  claim every i in 0..4 * control.size {
+    length_at(control, i) == if i == size { length } else { length_at(old control, i) }
+  }
 
   if size % 4 == 0 { control.push(0) }
   control[size / 4] |= u8(length - 1) << (2 * (size % 4))

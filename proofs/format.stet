@@ -269,3 +269,46 @@ pub proof fn agree_on_same_data(lengths: [Length], data: [u8], other: [u8]) {
 
   same_data(lengths, data, other)
 }
+
+pub proof fn written_agree(values: [u32], data: [u8]) {
+  require data.starts_with(data_of(values))
+  claim agree(lengths_of(values), data) and lengths_of(values).sum() == data_of(values).size
+
+  values_read_back(values, data)
+  size_of_data(values)
+}
+
+// Streams that agree are the ones that their values are written as.
+pub proof fn agreed_are_written(lengths: [Length], data: [u8]) {
+  require agree(lengths, data)
+  decreases lengths.size
+  claim lengths == lengths_of(values_in(lengths, data))
+  claim data[..lengths.sum()] == data_of(values_in(lengths, data))
+
+  if lengths.last() is some(last) {
+    before = lengths[..lengths.size - 1]
+    value = value_at(data, before.sum(), last)
+    prove lengths == before + [last]
+    agree_in_parts(before, [last], data)
+    agreed_are_written(before, data)
+    prove values_in(lengths, data) == values_in(before, data) + [value]
+    prove length_of(value) == last
+    value_is_written(data, before.sum(), last)
+  }
+}
+
+proof fn value_is_written(data: [u8], offset: Int, length: Length) {
+  spec value = value_at(data, offset, length)
+
+  require 0 <= offset, offset + length <= data.size, length_of(value) == length
+
+  claim data[offset..offset + length] == bytes_of(value)
+}
+
+// Any bytes can stand in for whole control bytes.
+pub proof fn control_after_bytes(bytes: [u8], lengths: [Length]) {
+  claim control_for(lengths_at(bytes, 0, 4 * bytes.size) + lengths) == bytes + control_for(lengths)
+
+  only_control_spells(bytes, lengths_at(bytes, 0, 4 * bytes.size))
+  control_joins(lengths_at(bytes, 0, 4 * bytes.size), lengths)
+}
