@@ -403,6 +403,7 @@ inline fn View.room_to_write(self) -> Int {
 
 pub fn View.cursor(self) -> Cursor {
   claim result.position == 0 and result.remaining() == @size
+  claim result.ahead() == @items()
 
   Cursor { view: self, position: 0, offset: 0 }
 }
@@ -431,14 +432,29 @@ pub type Cursor {
   // Those codes, starting with the next value's.
   codes: u64 = 0,
 } where position <= ready_end <= view.size
+  claim @offset == @view.size_before(@position)
+  claim @ready_end - @position <= blocks.codes_per_load
+  claim every lane in 0..@ready_end - @position {
+    blocks.length_from(@codes, lane)
+      == format.length_at(@view.control, @view.first + @position + lane)
+  }
 
-pub fn Cursor.remaining(self) -> Size { @view.size - @position }
+// The values that a cursor has yet to pass, for claims.
+pub spec fn Cursor.ahead(self) -> List<u32> { @view.items()[@position..] }
+
+pub fn Cursor.remaining(self) -> Size {
+  claim result == @ahead().size
+
+  @view.size - @position
+}
 
 pub Cursor is Iterator {
   inline fn next(edit self) -> u32? {
     claim (result is none) == ((old self).remaining() == 0)
     claim @position == old @position + min(1, (old self).remaining())
     claim @remaining() == max(0, (old self).remaining() - 1)
+    claim result == (old self).ahead().first()
+    claim @ahead() == (old self).ahead()[min(1, (old self).remaining())..]
 
     // With the usual case first, a caller's loop jumps only once for each value.
     if @position < @ready_end { return @next_ready() }
@@ -452,7 +468,10 @@ pub Cursor is Iterator {
 inline fn Cursor.next_ready(edit self) -> u32 {
   require @position < @ready_end
   claim @position == old @position + 1 and @view.size == old @view.size
+  claim result == @view.items()[old @position] and identical(@view, old @view)
 
+  proof @view.has_item(@position)
+  proof blocks.shift_drops_a_code(@codes)
   (value, length) = reading.decode_one(u8.wrap(@codes), @view.data, @offset)
   @codes >>= 2
   @position += 1
@@ -463,6 +482,7 @@ inline fn Cursor.next_ready(edit self) -> u32 {
 // Moves past `count` values, which take `size` bytes.
 inline fn Cursor.advance(edit self, count: Size, size: Size) {
   require @position + count <= @view.size
+  proved require @offset + size == @view.size_before(@position + count)
 
   @position += count
   @offset += size
@@ -474,6 +494,7 @@ inline fn Cursor.advance(edit self, count: Size, size: Size) {
 pub inline fn Cursor.skip(edit self, count: Size) -> ignorable Size {
   claim result == min(count, (old self).remaining())
   claim @position == old @position + result and @remaining() == (old self).remaining() - result
+  claim @ahead() == (old self).ahead()[result..]
 
   skipped = min(count, @remaining())
   @advance(skipped, @view.total(@position, @position + skipped))
@@ -486,6 +507,7 @@ pub fn Cursor.next_slice(edit self, count: Size) -> View {
   claim result.size == min(count, (old self).remaining())
   claim @position == old @position + result.size
   claim @remaining() == (old self).remaining() - result.size
+  claim result.items() + @ahead() == (old self).ahead()
 
   (start, offset) = (@position, @offset)
   size = @skip(count)
@@ -497,8 +519,11 @@ pub fn Cursor.next_slice(edit self, count: Size) -> View {
 pub fn Cursor.read(edit self, edit out: [u32]) -> Size {
   claim result == min(out.size, (old self).remaining())
   claim @position == old @position + result and @remaining() == (old self).remaining() - result
+  claim out == (old self).ahead()[..result] + (old out)[result..]
+  claim @ahead() == (old self).ahead()[result..]
 
   count = min(out.size, @remaining())
+  proof @view.cuts(@position, @position + count)
   start = @position + @view.first
   @advance(count, reading.decode(@view.control, start, @view.data[@offset..], edit out[..count]))
   count

@@ -31,3 +31,10 @@ pub proof fn load_has_lengths(control: [u8], byte: Size) {
     length_from(control.load_le64(byte), lane) == length_at(control, 4 * byte + lane)
   }
 }
+
+pub proof fn shift_drops_a_code(codes: u64) {
+  claim length_in(u8.wrap(codes), 0) == length_from(codes, 0)
+  claim every lane in 0..value_count {
+    length_from(codes >> 2, lane) == length_from(codes, lane + 1)
+  }
+}
