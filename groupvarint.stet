@@ -12,7 +12,7 @@
 
 pub module
 
-part proofs/groupvarint
+part proofs/groupvarint, proofs/parsing
 
 import lanes { Lanes }
 import leb128
@@ -50,6 +50,12 @@ pub fn encode_into(values: [u32], edit out: List<u8>) {
 pub fn decode(bytes: [u8]) -> List<u32> fails Damaged {
   // A small input can't stand for a huge list.
   claim if succeeds { result.size <= 4 * bytes.size }
+
+  // It accepts the encoding of any values, and nothing else.
+  claim if succeeds { bytes == encoding(result) }
+  claim every values: List<u32> {
+    if bytes == encoding(values) { succeeds and result == values }
+  }
 
   View.parse(bytes).values()
 }
@@ -210,26 +216,77 @@ inline fn View.append_data(self, edit out: List<u8>) {
 // Checks all of two streams that are kept apart, and that should hold `count` values.
 pub fn View.from_streams(count: Int, control: [u8], data: [u8]) -> View fails Damaged {
   claim if succeeds { result.size == count }
+  claim if succeeds {
+    control == control_of(result.items()) and data == data_of(result.items())
+  }
+
+  claim every values: List<u32> {
+    if count == values.size and control == control_of(values) and data == data_of(values) {
+      succeeds and result.items() == values
+    }
+  }
+
+  claim if fails damage {
+    if 0 <= count <= 1 << 56 {
+      checking.is_first_fault(damage, count, control, data)
+    } else {
+      damage is :bad_count
+    }
+  }
+
+  prove every values: List<u32> {
+    if count == values.size and control == control_of(values) and data == data_of(values) {
+      hold(control, data, values)
+    }
+  } by {
+    written_streams_hold(control, data, values)
+  }
 
   size = Size.of(count) else fail :bad_count
   found = checking.check(size, control, data)
+  proof valid_streams_are_written(size, control, data)
   View { size, control, first: 0, data, data_size: data.size, marks: found }
 }
 
 // Checks all of the bytes, which have to be one encoded list and nothing more.
 pub inline fn View.parse(bytes: [u8]) -> View fails Damaged {
+  claim if succeeds { bytes == encoding(result.items()) }
+  claim every values: List<u32> {
+    if bytes == encoding(values) { succeeds and result.items() == values }
+  }
+
+  prove every values: List<u32> {
+    if bytes == encoding(values) { is_list_of(bytes, values) }
+  } by {
+    encoding_is_list(bytes, values)
+  }
+
   (size, streams) = split_count(bytes)
   control_size = lengths.control_size(size)
   data = streams[control_size..]
+  proof own_control_bytes(size, streams, data)
   found = checking.check(size, streams[..control_size], data)
+  proof valid_streams_are_written(size, streams, data)
   View { size, control: streams, first: 0, data, data_size: data.size, marks: found }
 }
 
 // Checks the list that the bytes start with, and also returns the bytes that follow it.
 pub inline fn View.parse_prefix(bytes: [u8]) -> (View, [u8]) fails Damaged {
+  claim if succeeds { bytes == encoding(result.0.items()) + result.1 }
+  claim every values: List<u32> {
+    if bytes.starts_with(encoding(values)) { succeeds and result.0.items() == values }
+  }
+
+  prove every values: List<u32> {
+    if bytes.starts_with(encoding(values)) { is_list_of(bytes, values) }
+  } by {
+    encoding_is_list(bytes, values)
+  }
+
   (size, streams) = split_count(bytes)
   data = streams[lengths.control_size(size)..]
   found = checking.check_prefix(size, streams, data)
+  proof valid_streams_are_written(size, streams, data)
   view = View {
     size,
     control: streams,
@@ -248,6 +305,13 @@ inline fn split_count(bytes: [u8]) -> (Size, [u8]) fails Damaged {
     result.0 <= 4 * result.1.size and result.1.size <= bytes.size
   }
 
+  claim succeeds == (has_count(bytes) and count_in(bytes) <= 4 * after_count(bytes).size)
+  claim if succeeds {
+    result.0 == count_in(bytes) and result.1 == after_count(bytes)
+  }
+
+  claim (fails :bad_count) == (not has_count(bytes))
+
   (count, rest) = if bytes.first() is some(byte) and byte < 0x80 {
     (Size(byte), bytes[1..])
   } else {
@@ -261,7 +325,13 @@ inline fn split_count(bytes: [u8]) -> (Size, [u8]) fails Damaged {
 
 fn split_long_count(bytes: [u8]) -> (Size, [u8]) fails Damaged {
   claim if succeeds { result.1.size <= bytes.size }
+  claim if has_count(bytes) {
+    succeeds and result.0 == count_in(bytes) and result.1 == after_count(bytes)
+  } else {
+    fails :bad_count
+  }
 
+  proof if count_in(bytes) <= 1 << 56 { unpadded_is_shortest(bytes) }
   var end = 0
   number = leb128.read(bytes, edit end) else fail :bad_count
   count = Size.of(number) else fail :bad_count

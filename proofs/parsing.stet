@@ -1,0 +1,122 @@
+part of groupvarint
+
+spec fn count_in(bytes: [u8]) -> Int { leb128.first(bytes) }
+
+spec fn after_count(bytes: [u8]) -> [u8] { bytes[leb128.end(bytes, 0)..] }
+
+// The bytes start with a count, in its shortest form.
+spec fn has_count(bytes: [u8]) -> Bool {
+  count_in(bytes) <= 1 << 56 and bytes[..leb128.end(bytes, 0)] == leb128.encoding(count_in(bytes))
+}
+
+proof fn unpadded_is_shortest(bytes: [u8]) {
+  require count_in(bytes) <= 1 << 56
+
+  spec end = leb128.end(bytes, 0)
+  claim (bytes[..end] == leb128.encoding(count_in(bytes)))
+    == (end == 1 or (end > 1 and bytes[end - 1] != 0))
+
+  last_group_is_not_zero(count_in(bytes))
+  if end == 1 or (end > 1 and bytes[end - 1] != 0) {
+    ends_at_first_low_byte(bytes, 0)
+    prove end < 10
+    value_is_groups(bytes, end)
+    groups_are_encoding(bytes[..end])
+  }
+}
+
+proof fn last_group_is_not_zero(number: Int) {
+  require number >= 0
+  claim number == 0 or leb128.encoding(number).last() != 0
+}
+
+proof fn ends_at_first_low_byte(bytes: [u8], from: Int) {
+  require 0 <= from, leb128.end(bytes, from) > 0
+
+  spec end = leb128.end(bytes, from)
+  claim from < end and bytes[end - 1] < 128 and (end < 10 or bytes[9] <= 1)
+  claim every i in from..end - 1 { bytes[i] >= 128 }
+}
+
+// The number whose groups of seven bits are in these bytes, lowest first.
+spec fn groups_in(bytes: [u8]) -> Int {
+  claim result >= 0
+
+  if bytes.size == 0 { 0 } else { Int(bytes[0]) % 128 + 128 * groups_in(bytes[1..]) }
+}
+
+proof fn value_is_groups(bytes: [u8], size: Int) {
+  require 0 < size <= min(9, bytes.size)
+  claim leb128.value(bytes, size) == groups_in(bytes[..size]) by {
+    cases size
+    unfold leb128.value 10
+    unfold groups_in 10
+  }
+}
+
+proof fn groups_are_encoding(bytes: [u8]) {
+  require bytes.size > 0, bytes[bytes.size - 1] < 128, bytes.size == 1 or bytes[bytes.size - 1] != 0
+  require every i in 0..bytes.size - 1 { bytes[i] >= 128 }
+  claim bytes == leb128.encoding(groups_in(bytes))
+
+  if bytes.size > 1 { groups_are_encoding(bytes[1..]) }
+}
+
+// The streams pass the checker, and start with these values.
+spec fn hold(control: [u8], data: [u8], values: [u32]) -> Bool {
+  format.start_with_list(values.size, control, data)
+    and size_at(control, 0, values.size) == data_of(values).size
+    and values_in(lengths_at(control, 0, values.size), data) == values
+}
+
+proof fn written_streams_hold(control: [u8], data: [u8], values: [u32]) {
+  require control.starts_with(control_of(values)), data.starts_with(data_of(values))
+  claim hold(control, data, values)
+
+  own_control_bytes(values.size, control, data)
+  prove control[..(values.size + 3) / 4] == control_of(values)
+  format.control_spells(lengths_of(values))
+  format.streams_read_back(values)
+  format.values_read_back(values, data)
+  format.written_agree(values, data)
+}
+
+proof fn valid_streams_are_written(count: Int, control: [u8], data: [u8]) {
+  require 0 <= count <= 4 * control.size, format.start_with_list(count, control, data)
+
+  spec values = values_in(lengths_at(control, 0, count), data)
+  claim control[..(count + 3) / 4] == control_of(values)
+  claim data[..size_at(control, 0, count)] == data_of(values)
+
+  own_control_bytes(count, control, data)
+  format.agreed_are_written(lengths_at(control, 0, count), data)
+  format.only_control_spells(control[..(count + 3) / 4], lengths_at(control, 0, count))
+}
+
+// What follows a list's own control bytes doesn't affect it.
+proof fn own_control_bytes(count: Int, control: [u8], data: [u8]) {
+  require 0 <= count <= 4 * control.size
+
+  spec own = control[..(count + 3) / 4]
+  claim every i in 0..4 * own.size { format.length_at(own, i) == format.length_at(control, i) }
+  claim lengths_at(own, 0, count) == lengths_at(control, 0, count)
+  claim format.start_with_list(count, own, data) == format.start_with_list(count, control, data)
+}
+
+// The bytes start with these values' count, and then with streams that hold them.
+spec fn is_list_of(bytes: [u8], values: [u32]) -> Bool {
+  streams = after_count(bytes)
+  has_count(bytes)
+    and count_in(bytes) == values.size
+    and values.size <= 4 * streams.size
+    and hold(streams, streams[(values.size + 3) / 4..], values)
+}
+
+proof fn encoding_is_list(bytes: [u8], values: [u32]) {
+  require bytes.starts_with(encoding(values)), values.size <= 1 << 56
+  claim is_list_of(bytes, values)
+
+  leb128.reads_back(bytes, u64(values.size))
+  streams = after_count(bytes)
+  written_streams_hold(streams, streams[(values.size + 3) / 4..], values)
+}
