@@ -12,6 +12,9 @@
 
 pub module
 
+// No bytes and no values can crash the package. This covers every module that it imports.
+must not panic
+
 part proofs/groupvarint, proofs/parsing
 
 import lanes { Lanes }
@@ -149,9 +152,17 @@ pub fn join(views: [View]) -> Packed {
   claim result.size == views.sum(view => view.size)
   claim result.items() == views.flat_map(view => view.items())
 
+  // Views can share their bytes, so there may be more than a list can hold. Asking for that much
+  // room runs out of memory.
+  var size: Size = 0, data_size: Size = 0
+  for view in views {
+    size = min(size + view.size, Size.max_items())
+    data_size = min(data_size + view.data_size, Size.max_items())
+  }
+
   var joined = Packed.new()
-  joined.control.reserve(lengths.control_size(views.sum(view => view.size)) + lengths.slack)
-  joined.data.reserve(views.sum(view => view.data_size) + data_slack)
+  joined.control.reserve(lengths.control_size(size) + lengths.slack)
+  joined.data.reserve(data_size + data_slack)
   for at, view in views {
     invariant joined.items() == views[..at].flat_map(each => each.items())
 
@@ -535,7 +546,9 @@ pub Cursor is Iterator {
   }
 }
 
-inline fn Cursor.next_ready(edit self) -> u32 {
+// Its guards need the cursor's claims. If it were inline, an importer would have to prove them
+// again in each loop that calls `next`, and might fail to.
+fn Cursor.next_ready(edit self) -> u32 {
   require @position < @ready_end
   claim @position == old @position + 1 and @view.size == old @view.size
   claim result == @view.items()[old @position] and identical(@view, old @view)

@@ -192,6 +192,7 @@ simd fn total_of_many(control: [u8], start: Size, end: Size) -> Size {
   var sums = [u64(0); 8], rest = bytes
   while rest.size > 64 {
     invariant sums.sum() + rest.sum(byte => code_sum(byte)) == bytes.sum(byte => code_sum(byte))
+    invariant every k in 0..8 { sums[k] <= 2 * (bytes.size - rest.size) }
 
     add_codes(Lanes<64>.load(rest, 0), edit sums)
     rest = rest[64..]
@@ -199,7 +200,12 @@ simd fn total_of_many(control: [u8], start: Size, end: Size) -> Size {
 
   add_codes(Lanes<64>.load_partial(rest, 0, rest.size), edit sums)
   var sum: u64 = 0
-  for k in 0..8 { sum += sums[k] }
+  for k in 0..8 {
+    invariant sum == sums[..k].sum() and sum <= k << 52
+
+    sum += sums[k]
+  }
+
   prove sum == bytes.sum(byte => code_sum(byte))
   proof size_by_whole_bytes(control, start, end, before | (after << 8))
   end - start + Int(sum) - blocks.sum_of_codes(before | (after << 8))
@@ -212,12 +218,16 @@ const six_minus_codes: [u8; 64] = make_half_byte_table(-1)
 
 // A shuffle needs its table again in each 16 bytes of a row.
 fn make_half_byte_table(sign: Int) -> [u8; 64] {
+  require sign == 1 or sign == -1
+
   var by_half = [u8(0); 64]
   for k in 0..64 { by_half[k] = u8(6 + sign * (k % 4 + k % 16 / 4)) }
   by_half
 }
 
 inline fn add_codes(row: [u8; 64], edit sums: [u64; 8]) {
+  proved require every k in 0..8 { sums[k] < 1 << 60 }
+  claim every k in 0..8 { sums[k] <= (old sums)[k] + 96 }
   claim sums.sum() == (old sums).sum() + row.sum(byte => code_sum(byte))
 
   var low = [u8(0); 64], high = [u8(0); 64]

@@ -29,6 +29,7 @@ pub spec fn are_right(marks: Marks, lengths: [Length]) -> Bool {
 // Returns a known place that's near the position, in a list that ends at `end`.
 pub inline fn nearest(marks: Marks, end: Place, position: Size) -> Place {
   require position <= end.position
+  proved require marks[0] == 0 or part_size(end.position) > 0
   claim result.position <= end.position
 
   start = Place { position: 0, offset: 0 }

@@ -1,0 +1,52 @@
+#!/bin/sh
+# Adds the package to a program of someone else's, which has to get no warning from it, prove that
+# its calls can't panic, and release. An importer proves the guards of inline functions again, so the
+# package's own proof doesn't show this.
+set -e
+
+package=$(pwd)
+folder=$(mktemp -d)
+trap 'rm -rf "$folder"' EXIT
+stet new "$folder/importer" tool empty
+cd "$folder/importer"
+stet add "$package" local/groupvarint
+
+rm -f src/main.tests
+cat > src/main.stet <<'END'
+import local/groupvarint { Packed, View }
+
+fn rebuild(bytes: [u8]) -> List<u8> {
+  claim never panics
+
+  (view, _) = View.parse_prefix(bytes)
+  var packed = Packed.new(), cursor = View.parse(bytes).cursor(), buffer = [u32(0); 2]
+  if cursor.next() is some(value) { packed.push(value) }
+  packed.append(cursor.next_slice(1))
+  count = cursor.read(edit buffer)
+  packed.extend(buffer[..count])
+  cursor.skip(1)
+  if view.get(4) is some(value) { packed.push(value) }
+  for value in copy cursor { packed.push(value) }
+  while cursor.next() is some(value) {
+    cursor.skip(value)
+    packed.append(view.slice(cursor.position, view.size) else break)
+  }
+
+  apart = View.from_streams(packed.size, packed.control, packed.data)
+  front = apart.slice(0, 0) else apart
+  var out = List<u8>()
+  groupvarint.join([front, Packed.of(apart.values()).view()]).view().write(edit out)
+  groupvarint.encode(groupvarint.decode(out))
+}
+
+fn main() {
+  var bytes = List<u8>()
+  groupvarint.encode_into([7, 300, 70_000, 9, 20_000_000, 0], edit bytes)
+  Console.print("{groupvarint.decode(View.parse(rebuild(bytes)).to_bytes())}")
+}
+END
+
+stet check -v 2>&1 | tee check.txt
+if grep -q warning check.txt; then exit 1; fi
+stet release
+test "$(out/main)" = "[7, 300, 70000, 9, 20000000, 0]"
