@@ -1,3 +1,4 @@
+import sim
 import ./plain
 
 fn expect_holds(packed: Packed, values: [u32]) {
@@ -127,6 +128,18 @@ test "a view that's written into a message leaves what was there" (
   var message = copy before
   (try packed.view().slice(start, values.size)).write(edit message)
   expect message == before + plain.encode(values[start..])
+}
+
+test "a message needs no more than 150 bytes of room beyond what it's given" {
+  count = each(0, 1, 32, 33, 127, 128, 129, 1000, 20_000)
+  values = List.filled(count, each(u32(1), 0x100, 0x100_0000))
+  packed = Packed.of(values)
+  var message = List<u8>()
+  message.reserve_exact(plain.encode(values).size + 150)
+  expect sim.bytes_allocated(() => encode_into(values, edit message)) == 0
+
+  message.clear()
+  expect sim.bytes_allocated(() => packed.view().write(edit message)) == 0
 }
 
 fn reason(bytes: [u8]) -> Text {

@@ -49,7 +49,8 @@ simd fn append_long_list(values: [u32], edit out: List<u8>) {
     out[start] = u8(values.size)
     out.truncate(start + 1 + control_size)
   } else {
-    out.reserve(room_for(values.size))
+    // Each value takes at least a byte. Guessing at more would move a list that had room enough.
+    out.reserve(leb128.max_size + control_size + values.size + blocks.max_size)
     leb128.put(edit out, u64(values.size))
     out.grow_by(control_size, 0)
   }
@@ -114,7 +115,8 @@ pub simd fn append_streams(values: [u32], edit control: List<u8>, edit data: Lis
   append_padded(low, high, rest.size, edit data, data.size)
 }
 
-// A first guess at the room that's needed to write this many values, if most are small.
+// A first guess at the room that's needed to write this many values, if most are small. It's only
+// for lists that the package makes itself.
 pub inline fn room_for(count: Size) -> Int { count + count / 2 + blocks.max_size }
 
 // Adds the data of the first block of values, and returns their codes.
