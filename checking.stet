@@ -142,10 +142,6 @@ fn survey_in_parts(count: Size, control: [u8], data: [u8]) -> Survey? {
     invariant number < 2 or found[1] == size_at(control, 0, 2 * part)
     invariant number < 3 or found[2] == size_at(control, 0, 3 * part)
 
-    prove number * part == 4 * (number * (part / 4)) and (number + 1) * part <= count by {
-      cases number
-    }
-
     proof format.agree_up_to(control, number * part, part, data)
     proof format.start_agrees(control, number * part + part, count, data)
     offset += try measure(part, control[number * (part / 4)..], data[offset..])
@@ -173,7 +169,6 @@ simd fn measure_short(count: blocks.Count, control: [u8], data: [u8]) -> Size? {
     codes = blocks.first_codes(control.load_le64(0), (count + 3) & ~3)
     size = count + blocks.sum_of_codes(codes)
     proof blocks.load_has_lengths(control, 0)
-    prove (count + 3) & ~3 == (count + 3) / 4 * 4
     proof last_codes(control, count, codes)
     proof block_size(codes, count)
     proof no_zero_agrees(codes.le_bytes(), count, data)
@@ -201,6 +196,8 @@ simd fn measure(count: Size, control: [u8], data: [u8]) -> Size? {
     spec offset = size_at(control, 0, 4 * byte)
 
     invariant left == count - 4 * byte and offset <= data.size and rest == data[offset..]
+
+    // The blocks so far have no fault.
     invariant agree(lengths_at(control, 0, 4 * byte), data)
 
     proof whole_codes(control, byte)
@@ -227,7 +224,6 @@ inline fn measure_block(codes: u64, count: blocks.Count, data: [u8]) -> Size? {
   size = count + blocks.sum_of_codes(codes)
   proof block_size(codes, count)
   proof no_zero_agrees(codes.le_bytes(), count, data)
-  proof block_agrees(codes, count, data)
   data.prefetch(blocks.prefetch_distance)
   if data.size >= blocks.max_size {
     if may_have_zero(Lanes<64>.load(data, 0), size) and has_overlong(codes, data) { return none }
@@ -260,8 +256,9 @@ inline fn has_overlong(codes: u64, data: [u8]) -> Bool {
 
   var lowest = [u8(0xff); groups.max_size], offset: Size = 0
   for group in 0..blocks.group_count {
-    invariant offset <= groups.max_size * group
     invariant offset == size_at(codes.le_bytes(), 0, 4 * group)
+
+    // A zero stays in `lowest` once any value has had one on top.
     invariant lowest.has(0) == has_overlong_before(codes.le_bytes(), data, 4 * group)
 
     control = blocks.control_byte(codes, group)
@@ -303,7 +300,6 @@ fn find_overlong(count: Size, control: [u8], data: [u8]) -> Size? {
   // This passes over good blocks. The loop below finds the exact position.
   var start: Size = 0, offset: Size = 0
   while start + blocks.value_count <= count {
-    invariant start % 4 == 0 and start <= count
     invariant offset <= data.size and offset == size_at(control, 0, start)
     invariant agree(lengths_at(control, 0, start), data)
 
@@ -315,10 +311,8 @@ fn find_overlong(count: Size, control: [u8], data: [u8]) -> Size? {
   proof format.agree_by_values(control, start, data)
   for position in start..count {
     invariant offset == size_at(control, 0, position)
-    invariant every i in 0..position { not is_overlong(control, data, i) }
 
     proof format.overlong_is_zero_on_top(control, data, position)
-    proof format.lengths_split(control, 0, position + 1, count)
     length = lengths.get(control, position)
     offset += length
     if (length > 1) & (data[offset - 1] == 0) { return position }

@@ -1,4 +1,7 @@
 // A group is the four values that share a control byte. These tables are indexed by that byte.
+
+part proofs/groups
+
 import ./format { length_in, start_in }
 import ./lengths
 
@@ -21,39 +24,6 @@ pub const packs: [Row; 256] = make_packs()
 
 // Has 0xff at each byte that may be zero, which is all but the top one of a value with several.
 pub const may_be_zero: [Row; 256] = make_may_be_zero()
-
-pub proof fn size_is_right(control: u8) { claim sizes[control] == start_in(control, 4) }
-
-pub proof fn spread_is_right(control: u8, lane: Int) {
-  require 0 <= lane < 4
-  claim every byte in 0..4 {
-    spreads[control][4 * lane + byte]
-      == if byte < length_in(control, lane) { start_in(control, lane) + byte } else { zero_pick }
-  }
-}
-
-// Byte k of a group is the top one of a value that has several.
-pub spec fn is_top(control: u8, k: Int, lane: Int) -> Bool {
-  length_in(control, lane) > 1 and k == start_in(control, lane + 1) - 1
-}
-
-pub proof fn may_be_zero_is_right(control: u8, k: Int) {
-  require 0 <= k < max_size
-  claim may_be_zero[control][k]
-    == if is_top(control, k, 0)
-        or is_top(control, k, 1)
-        or is_top(control, k, 2)
-        or is_top(control, k, 3) {
-          0
-        } else {
-          0xff
-        }
-}
-
-pub proof fn pack_is_right(control: u8, lane: Int, byte: Int) {
-  require 0 <= lane < 4, 0 <= byte < length_in(control, lane)
-  claim packs[control][start_in(control, lane) + byte] == 4 * lane + byte
-}
 
 fn make_sizes() -> [GroupSize; 256] {
   var by_control: [GroupSize; 256] = [4; 256]

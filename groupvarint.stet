@@ -105,7 +105,6 @@ pub inline fn Packed.push(edit self, value: u32) {
   // This spares a short list two moves. The first test is one that `lengths.push` makes anyway.
   if size % 4 == 0 and size == 0 { data.reserve(64) }
   length = lengths.needed_for(value)
-  proof format.control_spells(lengths_of(before))
   lengths.push(edit control, size, length)
 
   // Writing all four bytes and taking some back is quicker than a branch on the length.
@@ -175,7 +174,6 @@ pub fn join(views: [View]) -> Packed {
 pub fn Packed.view(self) -> View {
   claim result.items() == @items()
 
-  proof format.written_agree(@items(), @data)
   proof format.streams_read_back(@items())
   View { size: @size, control: @control, first: 0, data: @data, data_size: @data.size }
 }
@@ -416,7 +414,6 @@ inline fn View.total(self, start: Size, end: Size) -> Size {
   require start <= end <= @size
   claim @size_before(start) + result == @size_before(end)
 
-  proof @cuts(start, end)
   lengths.total(@control, start + @first, end + @first)
 }
 
@@ -554,7 +551,6 @@ fn Cursor.next_ready(edit self) -> u32 {
   claim result == @view.items()[old @position] and identical(@view, old @view)
 
   proof @view.has_item(@position)
-  proof blocks.shift_drops_a_code(@codes)
   (value, length) = reading.decode_one(u8.wrap(@codes), @view.data, @offset)
   @codes >>= 2
   @position += 1

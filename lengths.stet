@@ -119,16 +119,15 @@ fn extend_by_many(edit control: List<u8>, size: Size, from: [u8], start: Size, c
   extend_by_few(edit control, size, from, start, done)
   if count > 256 {
     whole = (count - done) / 4
-    spec before = control
     control.grow_by(whole, 0)
     copy_whole_bytes(from, start + done, edit control.last_items(whole))
-    prove control == before + control[before.size..]
-    proof adds_bytes(before, control[before.size..], old control, size, from, start, done)
     done += 4 * whole
   }
 
   while count - done > blocks.codes_per_load {
     invariant done <= count and size + done == 4 * control.size
+
+    // Each pass adds seven whole bytes to what's been copied.
     invariant is_extended(control, old control, size, from, start, done)
 
     spec before = control
@@ -136,7 +135,6 @@ fn extend_by_many(edit control: List<u8>, size: Size, from: [u8], start: Size, c
     control.put_le64(codes)
     control.truncate(control.size - 1)
     proof blocks.bytes_are_control(codes)
-    prove control == before + codes.le_bytes()[..7]
     proof adds_bytes(before, codes.le_bytes()[..7], old control, size, from, start, done)
     done += 28
   }
@@ -236,9 +234,10 @@ inline fn add_codes(row: [u8; 64], edit sums: [u64; 8]) {
   minus = simd.shuffle_u8x64(six_minus_codes, high)
   prove every k in 0..64 { plus[k] == 6 + row[k] % 4 + row[k] / 4 % 4 }
   prove every k in 0..64 { minus[k] == 6 - row[k] / 16 % 4 - row[k] / 64 }
+
+  // This is what the two tables are for.
   prove every k in 0..64 { Int(plus[k]) - minus[k] == code_sum(row[k]) }
   eights = simd512.sum_abs_diff_u8x64(plus, minus)
-  prove every k in 0..8 { eights[k] == sum_of_eight(row, 8 * k) }
   proof sums_of_eights(row, eights)
   for k in 0..8 { sums[k] += eights[k] }
 }

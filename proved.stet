@@ -18,7 +18,6 @@ pub fn values_come_back_from_message(before: [u8], values: [u32], after: [u8]) -
   var message = copy before
   groupvarint.encode_into(values, edit message)
   message.extend(after)
-  prove message[before.size..] == groupvarint.encode(values) + after
   (view, rest) = View.parse_prefix(message[before.size..])
   message[..before.size] == before and view.values() == values and rest == after
 }
@@ -80,11 +79,11 @@ pub fn only_whole_lists_pass(bytes: [u8], more: [u8]) -> Bool {
   claim result
 
   whole = bytes.list() + more.list()
-  _short = groupvarint.decode(bytes) catch _ { return true }
-  _long = groupvarint.decode(whole) catch _ { return true }
+  _ = groupvarint.decode(bytes) catch _ { return true }
+  _ = groupvarint.decode(whole) catch _ { return true }
+
+  // `whole` starts with both lists, and this can only find one there.
   _ = View.parse_prefix(whole) catch _ { return false }
-  prove whole.starts_with(groupvarint.encode(_short))
-    and whole.starts_with(groupvarint.encode(_long))
   more.is_empty()
 }
 

@@ -195,13 +195,11 @@ inline fn decode_last_block(control: [u8], data: [u8], edit out: [u32]) {
   var offset: Size = 0
   split = min(out.size, 16)
   for half in 0..2 {
-    invariant offset <= 64 * half and offset == size_at(control, 0, 16 * half)
     invariant every i in 0..min(out.size, 16 * half) { out[i] == nth_value(control, data, i) }
 
     // Four groups share a row, so that one masked store does for them all.
     var packed = [u8(0); 64], picks = [u8(0); 64], values = [u32(0); 16]
     for group in 0..4 {
-      invariant offset <= 64 * half + 16 * group
       invariant offset == size_at(control, 0, 16 * half + 4 * group)
       invariant every k in 0..16 * group {
         packed[k] == data[size_at(control, 0, 4 * (4 * half + k / 16)) + k % 16]
@@ -222,7 +220,6 @@ inline fn decode_last_block(control: [u8], data: [u8], edit out: [u32]) {
       spread.load_le32(4 * k) == nth_value(control, data, 16 * half + k)
     } by {
       spreads_group(control, 4 * half + k / 4, data, spread[k / 4 * 16..][..16])
-      prove spread[k / 4 * 16..][..16].load_le32(4 * (k % 4)) == spread.load_le32(4 * k)
     }
 
     (start, end) = if half == 0 { (0, split) } else { (split, out.size) }

@@ -33,8 +33,6 @@ pub simd fn append_list(values: [u32], edit out: List<u8>) {
   codes = codes_of(low, high)
   out.store_le64(start + 1, codes)
   proof codes_are_control(codes, values)
-  prove out[start + 1..start + 9] == codes.le_bytes()
-  prove out[..start + 1 + (values.size + 3) / 4] == old out + [u8(values.size)] + control_of(values)
   append_padded(low, high, values.size, edit out, start + 1 + lengths.control_size(values.size))
 }
 
@@ -68,7 +66,6 @@ simd fn append_long_list(values: [u32], edit out: List<u8>) {
     proof streams_grow(values, done, done + blocks.value_count)
     codes = append_block(rest, edit out)
     out.store_le64(byte, codes)
-    prove out[byte..byte + 8] == codes.le_bytes()
     byte += blocks.group_count
     rest = rest[blocks.value_count..]
   }
@@ -78,7 +75,6 @@ simd fn append_long_list(values: [u32], edit out: List<u8>) {
   codes = codes_of(low, high)
   proof codes_are_control(codes, rest)
   store_last_codes(codes, rest.size, edit out, byte)
-  prove out == header + control_of(values) + data_of(values[..values.size - rest.size])
   append_padded(low, high, rest.size, edit out, out.size)
 }
 
@@ -102,7 +98,6 @@ pub simd fn append_streams(values: [u32], edit control: List<u8>, edit data: Lis
     proof streams_grow(values, done, done + blocks.value_count)
     codes = append_block(rest, edit data)
     control.store_le64(byte, codes)
-    prove control[byte..byte + 8] == codes.le_bytes()
     byte += blocks.group_count
     rest = rest[blocks.value_count..]
   }
@@ -127,7 +122,6 @@ inline fn append_block(values: [u32], edit data: List<u8>) -> u64 {
 
   prefetch(values)
   codes = codes_of(Lanes<16>.load(values, 0), Lanes<16>.load(values, 16))
-  prove every k in 0..32 { length_from(codes, k) == length_of(values[k]) }
   proof codes_are_control(codes, values[..blocks.value_count])
   start = data.size
   data.grow_by(blocks.max_size, 0)
@@ -223,7 +217,6 @@ inline fn write_half(values: Half, edit data: [u8], start: Size) -> Size {
   for k in 0..16 { bytes.store_le32(4 * k, values[k]) }
 
   mask = masks.bitmask_x64(k => kept[k] != 0)
-  prove every k in 0..64 { bytes[k] == u8.wrap(values[k / 4] >> (8 * (k % 4))) }
   prove every k in 0..64 { (kept[k] != 0) == (k % 4 < length_of(values[k / 4])) }
   proof selects_data(values, bytes, mask, 16)
   filters.append_selected_u8(bytes, mask, edit data, start)

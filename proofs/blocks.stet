@@ -10,7 +10,6 @@ pub proof fn sum_of_first(codes: u64, first: u64, count: Int) {
   claim lengths_from(first, value_count).sum()
     == lengths_from(codes, count).sum() + value_count - count
 
-  prove lengths_from(first, value_count)[..count] == lengths_from(codes, count)
   prove lengths_from(first, value_count)[count..].sum() == value_count - count
 }
 
@@ -29,12 +28,5 @@ pub proof fn load_has_lengths(control: [u8], byte: Size) {
   require byte + 8 <= control.size
   claim every lane in 0..value_count {
     length_from(control.load_le64(byte), lane) == length_at(control, 4 * byte + lane)
-  }
-}
-
-pub proof fn shift_drops_a_code(codes: u64) {
-  claim length_in(u8.wrap(codes), 0) == length_from(codes, 0)
-  claim every lane in 0..value_count {
-    length_from(codes >> 2, lane) == length_from(codes, lane + 1)
   }
 }

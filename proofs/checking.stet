@@ -3,10 +3,6 @@ part of checking
 proof fn cut_to_size(count: Size, control: [u8], data: [u8]) {
   spec lengths = lengths_at(control, 0, count)
   claim agree(lengths, data[..min(lengths.sum(), data.size)]) == agree(lengths, data)
-
-  if lengths.sum() <= data.size {
-    format.agree_on_same_data(lengths, data, data[..lengths.sum()])
-  }
 }
 
 // What's left of a list whose first values agree can be checked as a list of its own.
@@ -23,17 +19,11 @@ proof fn last_part(count: Int, control: [u8], done: Int, data: [u8]) {
   prove every i in done..count + 4 {
     format.length_at(control, i) == format.length_at(control[done / 4..], i - done)
   }
-
-  prove every i in 0..count - done + 4 {
-    format.length_at(control[done / 4..], i) == format.length_at(control, done + i)
-  }
 }
 
 proof fn whole_codes(control: [u8], byte: Size) {
   require byte + 8 <= control.size
   claim lengths_at(control.load_le64(byte).le_bytes(), 0, 32) == lengths_at(control[byte..], 0, 32)
-
-  prove control.load_le64(byte).le_bytes() == control[byte..byte + 8]
 }
 
 // `codes` has a last block's whole control bytes, and zeros after them.
@@ -46,7 +36,6 @@ proof fn last_codes(control: [u8], count: blocks.Count, codes: u64) {
   claim lengths_at(codes.le_bytes(), 0, count) == lengths_at(control, 0, count)
   claim (blocks.first_codes(codes, count) == codes) == ends_at(control, count)
 
-  blocks.bytes_are_control(codes)
   if ends_at(control, count) { blocks.same_lengths(blocks.first_codes(codes, count), codes) }
 }
 
@@ -67,11 +56,6 @@ proof fn no_zero_agrees(control: [u8], count: Int, data: [u8]) {
   claim if size <= data.size and every k in 0..size { data[k] != 0 } {
     agree(lengths_at(control, 0, count), data)
   } by {
-    prove every i in 0..count { not is_overlong(control, data, i) } by {
-      format.overlong_is_zero_on_top(control, data, i)
-      format.lengths_split(control, 0, i + 1, count)
-    }
-
     format.agree_by_values(control, count, data)
   }
 }
@@ -89,9 +73,7 @@ proof fn block_agrees(codes: u64, count: blocks.Count, data: [u8]) {
 
   blocks.bytes_are_control(codes)
   format.agree_by_values(control, count, data)
-  prove every i in count..32 { not is_overlong(control, data, i) } by {
-    format.overlong_is_zero_on_top(control, data, i)
-  }
+  prove every i in count..32 { not is_overlong(control, data, i) }
 }
 
 // One pass of has_overlong's loop.
@@ -121,8 +103,6 @@ proof fn checks_group(
     is_overlong(control, data, 4 * group + lane)
       == (format.length_in(byte, lane) > 1
         and data[offset + format.start_in(byte, lane + 1) - 1] == 0)
-  } by {
-    format.overlong_is_zero_on_top(control, data, 4 * group + lane)
   }
 
   prove every i in 4 * group..4 * group + 4 {
@@ -143,18 +123,11 @@ proof fn checks_group(
   } by {
     groups.may_be_zero_is_right(byte, k)
   }
-
-  prove every k in 0..16 {
-    if before[k] == 0 { after[k] == 0 }
-  }
 }
 
 proof fn stray_bits(control: [u8], count: Size) {
   require count <= 4 * control.size
-  claim ends_at(control, count)
-      == (count % 4 == 0 or control[count / 4] >> (2 * (count % 4)) == 0) by {
-    cases count % 4
-  }
+  claim ends_at(control, count) == (count % 4 == 0 or control[count / 4] >> (2 * (count % 4)) == 0)
 
   prove ends_at(control, count)
     == (count % 4 == 0

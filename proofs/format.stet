@@ -31,7 +31,6 @@ pub proof fn size_of_groups(control: [u8], start: Int, end: Int) {
   if start < end {
     size_of_groups(control, start, end - 1)
     size_of_group(control, end - 1)
-    lengths_split(control, 4 * start, 4 * end - 4, 4 * end)
   }
 }
 
@@ -50,8 +49,6 @@ pub proof fn data_joins(front: [u32], back: [u32]) {
 pub proof fn data_splits(values: [u32], start: Int, middle: Int, end: Int) {
   require 0 <= start <= middle <= end <= values.size
   claim data_of(values[start..end]) == data_of(values[start..middle]) + data_of(values[middle..end])
-
-  data_joins(values[start..middle], values[middle..end])
 }
 
 pub proof fn data_of_one(value: u32) { claim data_of([value]) == bytes_of(value) }
@@ -75,18 +72,6 @@ pub proof fn control_spells(lengths: [Length]) { claim spells(control_for(length
 pub proof fn only_control_spells(control: [u8], lengths: [Length]) {
   require spells(control, lengths)
   claim control == control_for(lengths)
-
-  prove every i in 0..control.size { control[i] == control_byte_for(lengths, i) } by {
-    prove length_at(control, 4 * i) == 1 + code(lengths, 4 * i)
-    prove length_at(control, 4 * i + 1) == 1 + code(lengths, 4 * i + 1)
-    prove length_at(control, 4 * i + 2) == 1 + code(lengths, 4 * i + 2)
-    prove length_at(control, 4 * i + 3) == 1 + code(lengths, 4 * i + 3)
-  }
-}
-
-pub proof fn control_joins(front: [Length], back: [Length]) {
-  require front.size % 4 == 0
-  claim control_for(front + back) == control_for(front) + control_for(back)
 }
 
 pub proof fn lengths_join(front: [u32], back: [u32]) {
@@ -98,15 +83,6 @@ pub proof fn streams_join(front: [u32], back: [u32]) {
   require front.size % 4 == 0
   claim control_of(front + back) == control_of(front) + control_of(back)
   claim data_of(front + back) == data_of(front) + data_of(back)
-
-  lengths_join(front, back)
-  control_joins(lengths_of(front), lengths_of(back))
-  data_joins(front, back)
-}
-
-pub proof fn value_reads_back(value: u32, data: [u8], offset: Int) {
-  require appears_at(data, bytes_of(value), offset)
-  claim value_at(data, offset, length_of(value)) == value
 }
 
 // Reading undoes writing, whatever follows the data.
@@ -117,11 +93,8 @@ pub proof fn values_read_back(values: [u32], data: [u8]) {
 
   if values.last() is some(last) {
     before = values[..values.size - 1]
-    prove data_of(values) == data_of(before) + bytes_of(last)
-    prove lengths_of(values) == lengths_of(before) + [length_of(last)]
     values_read_back(before, data)
     size_of_data(before)
-    value_reads_back(last, data, data_of(before).size)
   }
 }
 
@@ -156,7 +129,6 @@ pub proof fn values_split(control: [u8], start: Int, middle: Int, end: Int, data
   claim values_at(control, start, end, data)
     == values_at(control, start, middle, data) + values_at(control, middle, end, data[offset..])
 
-  lengths_split(control, start, middle, end)
   values_join(lengths_at(control, start, middle), lengths_at(control, middle, end), data)
 }
 
@@ -187,9 +159,6 @@ pub proof fn each_nth_value(control: [u8], count: Int, data: [u8]) {
   }
 
   each_value(lengths_at(control, 0, count), data)
-  prove every i in 0..count {
-    lengths_at(control, 0, count)[..i] == lengths_at(control, 0, i)
-  }
 }
 
 pub proof fn starts_in_group(control: [u8], group: Int) {
@@ -198,7 +167,6 @@ pub proof fn starts_in_group(control: [u8], group: Int) {
     size_at(control, 0, 4 * group + lane)
       == size_at(control, 0, 4 * group) + start_in(control[group], lane)
   } by {
-    lengths_split(control, 0, 4 * group, 4 * group + lane)
     cases lane
   }
 }
@@ -211,7 +179,6 @@ pub proof fn agree_in_parts(front: [Length], back: [Length], data: [u8]) {
     first = values_in(front, data)
     second = values_in(back, data[front.sum()..])
     lengths_join(first, second)
-    prove (front + back)[..front.size] == front and (front + back)[front.size..] == back
   }
 }
 
@@ -225,7 +192,6 @@ pub proof fn agree_up_to(control: [u8], done: Int, count: Int, data: [u8]) {
   claim agree(lengths_at(control, 0, done + count), data)
     == (agree(lengths_at(control, 0, done), data) and agree(next, data[offset..]))
 
-  lengths_split(control, 0, done, done + count)
   control_dropped(control, done / 4, 0, count)
   agree_in_parts(lengths_at(control, 0, done), next, data)
 }
@@ -234,7 +200,6 @@ pub proof fn start_agrees(control: [u8], done: Int, count: Int, data: [u8]) {
   require 0 <= done <= count
   claim if agree(lengths_at(control, 0, count), data) { agree(lengths_at(control, 0, done), data) }
 
-  lengths_split(control, 0, done, count)
   agree_in_parts(lengths_at(control, 0, done), lengths_at(control, done, count), data)
 }
 
@@ -258,8 +223,6 @@ pub proof fn overlong_is_zero_on_top(control: [u8], data: [u8], position: Int) {
   claim end == size_at(control, 0, position) + length_at(control, position)
   claim is_overlong(control, data, position)
     == (length_at(control, position) > 1 and (data.get(end - 1) else 0) == 0)
-
-  lengths_split(control, 0, position, position + 1)
 }
 
 pub proof fn agree_on_same_data(lengths: [Length], data: [u8], other: [u8]) {
@@ -268,14 +231,6 @@ pub proof fn agree_on_same_data(lengths: [Length], data: [u8], other: [u8]) {
   claim agree(lengths, data) == agree(lengths, other)
 
   same_data(lengths, data, other)
-}
-
-pub proof fn written_agree(values: [u32], data: [u8]) {
-  require data.starts_with(data_of(values))
-  claim agree(lengths_of(values), data) and lengths_of(values).sum() == data_of(values).size
-
-  values_read_back(values, data)
-  size_of_data(values)
 }
 
 // Streams that agree are the ones that their values are written as.
@@ -288,27 +243,13 @@ pub proof fn agreed_are_written(lengths: [Length], data: [u8]) {
   if lengths.last() is some(last) {
     before = lengths[..lengths.size - 1]
     value = value_at(data, before.sum(), last)
-    prove lengths == before + [last]
     agree_in_parts(before, [last], data)
     agreed_are_written(before, data)
     prove values_in(lengths, data) == values_in(before, data) + [value]
-    prove length_of(value) == last
-    value_is_written(data, before.sum(), last)
   }
-}
-
-proof fn value_is_written(data: [u8], offset: Int, length: Length) {
-  spec value = value_at(data, offset, length)
-
-  require 0 <= offset, offset + length <= data.size, length_of(value) == length
-
-  claim data[offset..offset + length] == bytes_of(value)
 }
 
 // Any bytes can stand in for whole control bytes.
 pub proof fn control_after_bytes(bytes: [u8], lengths: [Length]) {
   claim control_for(lengths_at(bytes, 0, 4 * bytes.size) + lengths) == bytes + control_for(lengths)
-
-  only_control_spells(bytes, lengths_at(bytes, 0, 4 * bytes.size))
-  control_joins(lengths_at(bytes, 0, 4 * bytes.size), lengths)
 }

@@ -43,7 +43,6 @@ proof fn appended(packed: Packed, view: View) {
   claim values_in(lengths_at(control_of(all), 0, all.size), data_of(all)) == all
 
   format.control_spells(lengths_of(packed.items()))
-  format.streams_read_back(packed.items())
   format.agreed_are_written(view.lengths(), view.data)
   format.lengths_join(packed.items(), view.items())
   format.data_joins(packed.items(), view.items())
@@ -67,7 +66,6 @@ proof fn View.cuts(self, start: Int, end: Int) {
   format.lengths_split(@control, @first, @first + end, @first + @size)
   format.agree_in_parts(through, after, @data)
   format.agree_in_parts(before, lengths, @data)
-  format.values_join(through, after, @data)
   format.values_join(before, lengths, @data)
 }
 
@@ -80,6 +78,4 @@ proof fn View.has_item(self, position: Int) {
   claim @items()[position] == format.value_at(@data, @size_before(position), length)
 
   @cuts(position, position + 1)
-  format.each_value(@lengths(), @data)
-  prove @lengths()[..position] == lengths_at(@control, @first, @first + position)
 }

@@ -99,11 +99,9 @@ proof fn merges_codes(last: u8, codes: u64, used: Int) {
       } else {
         blocks.length_from(codes, lane - used)
       }
-  } by {
-    cases used
   }
 
-  prove Int(last) < 1 << (2 * used) by { cases used }
+  prove Int(last) < 1 << (2 * used)
 }
 
 proof fn straddles(low: u8, high: u8, used: Int, lane: Int) {
@@ -129,9 +127,4 @@ proof fn adds_bytes(
   require is_extended(control, before, size, from, start, done)
   require every i in 0..4 * more.size { length_at(more, i) == length_at(from, start + done + i) }
   claim is_extended(control + more, before, size, from, start, done + 4 * more.size)
-
-  prove every i in 0..4 * (control.size + more.size) {
-    length_at(control + more, i)
-      == if i < size + done { length_at(control, i) } else { length_at(more, i - size - done) }
-  }
 }

@@ -19,7 +19,6 @@ proof fn unpadded_is_shortest(bytes: [u8]) {
   last_group_is_not_zero(count_in(bytes))
   if end == 1 or (end > 1 and bytes[end - 1] != 0) {
     ends_at_first_low_byte(bytes, 0)
-    prove end < 10
     value_is_groups(bytes, end)
     groups_are_encoding(bytes[..end])
   }
@@ -47,11 +46,7 @@ spec fn groups_in(bytes: [u8]) -> Int {
 
 proof fn value_is_groups(bytes: [u8], size: Int) {
   require 0 < size <= min(9, bytes.size)
-  claim leb128.value(bytes, size) == groups_in(bytes[..size]) by {
-    cases size
-    unfold leb128.value 10
-    unfold groups_in 10
-  }
+  claim leb128.value(bytes, size) == groups_in(bytes[..size]) by { cases size }
 }
 
 proof fn groups_are_encoding(bytes: [u8]) {
@@ -74,11 +69,9 @@ proof fn written_streams_hold(control: [u8], data: [u8], values: [u32]) {
   claim hold(control, data, values)
 
   own_control_bytes(values.size, control, data)
-  prove control[..(values.size + 3) / 4] == control_of(values)
   format.control_spells(lengths_of(values))
   format.streams_read_back(values)
   format.values_read_back(values, data)
-  format.written_agree(values, data)
 }
 
 proof fn valid_streams_are_written(count: Int, control: [u8], data: [u8]) {
@@ -88,7 +81,6 @@ proof fn valid_streams_are_written(count: Int, control: [u8], data: [u8]) {
   claim control[..(count + 3) / 4] == control_of(values)
   claim data[..size_at(control, 0, count)] == data_of(values)
 
-  own_control_bytes(count, control, data)
   format.agreed_are_written(lengths_at(control, 0, count), data)
   format.only_control_spells(control[..(count + 3) / 4], lengths_at(control, 0, count))
 }
@@ -116,7 +108,6 @@ proof fn encoding_is_list(bytes: [u8], values: [u32]) {
   require bytes.starts_with(encoding(values)), values.size <= 1 << 56
   claim is_list_of(bytes, values)
 
-  leb128.reads_back(bytes, u64(values.size))
   streams = after_count(bytes)
   written_streams_hold(streams, streams[(values.size + 3) / 4..], values)
 }

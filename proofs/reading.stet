@@ -15,12 +15,6 @@ proof fn spreads_group(control: [u8], group: Int, data: [u8], row: [u8]) {
     row.load_le32(4 * lane) == nth_value(control, data, 4 * group + lane)
   } by {
     groups.spread_is_right(control[group], lane)
-    format.starts_in_group(control, group)
-    start = offset + start_in(control[group], lane)
-    length = length_in(control[group], lane)
-    prove every byte in 0..4 {
-      row[4 * lane + byte] == if byte < length { data[start + byte] } else { 0 }
-    }
   }
 
   format.starts_in_group(control, group)
@@ -44,7 +38,6 @@ proof fn next_block(control: [u8], done: Int, count: Int, end: Int, data: [u8], 
   claim values_at(codes, 0, count, blocks.padded(data[offset..]))
     == values_at(codes, 0, count, data[offset..])
 
-  format.lengths_split(control, 0, done + count, end)
   format.values_split(control, 0, done, done + count, data)
   prove lengths_at(codes, 0, count) == lengths_at(control, done, done + count)
   format.same_data(lengths_at(codes, 0, count), data[offset..], blocks.padded(data[offset..]))

@@ -37,10 +37,6 @@ proof fn packs_data(values: [u32], control: u8, spread: groups.Row, packed: grou
     groups.pack_is_right(control, lane, byte)
   }
 
-  prove every lane in 0..4 {
-    packed[start_in(control, lane)..start_in(control, lane + 1)] == bytes_of(values[lane])
-  }
-
   groups.size_is_right(control)
   format.data_of_four(values)
 }
@@ -51,7 +47,6 @@ proof fn codes_are_control(codes: u64, values: [u32]) {
   require every k in 0..32 { length_from(codes, k) == length_of(values.get(k) else 0) }
   claim codes.le_bytes()[..(values.size + 3) / 4] == control_of(values)
 
-  blocks.bytes_are_control(codes)
   format.only_control_spells(codes.le_bytes()[..(values.size + 3) / 4], format.lengths_of(values))
 }
 
@@ -59,8 +54,6 @@ proof fn streams_grow(values: [u32], done: Int, end: Int) {
   require 0 <= done <= end <= values.size, done % 4 == 0
   claim control_of(values[..end]) == control_of(values[..done]) + control_of(values[done..end])
   claim data_of(values[..end]) == data_of(values[..done]) + data_of(values[done..end])
-
-  prove values[..end] == values[..done] + values[done..end]
 
   format.streams_join(values[..done], values[done..end])
 }
