@@ -54,6 +54,8 @@ pub fn decode(bytes: [u8]) -> List<u32> fails Damaged {
   // A small input can't stand for a huge list.
   claim if succeeds { result.size <= 4 * bytes.size }
 
+  claim if fails damage { is_first_fault(damage, bytes) }
+
   // It accepts the encoding of any values, and nothing else.
   claim if succeeds { bytes == encoding(result) }
   claim every values: List<u32> {
@@ -259,6 +261,7 @@ pub fn View.from_streams(count: Int, control: [u8], data: [u8]) -> View fails Da
 
 // Checks all of the bytes, which have to be one encoded list and nothing more.
 pub inline fn View.parse(bytes: [u8]) -> View fails Damaged {
+  claim if fails damage { is_first_fault(damage, bytes) }
   claim if succeeds { bytes == encoding(result.items()) }
   claim every values: List<u32> {
     if bytes == encoding(values) { succeeds and result.items() == values }
@@ -308,6 +311,24 @@ pub inline fn View.parse_prefix(bytes: [u8]) -> (View, [u8]) fails Damaged {
   (view, data[found.data_size..])
 }
 
+spec fn count_in(bytes: [u8]) -> Int { leb128.first(bytes) }
+
+spec fn after_count(bytes: [u8]) -> [u8] { bytes[leb128.end(bytes, 0)..] }
+
+// The bytes start with a count, in its shortest form.
+spec fn has_count(bytes: [u8]) -> Bool {
+  count_in(bytes) <= 1 << 56 and bytes[..leb128.end(bytes, 0)] == leb128.encoding(count_in(bytes))
+}
+
+// The bytes have this fault, and none of those that are named before it.
+spec fn is_first_fault(damage: Damaged, bytes: [u8]) -> Bool {
+  if not has_count(bytes) { return damage is :bad_count }
+
+  streams = after_count(bytes)
+  split = min((count_in(bytes) + 3) / 4, streams.size)
+  checking.is_first_fault(damage, count_in(bytes), streams[..split], streams[split..])
+}
+
 // Returns the count, and the bytes after it, which hold at least its control stream.
 inline fn split_count(bytes: [u8]) -> (Size, [u8]) fails Damaged {
   claim if succeeds {
@@ -319,7 +340,7 @@ inline fn split_count(bytes: [u8]) -> (Size, [u8]) fails Damaged {
     result.0 == count_in(bytes) and result.1 == after_count(bytes)
   }
 
-  claim (fails :bad_count) == (not has_count(bytes))
+  claim if fails damage { is_first_fault(damage, bytes) }
 
   (count, rest) = if bytes.first() is some(byte) and byte < 0x80 {
     (Size(byte), bytes[1..])

@@ -1,14 +1,5 @@
 part of groupvarint
 
-spec fn count_in(bytes: [u8]) -> Int { leb128.first(bytes) }
-
-spec fn after_count(bytes: [u8]) -> [u8] { bytes[leb128.end(bytes, 0)..] }
-
-// The bytes start with a count, in its shortest form.
-spec fn has_count(bytes: [u8]) -> Bool {
-  count_in(bytes) <= 1 << 56 and bytes[..leb128.end(bytes, 0)] == leb128.encoding(count_in(bytes))
-}
-
 proof fn unpadded_is_shortest(bytes: [u8]) {
   require count_in(bytes) <= 1 << 56
 
