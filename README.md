@@ -62,19 +62,23 @@ bench/load.stet times a message writer and an index writer, whose values are mos
 
 - **Short lists rely on AVX-512's masks.** With only AVX2, those messages take 62 and 38 ns, and a round takes 217 ms. Long lists take about the same time either way.
 - **A list reads fastest with bytes after it,** as when `View.parse_prefix` finds it in a larger buffer.
-- **Lists keep some spare room.** A `List` that you write into needs up to 150 bytes beyond what it's given, a Packed has some too, and `values()` and `decode` allocate at least 128 bytes. `encode` and `to_bytes` give theirs back. A View is 64 bytes.
+- **Lists keep some spare room.** A `List` that you write into needs up to 150 bytes beyond what it's given. A Packed makes room for 1.5 data bytes for each value of a batch, and grows as a `List` does. `values()` and `decode` allocate at least 128 bytes. `encode` and `to_bytes` give theirs back. A View is 64 bytes.
 
 ## What's proved, and what's tested
-These are proved, for calls that return:
-- The function that picks a length for `push` gives the fewest bytes that hold the value, and at least one. Batches get their lengths from vector code, which is only tested.
-- `next`, `skip`, `read` and `next_slice` advance a cursor's position by the number of values asked for, or to the end of the list. `next` is none only there.
-- `get` and `slice` return none exactly when they're asked for something outside the list. A slice or a join has the right number of values.
-- `decode` returns at most four values for each byte that it's given.
+These are proved for every input, of the code that's built, including its vector code:
+- **Values come back as they were stored,** in order, whether you add them by `encode`, `encode_into`, `push`, `extend`, `append` or `join`, and whether you read them by `decode`, `values`, `decode_into`, `get` or a cursor. Writing into a message leaves what was there.
+- **Every value takes the fewest whole bytes that hold it,** and at least one. Every way of writing a list gives the same bytes.
+- **Skipping lands on the same value as decoding one at a time.** So do `read` and `next_slice`, which return the values that they pass. A cursor moves as far as it's asked to, or to the end of the list. `get` and `slice` return none exactly when they're asked for something outside it.
+- **The encoding of any values is accepted, and nothing else is.** That goes for `decode`, `parse`, `parse_prefix` and `from_streams`, so no View has lengths that disagree with its data, a stray length or an overlong value. `parse_prefix` returns exactly the bytes that follow the list. The other three name the first fault, in the order that NOTES.md gives. `decode` returns at most four values for each byte that it's given.
+- **Slices and joins have the same bytes as their values encoded afresh.**
+- **No bytes and no values make the package panic.** It can still run out of memory, and a negative count for a cursor, or a buffer of the wrong size for `decode_into`, panics in your call.
 
-The rest is only tested, against a slow, plain version of the format (plain.tests):
-- Values come back as they were stored, and every way of writing a list gives each value the fewest bytes.
-- Skipping lands on the same value as decoding one at a time.
-- Damaged streams are rejected, valid ones are accepted, and neither makes the reader panic.
-- Slices and joins have the same bytes as their values encoded afresh.
+format.stet describes the format for the claims, and calls none of the package. proved.stet says the main rules again without it, through the calls that you'd make. The lemmas are in proofs/. Your own claims can name a list's values as `items()`, and those that a cursor has yet to pass as `ahead()`.
 
-test/stress.sh also runs the real vector instructions on every u32, on lists inside a message, and on a list of 20 million values, with and without AVX-512. Each index that isn't proved is checked at run time, so a bug would panic, and not read outside a stream.
+The proofs stop here:
+- **They trust the compiler, and what Stet's library says of itself,** which includes LEB128 and each vector instruction. test/stress.sh runs the real instructions on every u32, on lists inside a message, and on a list of 20 million values, with and without AVX-512. The other tests compare the package with a slow, plain version (plain.tests).
+- **They say nothing about time or memory.** The 150 bytes of spare room above are only tested, and the other figures were measured.
+- **Which fault `parse_prefix` names is only tested,** and so is the wording of each message.
+- **Your `must not panic` line can't use them,** and reports some calls of this package. `claim never panics` on your function does use them. test/importer.sh checks that, and that a program gets no warnings from the package.
+
+The guards that need the claims to show that they can't fail are still tested at run time too.
