@@ -79,6 +79,6 @@ The proofs stop here:
 - **They trust the compiler, and what Stet's library says of itself,** which includes LEB128 and each vector instruction. test/stress.sh runs the real instructions on every u32, on lists inside a message, and on a list of 20 million values, with and without AVX-512. The other tests compare the package with a slow, plain version (plain.tests).
 - **They say nothing about time or memory.** The 150 bytes of spare room above are only tested, and the other figures were measured.
 - **Which fault `parse_prefix` names is only tested,** and so is the wording of each message.
-- **Your `must not panic` line can't use them,** and reports some calls of this package. `claim never panics` on your function does use them. test/importer.sh checks that, and that a program gets no warnings from the package.
+- **Your `must not panic` line can't use them,** and reports some calls of this package. `claim never panics` on your function does use them. slow/importer.sh checks that, and that a program gets no warnings from the package. It takes about a minute, so run it by hand after changing an `inline` function.
 
 The guards that need the claims to show that they can't fail are still tested at run time too.

@@ -4,7 +4,7 @@
 # package's own proof doesn't show this.
 set -e
 
-package=$(pwd)
+package=$(cd "$(dirname "$0")/.." && pwd)
 folder=$(mktemp -d)
 trap 'rm -rf "$folder"' EXIT
 stet new "$folder/importer" tool empty
