@@ -69,7 +69,7 @@ These are proved for every input, of the code that's built, including its vector
 - **Values come back as they were stored,** in order, whether you add them by `encode`, `encode_into`, `push`, `extend`, `append` or `join`, and whether you read them by `decode`, `values`, `decode_into`, `get` or a cursor. Writing into a message leaves what was there.
 - **Every value takes the fewest whole bytes that hold it,** and at least one. Every way of writing a list gives the same bytes.
 - **Skipping lands on the same value as decoding one at a time.** So do `read` and `next_slice`, which return the values that they pass. A cursor moves as far as it's asked to, or to the end of the list. `get` and `slice` return none exactly when they're asked for something outside it.
-- **The encoding of any values is accepted, and nothing else is.** That goes for `decode`, `parse`, `parse_prefix` and `from_streams`, so no View has lengths that disagree with its data, a stray length or an overlong value. `parse_prefix` returns exactly the bytes that follow the list. The other three name the first fault, in the order that NOTES.md gives. `decode` returns at most four values for each byte that it's given.
+- **The encoding of any values is accepted, and nothing else is.** That goes for `decode`, `parse`, `parse_prefix` and `from_streams`, so no View has lengths that disagree with its data, a stray length or an overlong value. `parse_prefix` returns exactly the bytes that follow the list. All four name the first fault, in the order that NOTES.md gives. `decode` returns at most four values for each byte that it's given.
 - **Slices and joins have the same bytes as their values encoded afresh.**
 - **No bytes and no values make the package panic.** It can still run out of memory, and a negative count for a cursor, or a buffer of the wrong size for `decode_into`, panics in your call.
 
@@ -78,7 +78,7 @@ format.stet describes the format for the claims, and calls none of the package. 
 The proofs stop here:
 - **They trust the compiler, and what Stet's library says of itself,** which includes LEB128 and each vector instruction. test/stress.sh runs the real instructions on every u32, on lists inside a message, and on a list of 20 million values, with and without AVX-512. The other tests compare the package with a slow, plain version (plain.tests).
 - **They say nothing about time or memory.** The 150 bytes of spare room above are only tested, and the other figures were measured.
-- **Which fault `parse_prefix` names is only tested,** and so is the wording of each message.
+- **The wording of each fault's message is only tested.**
 - **Your `must not panic` line can't use them,** and reports some calls of this package. `claim never panics` on your function does use them. slow/importer.sh checks that, and that a program gets no warnings from the package. It takes about a minute, so run it by hand after changing an `inline` function.
 
 The guards that need the claims to show that they can't fail are still tested at run time too.

@@ -52,7 +52,12 @@ pub spec fn is_first_fault(damage: Damaged, count: Int, control: [u8], data: [u8
   }
 }
 
-spec fn is_first_fault_of_values(damage: Damaged, count: Int, control: [u8], data: [u8]) -> Bool {
+pub spec fn is_first_fault_of_values(
+  damage: Damaged,
+  count: Int,
+  control: [u8],
+  data: [u8],
+) -> Bool {
   if not ends_at(control, count) { return damage is :stray_length }
 
   size = size_at(control, 0, count)

@@ -284,6 +284,7 @@ pub inline fn View.parse(bytes: [u8]) -> View fails Damaged {
 
 // Checks the list that the bytes start with, and also returns the bytes that follow it.
 pub inline fn View.parse_prefix(bytes: [u8]) -> (View, [u8]) fails Damaged {
+  claim if fails damage { is_first_fault(damage, first_list(bytes)) }
   claim if succeeds { bytes == encoding(result.0.items()) + result.1 }
   claim every values: List<u32> {
     if bytes.starts_with(encoding(values)) { succeeds and result.0.items() == values }
@@ -297,6 +298,7 @@ pub inline fn View.parse_prefix(bytes: [u8]) -> (View, [u8]) fails Damaged {
 
   (size, streams) = split_count(bytes)
   data = streams[lengths.control_size(size)..]
+  proof first_list_has_same_fault(bytes)
   found = checking.check_prefix(size, streams, data)
   proof valid_streams_are_written(size, streams, data)
   view = View {
@@ -327,6 +329,15 @@ spec fn is_first_fault(damage: Damaged, bytes: [u8]) -> Bool {
   streams = after_count(bytes)
   split = min((count_in(bytes) + 3) / 4, streams.size)
   checking.is_first_fault(damage, count_in(bytes), streams[..split], streams[split..])
+}
+
+// The bytes up to where their count and lengths say that the list ends, or all of them if they stop
+// short of that.
+spec fn first_list(bytes: [u8]) -> [u8] {
+  if not has_count(bytes) or count_in(bytes) > 4 * after_count(bytes).size { return bytes }
+
+  count = count_in(bytes)
+  bytes.first_items(leb128.end(bytes, 0) + (count + 3) / 4 + size_at(after_count(bytes), 0, count))
 }
 
 // Returns the count, and the bytes after it, which hold at least its control stream.

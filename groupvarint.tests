@@ -77,6 +77,26 @@ test "bytes that are cut short or run on are rejected" {
   expect decode(bytes + [0]) fails :data_size(_)
 }
 
+test "a list in a message is rejected for its own first fault, whatever follows it" {
+  after = List.filled(each(0, 1, 200), u8(each(0, 0xff)))
+  expect View.parse_prefix(concat([[0x81, 0, 0, 7], after])) fails :bad_count
+  expect View.parse_prefix(concat([[1, 0b01_01, 7, 0], after])) fails :stray_length
+  expect View.parse_prefix(concat([[3, 0b01_01_00, 7, 8, 0, 9, 0], after])) fails :overlong(1)
+}
+
+test "a message that ends inside a list says which part is short, and by how much" {
+  // The count takes 2 bytes, the control stream 50, and the data 400.
+  bytes = encode(List.filled(200, u32(300)))
+  for size in 0..2 { expect View.parse_prefix(bytes[..size]) fails :bad_count }
+  for found in 0..50 {
+    expect View.parse_prefix(bytes[..2 + found]) fails :control_size(Sizes { expected: 50, found })
+  }
+
+  for found in 0..400 {
+    expect View.parse_prefix(bytes[..52 + found]) fails :data_size(Sizes { expected: 400, found })
+  }
+}
+
 test "a bad count is rejected before anything is allocated for it" {
   expect decode([]) fails :bad_count
   expect decode([0x80]) fails :bad_count
