@@ -69,7 +69,7 @@ These are proved for every input, of the code that's built, including its vector
 - **Values come back as they were stored,** in order, whether you add them by `encode`, `encode_into`, `push`, `extend`, `append` or `join`, and whether you read them by `decode`, `values`, `decode_into`, `get` or a cursor. Writing into a message leaves what was there.
 - **Every value takes the fewest whole bytes that hold it,** and at least one. Every way of writing a list gives the same bytes.
 - **Skipping lands on the same value as decoding one at a time.** So do `read` and `next_slice`, which return the values that they pass. A cursor moves as far as it's asked to, or to the end of the list. `get` and `slice` return none exactly when they're asked for something outside it.
-- **The encoding of any values is accepted, and nothing else is.** That goes for `decode`, `parse`, `parse_prefix` and `from_streams`, so no View has lengths that disagree with its data, a stray length or an overlong value. `parse_prefix` returns exactly the bytes that follow the list. All four name the first fault, in the order that NOTES.md gives. `decode` returns at most four values for each byte that it's given.
+- **The encoding of any values is accepted, and nothing else is.** That goes for `decode`, `parse`, `parse_prefix` and `from_streams`, so no View has lengths that disagree with its data, a stray length or an overlong value. `parse_prefix` returns exactly the bytes that follow the list. All four name the first fault, in the order that NOTES.md gives. `decode` returns at most four values for every five bytes that it's given.
 - **Slices and joins have the same bytes as their values encoded afresh.**
 - **No bytes and no values make the package panic.** It can still run out of memory, and a negative count for a cursor, or a buffer of the wrong size for `decode_into`, panics in your call.
 

@@ -51,8 +51,8 @@ pub fn encode_into(values: [u32], edit out: List<u8>) {
 }
 
 pub fn decode(bytes: [u8]) -> List<u32> fails Damaged {
-  // A small input can't stand for a huge list.
-  claim if succeeds { result.size <= 4 * bytes.size }
+  // A small input can't stand for a huge list. Four values take at least five bytes.
+  claim if succeeds { 5 * result.size <= 4 * bytes.size }
 
   claim if fails damage { is_first_fault(damage, bytes) }
 
