@@ -12,8 +12,10 @@
 
 pub module
 
-// No bytes and no values can crash the package. This covers every module that it imports.
+// No bytes and no values can crash the package, or hang it. This covers every module that it
+// imports.
 must not panic
+must terminate
 
 part proofs/groupvarint, proofs/parsing
 
