@@ -72,12 +72,13 @@ These are proved for every input, of the code that's built, including its vector
 - **The encoding of any values is accepted, and nothing else is.** That goes for `decode`, `parse`, `parse_prefix` and `from_streams`, so no View has lengths that disagree with its data, a stray length or an overlong value. `parse_prefix` returns exactly the bytes that follow the list. All four name the first fault, in the order that NOTES.md gives. `decode` returns at most four values for every five bytes that it's given.
 - **Slices and joins have the same bytes as their values encoded afresh.**
 - **No bytes and no values make the package panic or hang.** It can still run out of memory, and a negative count for a cursor, or a buffer of the wrong size for `decode_into`, panics in your call.
+- **Checking bytes allocates nothing,** whatever count they start with. Nor do `slice`, `get`, `decode_into` or a cursor's moves. That isn't promised in JavaScript.
 
 format.stet describes the format for the claims, and calls none of the package. proved.stet says the main rules again without it, through the calls that you'd make. The lemmas are in proofs/. Your own claims can name a list's values as `items()`, and those that a cursor has yet to pass as `ahead()`.
 
 The proofs stop here:
 - **They trust the compiler, and what Stet's library says of itself,** which includes LEB128 and each vector instruction. test/stress.sh runs the real instructions on every u32, on lists inside a message, and on a list of 20 million values, with and without AVX-512. The other tests compare the package with a slow, plain version (plain.tests).
-- **They don't say how much time or memory a call takes.** The 150 bytes of spare room above are only tested, and the other figures were measured.
+- **They don't say how long a call takes, or how much it allocates when it does.** The 150 bytes of spare room above are only tested, and the other figures were measured.
 - **The wording of each fault's message is only tested.**
 - **Your `must not panic` line can't use them,** and reports some calls of this package. `claim never panics` on your function does use them. slow/importer.sh checks that, and that a program gets no warnings from the package. It takes about a minute, so run it by hand after changing an `inline` function.
 

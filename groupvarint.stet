@@ -176,6 +176,7 @@ pub fn join(views: [View]) -> Packed {
 }
 
 pub fn Packed.view(self) -> View {
+  claim never allocates
   claim result.items() == @items()
 
   proof format.streams_read_back(@items())
@@ -228,6 +229,7 @@ inline fn View.append_data(self, edit out: List<u8>) {
 
 // Checks all of two streams that are kept apart, and that should hold `count` values.
 pub fn View.from_streams(count: Int, control: [u8], data: [u8]) -> View fails Damaged {
+  claim never allocates
   claim if succeeds { result.size == count }
   claim if succeeds {
     control == control_of(result.items()) and data == data_of(result.items())
@@ -263,6 +265,7 @@ pub fn View.from_streams(count: Int, control: [u8], data: [u8]) -> View fails Da
 
 // Checks all of the bytes, which have to be one encoded list and nothing more.
 pub inline fn View.parse(bytes: [u8]) -> View fails Damaged {
+  claim never allocates
   claim if fails damage { is_first_fault(damage, bytes) }
   claim if succeeds { bytes == encoding(result.items()) }
   claim every values: List<u32> {
@@ -286,6 +289,7 @@ pub inline fn View.parse(bytes: [u8]) -> View fails Damaged {
 
 // Checks the list that the bytes start with, and also returns the bytes that follow it.
 pub inline fn View.parse_prefix(bytes: [u8]) -> (View, [u8]) fails Damaged {
+  claim never allocates
   claim if fails damage { is_first_fault(damage, first_list(bytes)) }
   claim if succeeds { bytes == encoding(result.0.items()) + result.1 }
   claim every values: List<u32> {
@@ -404,6 +408,7 @@ pub inline fn View.values(self) -> List<u32> {
 // Decodes all of the values into a buffer of the same size.
 pub fn View.decode_into(self, edit out: [u32]) {
   require out.size == @size
+  claim never allocates
   claim out == @items()
 
   _ = reading.decode(@control, @first, @data, edit out)
@@ -412,6 +417,7 @@ pub fn View.decode_into(self, edit out: [u32]) {
 // Returns the values at start..end, or none if that range isn't in the list. It copies nothing, and
 // reads only lengths.
 pub inline fn View.slice(self, start: Int, end: Int) -> View? {
+  claim never allocates
   claim (result is not none) == (0 <= start <= end <= @size)
   claim if result is some(slice) { slice.size == end - start }
   claim if result is some(slice) { slice.items() == @items()[start..end] }
@@ -514,6 +520,7 @@ inline fn View.room_to_write(self) -> Int {
 }
 
 pub fn View.cursor(self) -> Cursor {
+  claim never allocates
   claim result.position == 0 and result.remaining() == @size
   claim result.ahead() == @items()
 
@@ -523,6 +530,7 @@ pub fn View.cursor(self) -> Cursor {
 // Returns the value at a position. This adds up lengths to find it, so use a cursor to visit
 // several that are near each other.
 pub fn View.get(self, position: Int) -> u32? {
+  claim never allocates
   claim (result is not none) == (0 <= position < @size)
   claim result == @items().get(position)
 
@@ -562,6 +570,7 @@ pub fn Cursor.remaining(self) -> Size {
 
 pub Cursor is Iterator {
   inline fn next(edit self) -> u32? {
+    claim never allocates
     claim (result is none) == ((old self).remaining() == 0)
     claim @position == old @position + min(1, (old self).remaining())
     claim @remaining() == max(0, (old self).remaining() - 1)
@@ -605,6 +614,7 @@ inline fn Cursor.advance(edit self, count: Size, size: Size) {
 // Has the same effect as calling next that many times, but reads only the lengths. Returns how many
 // values it passed, which is fewer only if the list ended.
 pub inline fn Cursor.skip(edit self, count: Size) -> ignorable Size {
+  claim never allocates
   claim result == min(count, (old self).remaining())
   claim @position == old @position + result and @remaining() == (old self).remaining() - result
   claim @ahead() == (old self).ahead()[result..]
@@ -617,6 +627,7 @@ pub inline fn Cursor.skip(edit self, count: Size) -> ignorable Size {
 
 // Skips, and returns the values that it passed, still encoded.
 pub fn Cursor.next_slice(edit self, count: Size) -> View {
+  claim never allocates
   claim result.size == min(count, (old self).remaining())
   claim @position == old @position + result.size
   claim @remaining() == (old self).remaining() - result.size
@@ -630,6 +641,7 @@ pub fn Cursor.next_slice(edit self, count: Size) -> View {
 // Decodes the next values into the start of a buffer, which is several times faster than calling
 // next. Returns how many there were, which is less than the buffer's size only if the list ended.
 pub fn Cursor.read(edit self, edit out: [u32]) -> Size {
+  claim never allocates
   claim result == min(out.size, (old self).remaining())
   claim @position == old @position + result and @remaining() == (old self).remaining() - result
   claim out == (old self).ahead()[..result] + (old out)[result..]
