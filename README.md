@@ -46,6 +46,8 @@ A list is its count in LEB128, the control stream, and then the data stream. The
 
 Each control byte has four lengths, less one, starting from its lowest bits. Values are little-endian. A list has only one encoding, and anything else fails with a `Damaged` that says why: a bad count, a stream of the wrong size, a length for a value past the end, or a value that takes more bytes than it needs. There's no checksum, so a changed data byte usually just gives another value.
 
+**`parse_prefix` can miss a damaged length, or lost bytes.** It has only the lengths to tell it where a list ends, so it may take too few bytes, or some of those that follow, and return wrong values. `parse`, `decode` and `from_streams` reject lengths that don't add up to the bytes that they're given. So if a message could be damaged, give it a checksum, or store each list's size in bytes and use `parse`.
+
 ## Speed
 These are nanoseconds a value on one core of a 2 GHz Xeon with AVX-512, for values of random lengths. To measure your own machine, build the benchmark with `stet build bench/main.stet -o tmp/bench`, and run tmp/bench.
 
@@ -62,14 +64,14 @@ bench/load.stet times a message writer and an index writer, whose values are mos
 
 - **Short lists rely on AVX-512's masks.** With only AVX2, those messages take 62 and 38 ns, and a round takes 217 ms. Long lists take about the same time either way.
 - **A list reads fastest with bytes after it,** as when `View.parse_prefix` finds it in a larger buffer.
-- **Lists keep some spare room.** A `List` that you write into needs up to 150 bytes beyond what it's given. A Packed makes room for 1.5 data bytes for each value of a batch, and grows as a `List` does. `values()` and `decode` allocate at least 128 bytes. `encode` and `to_bytes` give theirs back. A View is 64 bytes.
+- **Lists keep some spare room.** A `List` that you write into needs up to 150 bytes beyond what it's given. A Packed makes room for 1.5 data bytes for each value of a batch, and 128 more even if the batch is empty. It starts with 64 if you `push`, and grows as a `List` does. `values()` and `decode` allocate at least 128 bytes. `encode` and `to_bytes` give theirs back, so use them to keep many short lists. A million lists of one value take 39 MB that way, and 229 MB from `Packed.of`. A View is 64 bytes.
 
 ## What's proved, and what's tested
 These are proved for every input, of the code that's built, including its vector code:
 - **Values come back as they were stored,** in order, whether you add them by `encode`, `encode_into`, `push`, `extend`, `append` or `join`, and whether you read them by `decode`, `values`, `decode_into`, `get` or a cursor. Writing into a message leaves what was there.
 - **Every value takes the fewest whole bytes that hold it,** and at least one. Every way of writing a list gives the same bytes.
 - **Skipping lands on the same value as decoding one at a time.** So do `read` and `next_slice`, which return the values that they pass. A cursor moves as far as it's asked to, or to the end of the list. `get` and `slice` return none exactly when they're asked for something outside it.
-- **The encoding of any values is accepted, and nothing else is.** That goes for `decode`, `parse`, `parse_prefix` and `from_streams`, so no View has lengths that disagree with its data, a stray length or an overlong value. `parse_prefix` returns exactly the bytes that follow the list. All four name the first fault, in the order that NOTES.md gives. `decode` returns at most four values for every five bytes that it's given.
+- **The encoding of any values is accepted, and nothing else is.** That goes for `decode`, `parse`, `parse_prefix` and `from_streams`, so no View has lengths that disagree with its data, a stray length or an overlong value. `parse_prefix` accepts whatever starts with an encoding, and returns exactly the bytes that follow it. All four name the first fault, in the order that NOTES.md gives. `decode` returns at most four values for every five bytes that it's given.
 - **Slices and joins have the same bytes as their values encoded afresh.**
 - **No bytes and no values make the package panic or hang.** It can still run out of memory, and a negative count for a cursor, or a buffer of the wrong size for `decode_into`, panics in your call.
 - **Checking bytes allocates nothing,** whatever count they start with. Nor do `slice`, `get`, `decode_into` or a cursor's moves. That isn't promised in JavaScript.
@@ -78,7 +80,7 @@ format.stet describes the format for the claims, and calls none of the package. 
 
 The proofs stop here:
 - **They trust the compiler, and what Stet's library says of itself,** which includes LEB128 and each vector instruction. test/stress.sh runs the real instructions on every u32, on lists inside a message, and on a list of 20 million values, with and without AVX-512. The other tests compare the package with a slow, plain version (plain.tests).
-- **They don't say how long a call takes, or how much it allocates when it does.** The 150 bytes of spare room above are only tested, and the other figures were measured.
+- **They don't say how long a call takes, or how much it allocates when it does.** The spare room of a message and of a batch is only tested, and the other figures were measured.
 - **The wording of each fault's message is only tested.**
 - **Your `must not panic` line can't use them,** and reports some calls of this package. `claim never panics` on your function does use them. slow/importer.sh checks that, and that a program gets no warnings from the package. It takes about a minute, so run it by hand after changing an `inline` function.
 

@@ -97,6 +97,19 @@ test "a message that ends inside a list says which part is short, and by how muc
   }
 }
 
+test "a wrong length is noticed in a list's own bytes, but not always in a message" {
+  var list = encode([7, 8])
+  next = encode([9])
+
+  // The second value now seems to take two bytes.
+  list[1] = 0b01_00
+  expect View.parse(list) fails :data_size(Sizes { expected: 3, found: 2 })
+
+  message = list + next
+  (view, rest) = View.parse_prefix(message)
+  expect view.values() == [7, 0x0108] and rest == next[1..]
+}
+
 test "a bad count is rejected before anything is allocated for it" {
   expect decode([]) fails :bad_count
   expect decode([0x80]) fails :bad_count
@@ -160,6 +173,15 @@ test "a message needs no more than 150 bytes of room beyond what it's given" {
 
   message.clear()
   expect sim.bytes_allocated(() => packed.view().write(edit message)) == 0
+}
+
+test "a batch of small values makes room for 1.5 data bytes each, and 128 more" {
+  count = each(0, 1, 32, 33, 128, 129, 1000, 20_000)
+  values = List.filled(count, u32(1))
+
+  // `reserve` rounds up to 16 bytes.
+  data_room = (3 * count / 2 + 128).round_up(16)
+  expect sim.bytes_allocated(() => _ = Packed.of(values)) == count.ceil_div(4) + data_room
 }
 
 fn reason(bytes: [u8]) -> Text {
