@@ -82,6 +82,6 @@ The proofs stop here:
 - **They trust the compiler, and what Stet's library says of itself,** which includes LEB128 and each vector instruction. test/stress.sh runs the real instructions on every u32, on lists inside a message, and on a list of 20 million values, with and without AVX-512. The other tests compare the package with a slow, plain version (plain.tests).
 - **They don't say how long a call takes, or how much it allocates when it does.** The spare room of a message and of a batch is only tested, and the other figures were measured.
 - **The wording of each fault's message is only tested.**
-- **Your `must not panic` line can't use them,** and reports some calls of this package. `claim never panics` on your function does use them. slow/importer.sh checks that, and that a program gets no warnings from the package. It takes about a minute, so run it by hand after changing an `inline` function.
+- **Your `must not panic` line can't use them,** so it stops the release of a program that parses or decodes a list. Write `must only panic explicitly` instead, with `claim never panics` on your function, which does use them. Or copy the package's source into your own, and import it by path. slow/importer.sh checks that such a claim is proved, and that a program gets no warnings from the package. It takes about a minute, so run it by hand after changing an `inline` function.
 
 The guards that need the claims to show that they can't fail are still tested at run time too.
