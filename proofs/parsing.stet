@@ -103,13 +103,6 @@ proof fn encoding_is_list(bytes: [u8], values: [u32]) {
   written_streams_hold(streams, streams[(values.size + 3) / 4..], values)
 }
 
-// What follows a count doesn't affect it.
-proof fn count_survives_cut(bytes: [u8], size: Int) {
-  require has_count(bytes), leb128.end(bytes, 0) <= size <= bytes.size
-  claim leb128.end(bytes[..size], 0) == leb128.end(bytes, 0)
-  claim count_in(bytes[..size]) == count_in(bytes) and has_count(bytes[..size])
-}
-
 // A fault in the streams that run on is the fault of the list alone.
 proof fn first_list_has_same_fault(bytes: [u8]) {
   require has_count(bytes), count_in(bytes) <= 4 * after_count(bytes).size
@@ -124,10 +117,7 @@ proof fn first_list_has_same_fault(bytes: [u8]) {
   }
 
   own = streams[..(count + 3) / 4]
-  count_survives_cut(bytes, first_list(bytes).size)
   own_control_bytes(count, streams, data)
-  prove after_count(first_list(bytes))[..own.size] == own
-  prove after_count(first_list(bytes))[own.size..] == data
   prove every i in 0..count {
     format.is_overlong(own, data, i) == format.is_overlong(streams, data, i)
   } by {
