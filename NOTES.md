@@ -8,7 +8,7 @@
 ## Rules that must always hold
 1. I get back exactly the values that I stored, in order.
 2. Every value takes the fewest whole bytes that hold it, and at least one.
-3. Skipping lands on the same value as decoding one at a time.
+3. Skipping lands on the same value as decoding one at a time, and uses only the lengths.
 4. A stream whose lengths disagree with its data is rejected before I see any value, and no bytes can crash the reader.
 5. Slicing or joining lists gives the same bytes as encoding those values afresh.
 

@@ -119,6 +119,12 @@ fn check_small_steps(steps: Size) {
   ensure(joined == packed and message.size == 14 * steps, "building a list in small steps")
 }
 
+fn check_long_skip() {
+  packed = Packed.of(List.filled_by(10_000_000, i => u32(i)))
+  var cursor = packed.view().cursor()
+  ensure(cursor.skip(9_999_999) == 9_999_999 and cursor.next() == 9_999_999, "a long skip")
+}
+
 // Each block has 65,536 values in a row, so all but the first have values of just one length.
 fn check_every_u32() {
   var values = List.filled(0x1_0000, u32(0)), decoded = List.filled(0x1_0000, u32(0))
@@ -156,6 +162,7 @@ fn main() -> u8 {
   for longest in 1..=4 { check_message(longest, edit rng) }
   check_list(largest, 4, edit rng)
   check_small_steps(1_000_000)
+  check_long_skip()
   check_every_u32()
   Console.print("ok")
   0
