@@ -110,6 +110,14 @@ test "a wrong length is noticed in a list's own bytes, but not always in a messa
   expect view.values() == [7, 0x0108] and rest == next[1..]
 }
 
+test "a list in a message is rejected if one of its lengths is damaged" {
+  var message = List<u8>()
+  encode_into([7, 8], edit message)
+  encode_into([9], edit message)
+  message[1] ^= 0b01_00
+  expect View.parse_prefix(message) fails :data_size(Sizes { expected: 3, found: 2 })
+}
+
 test "a bad count is rejected before anything is allocated for it" {
   expect decode([]) fails :bad_count
   expect decode([0x80]) fails :bad_count
