@@ -118,6 +118,21 @@ test "a list in a message is rejected if one of its lengths is damaged" {
   expect View.parse_prefix(message) fails :data_size(Sizes { expected: 3, found: 2 })
 }
 
+test "no flipped bit of a length gets through a message" (seed: Int, count: u8, next: List<u32>) {
+  values = plain.sample(seed, count)
+  var message = List<u8>()
+  encode_into(values, edit message)
+  control_end = message.size - plain.data(values).size
+  encode_into(next, edit message)
+  for at in control_end - plain.control(values).size..control_end {
+    for bit in 0..8 {
+      message[at] ^= 1 << bit
+      expect View.parse_prefix(message) fails _
+      message[at] ^= 1 << bit
+    }
+  }
+}
+
 test "a bad count is rejected before anything is allocated for it" {
   expect decode([]) fails :bad_count
   expect decode([0x80]) fails :bad_count
