@@ -14,6 +14,11 @@ pub spec fn encoding(values: [u32]) -> List<u8> {
   leb128.encoding(values.size) + control_of(values) + data_of(values)
 }
 
+// A list inside a message: its size in bytes, and then those bytes.
+pub spec fn frame_of(values: [u32]) -> List<u8> {
+  leb128.encoding(encoding(values).size) + encoding(values)
+}
+
 // The fewest whole bytes that hold a value, and at least one.
 pub spec fn length_of(value: u32) -> Length {
   if value < 0x100 { 1 } else if value < 0x1_0000 { 2 } else if value < 0x100_0000 { 3 } else { 4 }

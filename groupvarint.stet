@@ -6,7 +6,8 @@
 //             starting from its lowest bits. What's left of the last byte is zero
 //   data      each value's bytes, lowest first
 //
-// As a single run of bytes, it's the number of values in LEB128, then control, and then data.
+// As a single run of bytes, it's the number of values in LEB128, then control, and then data. A
+// frame puts the size of that run in front of it, also in LEB128.
 //
 // A Packed owns a list and can grow. A View reads one without copying it.
 
@@ -26,7 +27,8 @@ import cpu/simd512
 import ./blocks
 import ./checking
 import ./format {
-  Length, agree, control_of, data_of, encoding, lengths_at, lengths_of, size_at, values_in,
+  Length, agree, control_of, data_of, encoding, frame_of, lengths_at, lengths_of, size_at,
+  values_in,
 }
 import ./lengths
 import ./marks { Marks, Place }
@@ -35,6 +37,21 @@ import ./writing
 
 pub type Damaged = checking.Damaged
 pub type Sizes = checking.Sizes
+
+// Why no frame was found. A fault of the list inside a frame is a Damaged instead.
+//
+// - `bad_size`: its size is missing, unfinished, padded or above 2^56.
+// - `short`: fewer bytes follow the size than it calls for. The rest may be yet to arrive.
+pub type BadFrame = bad_size | short(Sizes)
+
+BadFrame is Shown {
+  fn text(self) -> Text {
+    match self {
+      :bad_size => "the frame's size is missing or invalid"
+      :short(sizes) => "the frame's size calls for {sizes.expected} bytes, not {sizes.found}"
+    }
+  }
+}
 
 pub fn encode(values: [u32]) -> List<u8> {
   claim result == encoding(values)
@@ -46,11 +63,44 @@ pub fn encode(values: [u32]) -> List<u8> {
   bytes
 }
 
-// Adds the encoded list to the end of a message. View.parse_prefix finds where it ends.
+// Adds the encoded list to the end of a message, without its size. If the message could be damaged,
+// use encode_frame_into.
 pub fn encode_into(values: [u32], edit out: List<u8>) {
   claim out == old out + encoding(values)
 
   writing.append_list(values, edit out)
+}
+
+// Adds a frame to the end of a message: the list's size in bytes, and then the encoded list.
+// View.parse_frame reads it.
+pub fn encode_frame_into(values: [u32], edit out: List<u8>) {
+  claim out == old out + frame_of(values)
+
+  put_frame_size(values.size, writing.data_size(values), edit out)
+  encode_into(values, edit out)
+}
+
+// Adds the size of a list that has this many values and data bytes.
+inline fn put_frame_size(count: Size, data_size: Size, edit out: List<u8>) {
+  claim out == old out + leb128.encoding(leb128.encoding(count).size + (count + 3) / 4 + data_size)
+
+  leb128.put(edit out, u64(count_size(count) + lengths.control_size(count) + data_size))
+}
+
+// Returns how many bytes a count takes.
+inline fn count_size(count: Size) -> Size {
+  claim result == leb128.encoding(count).size
+
+  var size: Size = 1, rest = count
+  while rest >= 128 {
+    invariant size - 1 + leb128.encoding(rest).size == leb128.encoding(count).size
+    invariant size + rest <= count + 1
+
+    size += 1
+    rest /= 128
+  }
+
+  size
 }
 
 pub fn decode(bytes: [u8]) -> List<u32> fails Damaged {
@@ -288,7 +338,9 @@ pub inline fn View.parse(bytes: [u8]) -> View fails Damaged {
   View { size, control: streams, first: 0, data, data_size: data.size, marks: found }
 }
 
-// Checks the list that the bytes start with, and also returns the bytes that follow it.
+// Checks the list that the bytes start with, and also returns the bytes that follow it. Only its
+// lengths say where it ends, so if one is damaged this may return wrong values. A frame prevents
+// that.
 pub inline fn View.parse_prefix(bytes: [u8]) -> (View, [u8]) fails Damaged {
   claim never allocates
   claim if fails damage { is_first_fault(damage, first_list(bytes)) }
@@ -320,6 +372,34 @@ pub inline fn View.parse_prefix(bytes: [u8]) -> (View, [u8]) fails Damaged {
   (view, data[found.data_size..])
 }
 
+// Checks the frame that the bytes start with, and returns its list and the bytes that follow it.
+pub inline fn View.parse_frame(bytes: [u8]) -> (View, [u8]) fails BadFrame | Damaged {
+  claim never allocates
+  claim if not has_count(bytes) {
+    fails BadFrame.bad_size
+  } else if after_count(bytes).size < count_in(bytes) {
+    fails BadFrame.short(sizes)
+      and sizes.expected == count_in(bytes)
+      and sizes.found == after_count(bytes).size
+  } else {
+    succeeds
+      or (fails Damaged(damage) and is_first_fault(damage, after_count(bytes)[..count_in(bytes)]))
+  }
+
+  claim if succeeds { bytes == frame_of(result.0.items()) + result.1 }
+  claim every values: List<u32> {
+    if bytes.starts_with(frame_of(values)) { succeeds and result.0.items() == values }
+  }
+
+  (size, rest) = split_number(bytes) catch _ { fail BadFrame.bad_size }
+  if rest.size < size {
+    fail BadFrame.short(Sizes { expected: size, found: rest.size })
+  }
+
+  (View.parse(rest[..size]), rest[size..])
+}
+
+// A frame's size is written just as a count is, so these three describe it too.
 spec fn count_in(bytes: [u8]) -> Int { leb128.first(bytes) }
 
 spec fn after_count(bytes: [u8]) -> [u8] { bytes[leb128.end(bytes, 0)..] }
@@ -360,18 +440,19 @@ inline fn split_count(bytes: [u8]) -> (Size, [u8]) fails Damaged {
 
   claim if fails damage { is_first_fault(damage, bytes) }
 
-  (count, rest) = if bytes.first() is some(byte) and byte < 0x80 {
-    (Size(byte), bytes[1..])
-  } else {
-    split_long_count(bytes)
-  }
-
+  (count, rest) = split_number(bytes)
   expected = lengths.control_size(count)
   if rest.size < expected { fail :control_size(Sizes { expected, found: rest.size }) }
   (count, rest)
 }
 
-fn split_long_count(bytes: [u8]) -> (Size, [u8]) fails Damaged {
+// Returns a list's count or a frame's size, and the bytes after it.
+inline fn split_number(bytes: [u8]) -> (Size, [u8]) fails Damaged {
+  if bytes.first() is some(byte) and byte < 0x80 { return (Size(byte), bytes[1..]) }
+  split_long_number(bytes)
+}
+
+fn split_long_number(bytes: [u8]) -> (Size, [u8]) fails Damaged {
   claim if succeeds { result.1.size <= bytes.size }
   claim if has_count(bytes) {
     succeeds and result.0 == count_in(bytes) and result.1 == after_count(bytes)

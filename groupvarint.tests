@@ -112,25 +112,72 @@ test "a wrong length is noticed in a list's own bytes, but not always in a messa
 
 test "a list in a message is rejected if one of its lengths is damaged" {
   var message = List<u8>()
-  encode_into([7, 8], edit message)
-  encode_into([9], edit message)
-  message[1] ^= 0b01_00
-  expect View.parse_prefix(message) fails :data_size(Sizes { expected: 3, found: 2 })
+  encode_frame_into([7, 8], edit message)
+  encode_frame_into([9], edit message)
+  message[2] ^= 0b01_00
+  expect View.parse_frame(message) fails :data_size(Sizes { expected: 3, found: 2 })
 }
 
 test "no flipped bit of a length gets through a message" (seed: Int, count: u8, next: List<u32>) {
   values = plain.sample(seed, count)
   var message = List<u8>()
-  encode_into(values, edit message)
+  encode_frame_into(values, edit message)
   control_end = message.size - plain.data(values).size
-  encode_into(next, edit message)
+  encode_frame_into(next, edit message)
   for at in control_end - plain.control(values).size..control_end {
     for bit in 0..8 {
       message[at] ^= 1 << bit
-      expect View.parse_prefix(message) fails _
+      expect View.parse_frame(message) fails _
       message[at] ^= 1 << bit
     }
   }
+}
+
+fn framed(values: [u32]) -> List<u8> {
+  var message = List<u8>()
+  encode_frame_into(values, edit message)
+  message
+}
+
+fn expect_frames(message: [u8], lists: [List<u32>], trailer: [u8] = []) {
+  var rest = message
+  for values in lists {
+    (view, after) = View.parse_frame(rest)
+    expect view.values() == values and after == rest[plain.frame(values).size..]
+    rest = after
+  }
+
+  expect rest == trailer
+}
+
+test "frames in a message, worked by hand" {
+  var message: List<u8> = [0xff]
+  encode_frame_into([7, 300, 70_000, 9], edit message)
+  encode_frame_into([], edit message)
+  expect message == [0xff, 9, 4, 0x24, 7, 0x2c, 1, 0x70, 0x11, 1, 9, 1, 0]
+  expect_frames(message[1..], [[7, 300, 70_000, 9], []])
+}
+
+test "a frame's size takes a second byte from 128 on" {
+  (shorter, longer) = (List.filled(99, u32(1)) + [300], List.filled(101, u32(1)))
+  expect framed(shorter).size == 128 and framed(shorter)[..2] == [0x7f, 0x64]
+  expect framed(longer).size == 130 and framed(longer)[..3] == [0x80, 1, 0x65]
+  expect_frames(framed(shorter) + framed(longer), [shorter, longer])
+}
+
+test "a frame's size is right on both sides of each block, and of each byte of its count" {
+  values = plain.sample(each(0..4), 16_384)
+  for count in List.filled_by(135, i => i) + [16_383, 16_384] {
+    expect framed(values[..count]) == plain.frame(values[..count])
+  }
+}
+
+test "frames follow each other in a message" (samples: List<(Int, u8)>, trailer: List<u8>) {
+  lists = samples.map(((seed, count)) => plain.sample(seed, count))
+  var message = List<u8>()
+  for values in lists { encode_frame_into(values, edit message) }
+  expect message == lists.flat_map(values => plain.frame(values))
+  expect_frames(message + trailer, lists, trailer)
 }
 
 test "a bad count is rejected before anything is allocated for it" {

@@ -22,15 +22,20 @@ pub fn control(values: [u32]) -> List<u8> {
   })
 }
 
-pub fn encode(values: [u32]) -> List<u8> {
-  var header = List<u8>(), count = values.size
-  while count >= 128 {
-    header.push(u8(128 + count % 128))
-    count /= 128
+// The shortest LEB128.
+pub fn number(whole: Int) -> List<u8> {
+  var bytes = List<u8>(), rest = whole
+  while rest >= 128 {
+    bytes.push(u8(128 + rest % 128))
+    rest /= 128
   }
 
-  header + [u8(count)] + control(values) + data(values)
+  bytes + [u8(rest)]
 }
+
+pub fn encode(values: [u32]) -> List<u8> { number(values.size) + control(values) + data(values) }
+
+pub fn frame(values: [u32]) -> List<u8> { number(encode(values).size) + encode(values) }
 
 // Reads values for as long as both streams last. They're valid only if encoding those values gives
 // them back exactly.

@@ -22,18 +22,18 @@ pub fn values_come_back_from_message(before: [u8], values: [u32], after: [u8]) -
   message[..before.size] == before and view.values() == values and rest == after
 }
 
-// However a list's bytes are changed in a message, it never takes any of those that follow it, or
+// However a list's bytes are changed in a frame, it never takes any of those that follow it, or
 // leaves some of its own behind. It's rejected unless it's still a whole list by itself.
 pub fn damage_stays_in_its_list(values: [u32], damaged: [u8], after: [u8]) -> Bool {
   claim result
 
   if damaged.size != groupvarint.encode(values).size { return true }
   var message = List<u8>()
-  groupvarint.encode_into(values, edit message)
+  groupvarint.encode_frame_into(values, edit message)
   message.truncate(message.size - damaged.size)
   message.extend(damaged)
   message.extend(after)
-  (view, rest) = View.parse_prefix(message) catch _ { return true }
+  (view, rest) = View.parse_frame(message) catch _ { return true }
   rest == after and view.to_bytes() == damaged
 }
 

@@ -110,6 +110,38 @@ pub simd fn append_streams(values: [u32], edit control: List<u8>, edit data: Lis
   append_padded(low, high, rest.size, edit data, data.size)
 }
 
+// Returns how many data bytes the values will take.
+pub simd fn data_size(values: [u32]) -> Size {
+  claim result == data_of(values).size
+
+  simd512.enable()
+  var size: Size = 0, rest = values
+  while rest.size > blocks.value_count {
+    spec done = values.size - rest.size
+
+    invariant 0 <= done and rest == values[done..] and size == data_of(values[..done]).size
+
+    proof format.data_splits(values, 0, done, done + blocks.value_count)
+    size += block_data_size(rest[..blocks.value_count])
+    rest = rest[blocks.value_count..]
+  }
+
+  proof format.data_splits(values, 0, values.size - rest.size, values.size)
+  size + block_data_size(rest)
+}
+
+inline fn block_data_size(values: [u32]) -> Size {
+  require values.size <= blocks.value_count
+  claim result == data_of(values).size
+
+  prefetch(values)
+  (low, high) = padded_halves(values)
+  codes = codes_of(low, high)
+  prove blocks.lengths_from(codes, values.size) == format.lengths_of(values)
+  proof format.streams_read_back(values)
+  blocks.size_of_first(codes, values.size)
+}
+
 // A first guess at the room that's needed to write this many values, if most are small. It's only
 // for lists that the package makes itself.
 pub inline fn room_for(count: Size) -> Int { count + count / 2 + blocks.max_size }
