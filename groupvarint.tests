@@ -180,6 +180,76 @@ test "frames follow each other in a message" (samples: List<(Int, u8)>, trailer:
   expect_frames(message + trailer, lists, trailer)
 }
 
+test "a frame is rejected if its size and its lengths differ, either way" {
+  var message: List<u8> = [4, 2, 0, 7, 8, 3, 1, 0, 9]
+  expect_frames(message, [[7, 8], [9]])
+  message[0] = 5
+  expect View.parse_frame(message) fails :data_size(Sizes { expected: 2, found: 3 })
+
+  message = [5, 2, 4, 7, 0x2c, 1, 3, 1, 0, 9]
+  expect_frames(message, [[7, 300], [9]])
+  message[2] = 0
+  expect View.parse_frame(message) fails :data_size(Sizes { expected: 2, found: 3 })
+}
+
+test "a short frame says how many bytes it wants, whatever it holds so far" {
+  bytes: List<u8> = each([9, 4, 0x24, 7], [9, 4, 0xff, 0xff])
+  expect View.parse_frame(bytes) fails :short(Sizes { expected: 9, found: 3 })
+  expect View.parse_frame(List.filled(8, u8(0x80)) + [1]) fails :short(Sizes {
+    expected: 0x100_0000_0000_0000,
+    found: 0,
+  })
+}
+
+test "a frame that's cut anywhere has an unfinished size, or else is short" {
+  // The size takes 2 bytes, and the list 452.
+  bytes = framed(List.filled(200, u32(300)))
+  for size in 0..2 { expect View.parse_frame(bytes[..size]) fails :bad_size }
+  for found in 0..452 {
+    expect View.parse_frame(bytes[..2 + found]) fails :short(Sizes { expected: 452, found })
+  }
+}
+
+test "a frame's size can't be missing, unfinished, padded or above 2^56" {
+  expect View.parse_frame([]) fails :bad_size
+  expect View.parse_frame([0x80]) fails :bad_size
+  expect View.parse_frame([0x81, 0, 0]) fails :bad_size
+  expect View.parse_frame([0x81, 0x80, 0x80, 0x80, 0x80, 0x80, 0x80, 0x80, 1]) fails :bad_size
+  expect View.parse_frame(List.filled(each(9, 10, 20), u8(0xff)) + [1]) fails :bad_size
+
+  // This is a whole frame, of no bytes.
+  expect View.parse_frame([0]) fails :bad_count
+  expect View.parse_frame([0, 0]) fails :bad_count
+}
+
+fn frame_reason(bytes: [u8]) -> Text {
+  _ = View.parse_frame(bytes) catch fault { return "{fault}" }
+  "accepted"
+}
+
+test frame_reason {
+  [0x80]          => "the frame's size is missing or invalid"
+  [9, 4, 0x24, 7] => "the frame's size calls for 9 bytes, not 3"
+  [1, 9, 0, 0, 0] => "the count calls for 3 control bytes, not 0"
+  [2, 1, 0, 7]    => "the lengths call for 1 data bytes, not 0"
+}
+
+test "a frame's list is judged as parse judges it, whatever follows" (
+  seed: Int,
+  count: u8,
+  changes: List<(u8, u8)>,
+  more: List<u8>,
+) {
+  var list = plain.encode(plain.sample(seed, count))
+  for (at, byte) in changes { list[at % list.size] = byte }
+
+  // The frame ends before, at or after the end of the list.
+  bytes = list + more + List.filled(each(0, 200), u8(1))
+  for size in 0..=min(bytes.size, list.size + 4) {
+    expect frame_reason(plain.number(size) + bytes) == reason(bytes[..size])
+  }
+}
+
 test "a bad count is rejected before anything is allocated for it" {
   expect decode([]) fails :bad_count
   expect decode([0x80]) fails :bad_count

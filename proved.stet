@@ -22,6 +22,33 @@ pub fn values_come_back_from_message(before: [u8], values: [u32], after: [u8]) -
   message[..before.size] == before and view.values() == values and rest == after
 }
 
+// Frames read back in order, and the bytes around them are left alone.
+pub fn frames_come_back(before: [u8], first: [u32], second: [u32], after: [u8]) -> Bool {
+  claim succeeds and result
+
+  var message = copy before
+  groupvarint.encode_frame_into(first, edit message)
+  groupvarint.encode_frame_into(second, edit message)
+  message.extend(after)
+  (front, middle) = View.parse_frame(message[before.size..])
+  (back, rest) = View.parse_frame(middle)
+  message[..before.size] == before
+    and front.values() == first
+    and back.values() == second
+    and rest == after
+}
+
+// Nothing is accepted as a frame but the bytes that would be written for its values.
+pub fn only_written_frames_pass(bytes: [u8]) -> Bool {
+  claim result
+
+  (view, rest) = View.parse_frame(bytes) catch _ { return true }
+  var message = List<u8>()
+  groupvarint.encode_frame_into(view.values(), edit message)
+  message.extend(rest)
+  message == bytes
+}
+
 // However a list's bytes are changed in a frame, it never takes any of those that follow it, or
 // leaves some of its own behind. It's rejected unless it's still a whole list by itself.
 pub fn damage_stays_in_its_list(values: [u32], damaged: [u8], after: [u8]) -> Bool {
