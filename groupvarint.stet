@@ -598,6 +598,15 @@ pub simd fn View.write(self, edit out: List<u8>) {
   @append_data(edit out)
 }
 
+// Adds what `encode_frame_into` would for these values, without decoding them.
+pub fn View.write_frame(self, edit out: List<u8>) {
+  claim out == old out + frame_of(@items())
+
+  proof format.agreed_are_written(@lengths(), @data)
+  put_frame_size(@size, @data_size, edit out)
+  @write(edit out)
+}
+
 inline fn View.room_to_write(self) -> Int {
   leb128.max_size + lengths.control_size(@size) + @data_size + data_slack
 }

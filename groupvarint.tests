@@ -158,6 +158,26 @@ test "frames in a message, worked by hand" {
   expect_frames(message[1..], [[7, 300, 70_000, 9], []])
 }
 
+test "a slice has the same frame as its values, worked by hand" {
+  var message = List<u8>()
+  (try Packed.of([7, 300, 70_000, 9]).view().slice(1, 3)).write_frame(edit message)
+  expect message == [7, 2, 9, 0x2c, 1, 0x70, 0x11, 1] and message == framed([300, 70_000])
+}
+
+test "a slice's frame has none of its neighbors, and leaves what was there" (
+  before: List<u8>,
+  seed: Int,
+  count: u16,
+  margins: (u8, u8),
+) {
+  (start, end) = (Int(margins.0), Int(margins.0) + count % 400)
+  values = plain.sample(seed, end + margins.1)
+  packed = Packed.of(values)
+  var message = copy before
+  (try packed.view().slice(start, end)).write_frame(edit message)
+  expect message == before + plain.frame(values[start..end])
+}
+
 test "a frame's size takes a second byte from 128 on" {
   (shorter, longer) = (List.filled(99, u32(1)) + [300], List.filled(101, u32(1)))
   expect framed(shorter).size == 128 and framed(shorter)[..2] == [0x7f, 0x64]
@@ -313,6 +333,18 @@ test "a message needs no more than 150 bytes of room beyond what it's given" {
 
   message.clear()
   expect sim.bytes_allocated(() => packed.view().write(edit message)) == 0
+}
+
+test "a frame needs no more than 150 bytes of spare room either" {
+  count = each(0, 1, 32, 33, 127, 128, 129, 1000, 20_000)
+  values = List.filled(count, each(u32(1), 0x100, 0x100_0000))
+  packed = Packed.of(values)
+  var message = List<u8>()
+  message.reserve_exact(plain.frame(values).size + 150)
+  expect sim.bytes_allocated(() => encode_frame_into(values, edit message)) == 0
+
+  message.clear()
+  expect sim.bytes_allocated(() => packed.view().write_frame(edit message)) == 0
 }
 
 test "a batch of small values makes room for 1.5 data bytes each, and 128 more" {

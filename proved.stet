@@ -38,6 +38,16 @@ pub fn frames_come_back(before: [u8], first: [u32], second: [u32], after: [u8]) 
     and rest == after
 }
 
+// A view has the same frame as its values.
+pub fn view_frame_equals_encoding(before: [u8], view: View) -> Bool {
+  claim result
+
+  var written = copy before, encoded = copy before
+  view.write_frame(edit written)
+  groupvarint.encode_frame_into(view.values(), edit encoded)
+  written == encoded
+}
+
 // Nothing is accepted as a frame but the bytes that would be written for its values.
 pub fn only_written_frames_pass(bytes: [u8]) -> Bool {
   claim result
