@@ -50,6 +50,24 @@ fn read_messages(bytes: [u8], edit buffer: [u32]) -> Int {
   sum
 }
 
+fn write_frames(messages: Lists, edit out: List<u8>) -> Int {
+  out.clear()
+  for n in 0..messages.count() { groupvarint.encode_frame_into(messages.list(n), edit out) }
+  out.size
+}
+
+fn read_frames(bytes: [u8], edit buffer: [u32]) -> Int {
+  var rest = bytes, sum = 0
+  while not rest.is_empty() {
+    (view, after) = View.parse_frame(rest)
+    view.decode_into(edit buffer[..view.size])
+    sum += buffer[view.size - 1]
+    rest = after
+  }
+
+  sum
+}
+
 fn write_index(lists: Lists, edit out: List<u8>) -> Int {
   out.clear()
   for n in 0..lists.count() {
@@ -187,15 +205,30 @@ fn main() {
     time(edit parts, "cut", () => cut_ranges(views, ranges, edit cut))
   }
 
+  total = print_parts(parts)
+  Console.print(
+    "{"in all".pad_end(16)} {milliseconds(total)}  ({hash(mail) ^ hash(index) ^ hash(cut)})"
+  )
+
+  // The same messages as frames, which aren't part of a round.
+  var framed = Map<Text, Part>()
+  for _ in 0..rounds {
+    time(edit framed, "write frames", () => write_frames(messages, edit mail))
+    time(edit framed, "read frames", () => read_frames(mail, edit buffer))
+  }
+
+  _ = print_parts(framed)
+}
+
+// Returns their total time.
+fn print_parts(parts: Map<Text, Part>) -> Duration {
   var total = 0s
   for name, part in parts {
     Console.print("{name.pad_end(16)} {milliseconds(part.best)}  ({part.checksum})")
     total += part.best
   }
 
-  Console.print(
-    "{"in all".pad_end(16)} {milliseconds(total)}  ({hash(mail) ^ hash(index) ^ hash(cut)})"
-  )
+  total
 }
 
 fn milliseconds(span: Duration) -> Text {

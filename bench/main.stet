@@ -34,6 +34,12 @@ fn time_lists_of(size: Size) {
   })
 
   encoded = lists.map(values => groupvarint.encode(values))
+  frames = lists.map(values => {
+    var frame = List<u8>()
+    groupvarint.encode_frame_into(values, edit frame)
+    frame
+  })
+
   var views = List<View>()
   for bytes in encoded { views.push(View.parse(bytes)) }
 
@@ -46,6 +52,24 @@ fn time_lists_of(size: Size) {
     message.size
   })
 
+  report("encode_frame_into", size, i => {
+    message.clear()
+    groupvarint.encode_frame_into(lists[i], edit message)
+    message.size
+  })
+
+  report("write", size, i => {
+    message.clear()
+    views[i].write(edit message)
+    message.size
+  })
+
+  report("write_frame", size, i => {
+    message.clear()
+    views[i].write_frame(edit message)
+    message.size
+  })
+
   report("push", size, i => {
     var packed = Packed.new()
     for value in lists[i] { packed.push(value) }
@@ -54,6 +78,7 @@ fn time_lists_of(size: Size) {
 
   report("decode", size, i => groupvarint.decode(encoded[i])[size - 1])
   report("parse", size, i => View.parse(encoded[i]).size)
+  report("parse_frame", size, i => View.parse_frame(frames[i]).0.size)
   report("decode_into", size, i => {
     views[i].decode_into(edit buffer)
     buffer[size - 1]

@@ -1,6 +1,6 @@
 // Checks the package as it's really built, since the other tests run its vector code a lane at a
 // time. The argument is the size of the longest list to try.
-import groupvarint { Packed, View }
+import groupvarint { Damaged, Packed, View }
 import leb128
 import random
 
@@ -25,6 +25,13 @@ fn plain_encode(values: [u32]) -> List<u8> {
   bytes
 }
 
+fn plain_frame(values: [u32]) -> List<u8> {
+  list = plain_encode(values)
+  var bytes = List<u8>()
+  leb128.put(edit bytes, u64(list.size))
+  bytes + list
+}
+
 fn check_list(size: Size, longest: Int, edit rng: random.Rng) {
   values = List.filled_by(size, _ => u32(rng.below(1 << (8 * rng.between(1, longest)))))
   var bytes = groupvarint.encode(values)
@@ -44,11 +51,34 @@ fn check_list(size: Size, longest: Int, edit rng: random.Rng) {
   swapped.extend(values[..cut])
   ensure(groupvarint.join([back, front]) == swapped, "joining at {cut} of {size}")
 
+  check_frames(values, back)
+
   if cut < size and values[cut] > 0xff {
     bytes_after = values[cut + 1..].sum(value => max(1, value.bit_width().ceil_div(8)))
     bytes[bytes.size - bytes_after - 1] = 0
     ensure(overlong_position(bytes) == cut, "a zero on top at {cut} of {size}")
   }
+}
+
+// Frames the values, and then a slice that has the last of them.
+fn check_frames(values: [u32], back: View) {
+  back_values = values.last_items(back.size)
+  var message = List<u8>()
+  groupvarint.encode_frame_into(values, edit message)
+  back.write_frame(edit message)
+  ensure(message == plain_frame(values) + plain_frame(back_values), "framing {values.size} values")
+
+  (first, middle) = View.parse_frame(message)
+  (second, rest) = View.parse_frame(middle)
+  ensure(first.values() == values, "reading a frame of {values.size} values")
+  ensure(second.values() == back_values and rest.is_empty(), "reading a last frame of {back.size}")
+
+  if values.is_empty() { return }
+  var control_start = 0
+  for _ in 0..2 { _ = leb128.read(message, edit control_start) }
+  message[control_start] ^= 1
+  _ = View.parse_frame(message) catch Damaged.data_size(_) { return }
+  fail Mismatch { what: "a damaged length in a frame of {values.size} values" }
 }
 
 // Lists inside a message are read with whole loads that run on into the next one.
@@ -106,7 +136,7 @@ fn overlong_position(bytes: [u8]) -> Size? {
 
 // Each of these steps is small, so this would take hours if one went over the whole list.
 fn check_small_steps(steps: Size) {
-  var packed = Packed.new(), joined = Packed.new(), message = List<u8>()
+  var packed = Packed.new(), joined = Packed.new(), message = List<u8>(), frames = List<u8>()
   for _ in 0..steps { packed.extend([1, 0x100, 0x1_0000, 0x100_0000, 0]) }
 
   var cursor = packed.view().cursor()
@@ -114,9 +144,15 @@ fn check_small_steps(steps: Size) {
     piece = cursor.next_slice(5)
     joined.append(piece)
     piece.write(edit message)
+    piece.write_frame(edit frames)
+    groupvarint.encode_frame_into([], edit frames)
   }
 
   ensure(joined == packed and message.size == 14 * steps, "building a list in small steps")
+
+  var rest = frames[..]
+  for _ in 0..2 * steps { rest = View.parse_frame(rest).1 }
+  ensure(frames.size == 17 * steps and rest.is_empty(), "reading many small frames")
 }
 
 fn check_long_skip() {
