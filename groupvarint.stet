@@ -396,7 +396,23 @@ pub inline fn View.parse_frame(bytes: [u8]) -> (View, [u8]) fails BadFrame | Dam
     fail BadFrame.short(Sizes { expected: size, found: rest.size })
   }
 
-  (View.parse(rest[..size]), rest[size..])
+  (parse_within(rest, size), rest[size..])
+}
+
+// Has the same answer as parsing `bytes[..size]`. A list that's let run on into what follows can be
+// read with whole loads, which halves the time of a short one.
+inline fn parse_within(bytes: [u8], size: Size) -> View fails Damaged {
+  require size <= bytes.size
+  claim if fails damage { is_first_fault(damage, bytes[..size]) }
+  claim if succeeds { bytes[..size] == encoding(result.items()) }
+  claim every values: List<u32> {
+    if bytes[..size] == encoding(values) { succeeds and result.items() == values }
+  }
+
+  // With no more than a block after it, a damaged count can't send this through the whole message.
+  padded = bytes.first_items(size + blocks.max_size)
+  (view, after) = View.parse_prefix(padded) catch _ { return View.parse(bytes[..size]) }
+  if padded.size - after.size == size { view } else { View.parse(bytes[..size]) }
 }
 
 // A frame's size is written just as a count is, so these three describe it too.
