@@ -13,7 +13,7 @@ stet add "$package" local/groupvarint
 
 rm -f src/main.tests
 cat > src/main.stet <<'END'
-import local/groupvarint { Packed, View }
+import local/groupvarint { BadFrame, Packed, View }
 
 fn rebuild(bytes: [u8]) -> List<u8> {
   claim never panics
@@ -39,10 +39,29 @@ fn rebuild(bytes: [u8]) -> List<u8> {
   groupvarint.encode(groupvarint.decode(out))
 }
 
+// Copies the whole frames of a message that may still be arriving.
+fn forward(message: [u8]) -> List<u8> {
+  claim never panics
+  claim terminates
+
+  var out = List<u8>(), rest = message
+  while not rest.is_empty() {
+    (view, after) = View.parse_frame(rest) catch BadFrame.short(_) { break }
+    view.write_frame(edit out)
+    rest = after
+  }
+
+  groupvarint.encode_frame_into([], edit out)
+  out
+}
+
 fn main() {
   var bytes = List<u8>()
   groupvarint.encode_into([7, 300, 70_000, 9, 20_000_000, 0], edit bytes)
-  Console.print("{groupvarint.decode(View.parse(rebuild(bytes)).to_bytes())}")
+  var message = List<u8>()
+  groupvarint.encode_frame_into(groupvarint.decode(rebuild(bytes)), edit message)
+  message.extend([9, 4])
+  Console.print("{groupvarint.decode(View.parse_frame(forward(message)).0.to_bytes())}")
 }
 END
 
