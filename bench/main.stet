@@ -27,19 +27,16 @@ inline fn report<E>(name: Str, size: Size, call: fn(Int) -> Int fails E) fails E
   Console.print("  {name.pad_end(22)} {nanoseconds.to_fixed(3)} ns a value  ({checksum % 1000})")
 }
 
-fn time_lists_of(size: Size) {
+fn random_lists(size: Size) -> List<List<u32>> {
   var rng = random.new(1)
-  lists = List.filled_by(list_count(size), _ => {
+  List.filled_by(list_count(size), _ => {
     List.filled_by(size, _ => u32(rng.below(1 << (8 * rng.between(1, 4)))))
   })
+}
 
+fn time_lists_of(size: Size) {
+  lists = random_lists(size)
   encoded = lists.map(values => groupvarint.encode(values))
-  frames = lists.map(values => {
-    var frame = List<u8>()
-    groupvarint.encode_frame_into(values, edit frame)
-    frame
-  })
-
   var views = List<View>()
   for bytes in encoded { views.push(View.parse(bytes)) }
 
@@ -52,24 +49,6 @@ fn time_lists_of(size: Size) {
     message.size
   })
 
-  report("encode_frame_into", size, i => {
-    message.clear()
-    groupvarint.encode_frame_into(lists[i], edit message)
-    message.size
-  })
-
-  report("write", size, i => {
-    message.clear()
-    views[i].write(edit message)
-    message.size
-  })
-
-  report("write_frame", size, i => {
-    message.clear()
-    views[i].write_frame(edit message)
-    message.size
-  })
-
   report("push", size, i => {
     var packed = Packed.new()
     for value in lists[i] { packed.push(value) }
@@ -78,7 +57,6 @@ fn time_lists_of(size: Size) {
 
   report("decode", size, i => groupvarint.decode(encoded[i])[size - 1])
   report("parse", size, i => View.parse(encoded[i]).size)
-  report("parse_frame", size, i => View.parse_frame(frames[i]).0.size)
   report("decode_into", size, i => {
     views[i].decode_into(edit buffer)
     buffer[size - 1]
@@ -103,6 +81,42 @@ fn time_lists_of(size: Size) {
   })
 }
 
+// If these were in `time_lists_of`, it would be too large to have `next` inlined.
+fn time_frames_of(size: Size) {
+  lists = random_lists(size)
+  frames = lists.map(values => {
+    var frame = List<u8>()
+    groupvarint.encode_frame_into(values, edit frame)
+    frame
+  })
+
+  var views = List<View>(), message = List<u8>()
+  for bytes in frames { views.push(View.parse_frame(bytes).0) }
+
+  report("encode_frame_into", size, i => {
+    message.clear()
+    groupvarint.encode_frame_into(lists[i], edit message)
+    message.size
+  })
+
+  report("write", size, i => {
+    message.clear()
+    views[i].write(edit message)
+    message.size
+  })
+
+  report("write_frame", size, i => {
+    message.clear()
+    views[i].write_frame(edit message)
+    message.size
+  })
+
+  report("parse_frame", size, i => View.parse_frame(frames[i]).0.size)
+}
+
 fn main() {
-  for size in [10, 1000, 10_000_000] { time_lists_of(size) }
+  for size in [10, 1000, 10_000_000] {
+    time_lists_of(size)
+    time_frames_of(size)
+  }
 }
