@@ -18,6 +18,13 @@ Add this folder to your program with `stet add DIR local/groupvarint`, and then:
       middle = view.slice(1, 3) else panic("there are four")
       joined = groupvarint.join([middle, Packed.of([1]).view()])
       Console.print("{joined.view().values()}")  // [300, 70000, 1]
+
+      var message = List<u8>()               // In a message, give each list a frame.
+      groupvarint.encode_frame_into([7, 8], edit message)
+      middle.write_frame(edit message)
+      (first, rest) = View.parse_frame(message)
+      (second, _) = View.parse_frame(rest)
+      Console.print("{first.values()} {second.values()}")  // [7, 8] [300, 70000]
     }
 
 demo/main.stet is a longer example.
@@ -28,7 +35,8 @@ A `Packed` owns a list and can grow. A `View` borrows one that has been checked,
 | To | Call |
 |-|-|
 | Turn values into bytes, and back | `encode(values)`, `decode(bytes)` |
-| Put a list inside a message | `encode_into(values, edit out)` or `view.write(edit out)`. `View.parse_prefix(bytes)` returns the list and what follows it |
+| Put a list inside a message, as a frame | `encode_frame_into(values, edit out)` or `view.write_frame(edit out)`. `View.parse_frame(bytes)` returns the list and what follows it |
+| Do that with no frame (see the warning below) | `encode_into(values, edit out)` or `view.write(edit out)`, and `View.parse_prefix(bytes)` |
 | Build a list | `Packed.new()` or `Packed.of(values)`, then `push(value)`, `extend(values)` and `append(view)`. `view()` reads it |
 | Store the two streams apart | A Packed's `size`, `control` and `data`, and `View.from_streams(count, control, data)` |
 | Check bytes without decoding them | `View.parse(bytes)` |
@@ -46,7 +54,25 @@ A list is its count in LEB128, the control stream, and then the data stream. The
 
 Each control byte has four lengths, less one, starting from its lowest bits. Values are little-endian. A list has only one encoding, and anything else fails with a `Damaged` that says why: a bad count, a stream of the wrong size, a length for a value past the end, or a value that takes more bytes than it needs. There's no checksum, so a changed data byte usually just gives another value.
 
-**`parse_prefix` can miss a damaged length, or lost bytes.** It has only the lengths to tell it where a list ends, so it may take too few bytes, or some of those that follow, and return wrong values. `parse`, `decode` and `from_streams` reject lengths that don't add up to the bytes that they're given. So if a message could be damaged, give it a checksum, or store each list's size in bytes and use `parse`.
+**`parse_prefix` can miss a damaged length, or lost bytes.** It has only the lengths to tell it where a list ends, so it may take too few bytes, or some of those that follow, and return wrong values. `parse`, `decode` and `from_streams` reject lengths that don't add up to the bytes that they're given. So if a message could be damaged, use frames.
+
+## Frames
+A frame is a list's size in bytes, in the shortest LEB128, and then exactly the bytes that `encode` gives. The size takes one byte for a list of up to 127 bytes, and two up to 16,383.
+
+    [7, 300, 70000, 9]   09   04 24 07 2c 01 70 11 01 09
+                       size   list
+
+`View.parse_frame` fails for the first of these:
+
+| Failure | Why |
+|-|-|
+| `BadFrame.bad_size` | The size is missing, unfinished, padded or above 2^56 |
+| `BadFrame.short(sizes)` | The size calls for `sizes.expected` bytes after it, and there are only `sizes.found` |
+| A `Damaged` | `parse` gives this fault for the frame's list. So lengths that don't add up to its data are rejected, whatever follows the frame |
+
+A receiver can wait for more bytes on `short`, but should put its own limit on `expected`, which comes from the sender. Bytes that stop inside the size give `bad_size`. More bytes can only mend that if there are fewer than nine, and each is 0x80 or above.
+
+**A frame is no checksum.** Changed or lost data bytes, or length errors that cancel out, can still pass and give wrong values. To catch those, give the message a checksum too.
 
 ## Speed
 These are nanoseconds a value on one core of a 2 GHz Xeon with AVX-512, for values of random lengths. To measure your own machine, build the benchmark with `stet build bench/main.stet -o tmp/bench`, and run tmp/bench.
@@ -54,16 +80,19 @@ These are nanoseconds a value on one core of a 2 GHz Xeon with AVX-512, for valu
 | Values in the list | 10 | 1,000 | 10 million |
 |-|-:|-:|-:|
 | `encode_into` | 0.9 | 0.32 | 0.50 |
+| `encode_frame_into` | 1.6 | 0.42 | 0.97 |
 | `push` | 3.5 | 2.3 | 2.4 |
 | `View.parse` | 1.1 | 0.26 | 0.30 |
+| `View.parse_frame` | 1.2 | 0.26 | 0.30 |
 | `decode_into` | 2.6 | 0.23 | 0.51 |
 | `next` | 2.4 | 1.1 | 1.1 |
 | `skip`, to the last value | 0.7 | 0.02 | 0.01 |
 
 bench/load.stet times a message writer and an index writer, whose values are mostly small. A message of 1 to 40 values takes 16 ns to write, and 21 ns to check and decode. A whole round takes 143 ms.
 
-- **Short lists rely on AVX-512's masks.** With only AVX2, those messages take 62 and 38 ns, and a round takes 217 ms. Long lists take about the same time either way.
-- **A list reads fastest with bytes after it,** as when `View.parse_prefix` finds it in a larger buffer.
+- **A frame costs most to write from values,** since they're read twice, first to find the size. As frames, those messages take 23 ns to write and 23 ns to check and decode, or 81 and 38 with only AVX2. A View knows its size, so `write_frame` takes about as long as `write`.
+- **Short lists rely on AVX-512's masks.** With only AVX2, the messages without frames take 62 and 38 ns, and a round takes 217 ms. Long lists take about the same time either way.
+- **A list reads fastest with bytes after it,** as when `View.parse_frame` or `parse_prefix` finds it in a larger buffer.
 - **Lists keep some spare room.** A `List` that you write into needs up to 150 bytes beyond what it's given. A Packed makes room for 1.5 data bytes for each value of a batch, and 128 more even if the batch is empty. It starts with 64 if you `push`, and grows as a `List` does. `values()` and `decode` allocate at least 128 bytes. `encode` and `to_bytes` give theirs back, so use them to keep many short lists. A million lists of one value take 39 MB that way, and 229 MB from `Packed.of`. A View is 64 bytes.
 
 ## What's proved, and what's tested
@@ -73,14 +102,15 @@ These are proved for every input, of the code that's built, including its vector
 - **Skipping lands on the same value as decoding one at a time.** So do `read` and `next_slice`, which return the values that they pass. A cursor moves as far as it's asked to, or to the end of the list. `get` and `slice` return none exactly when they're asked for something outside it.
 - **Skipping uses only the lengths.** `skip` never calls the decoder. It and `next_slice` take one step for every 256 values that they pass, and at most two more, where a step is about one pass of a loop. `get` takes no more than skipping the whole list may, and `slice` at most two more than that.
 - **The encoding of any values is accepted, and nothing else is.** That goes for `decode`, `parse`, `parse_prefix` and `from_streams`, so no View has lengths that disagree with its data, a stray length or an overlong value. `parse_prefix` accepts whatever starts with an encoding, and returns exactly the bytes that follow it. All four name the first fault, in the order that NOTES.md gives. `decode` returns at most four values for every five bytes that it's given.
+- **Frames read back in order with the values that were stored, and nothing else is accepted as a frame.** `encode_frame_into` and `write_frame` give the same bytes, and leave what was there. `parse_frame` returns exactly the bytes after the frame, and names the first fault in the order above. However a frame's list is changed, it's rejected unless it's still a whole list of that size, whatever follows it.
 - **Slices and joins have the same bytes as their values encoded afresh.**
 - **No bytes and no values make the package panic or hang.** It can still run out of memory, and a negative count for a cursor, or a buffer of the wrong size for `decode_into`, panics in your call.
-- **Checking bytes allocates nothing,** whatever count they start with. Nor do `slice`, `get`, `decode_into` or a cursor's moves. That isn't promised in JavaScript.
+- **Checking bytes allocates nothing,** whatever count or size they start with. Nor do `slice`, `get`, `decode_into` or a cursor's moves. That isn't promised in JavaScript.
 
 format.stet describes the format for the claims, and calls none of the package. proved.stet says the main rules again without it, through the calls that you'd make. The lemmas are in proofs/. Your own claims can name a list's values as `items()`, and those that a cursor has yet to pass as `ahead()`.
 
 The proofs stop here:
-- **They trust the compiler, and what Stet's library says of itself,** which includes LEB128 and each vector instruction. test/stress.sh runs the real instructions on every u32, on lists inside a message, and on a list of 20 million values, with and without AVX-512. The other tests compare the package with a slow, plain version (plain.tests).
+- **They trust the compiler, and what Stet's library says of itself,** which includes LEB128 and each vector instruction. test/stress.sh runs the real instructions on every u32, on lists and frames inside a message, and on a list of 20 million values, with and without AVX-512. The other tests compare the package with a slow, plain version (plain.tests).
 - **They don't say how long a call takes, or how much it allocates when it does.** Only skipping has a limit, and that's on steps as Stet counts them. The spare room of a message and of a batch is only tested, and the other figures were measured.
 - **The wording of each fault's message is only tested.**
 - **Your `must not panic` line can't use them,** so it stops the release of a program that parses or decodes a list. Write `must only panic explicitly` instead, with `claim never panics` on your function, which does use them. Or copy the package's source into your own, and import it by path. slow/importer.sh checks that such a claim is proved, and that a program gets no warnings from the package. It takes about a minute, so run it by hand after changing an `inline` function.
