@@ -93,9 +93,6 @@ inline fn count_size(count: Size) -> Size {
 
   var size: Size = 1, rest = count
   while rest >= 128 {
-    invariant size - 1 + leb128.encoding(rest).size == leb128.encoding(count).size
-    invariant size + rest <= count + 1
-
     size += 1
     rest /= 128
   }

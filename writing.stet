@@ -119,6 +119,7 @@ pub simd fn data_size(values: [u32]) -> Size {
   while rest.size > blocks.value_count {
     spec done = values.size - rest.size
 
+    // `size` is the data of the blocks so far.
     invariant 0 <= done and rest == values[done..] and size == data_of(values[..done]).size
 
     proof format.data_splits(values, 0, done, done + blocks.value_count)
