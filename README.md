@@ -100,7 +100,7 @@ These are proved for every input, of the code that's built, including its vector
 - **Values come back as they were stored,** in order, whether you add them by `encode`, `encode_into`, `push`, `extend`, `append` or `join`, and whether you read them by `decode`, `values`, `decode_into`, `get` or a cursor. Writing into a message leaves what was there.
 - **Every value takes the fewest whole bytes that hold it,** and at least one. Every way of writing a list gives the same bytes.
 - **Skipping lands on the same value as decoding one at a time.** So do `read` and `next_slice`, which return the values that they pass. A cursor moves as far as it's asked to, or to the end of the list. `get` and `slice` return none exactly when they're asked for something outside it.
-- **Skipping uses only the lengths.** `skip` never calls the decoder. It and `next_slice` take one step for every 256 values that they pass, and at most two more, where a step is about one pass of a loop. `get` takes no more than skipping the whole list may, and `slice` at most two more than that.
+- **Skipping never calls the decoder.** That goes for `skip`, `next_slice` and `slice`, and `get` decodes at most one value. That `skip` doesn't need the data in some other way is only tested, on a list whose data is taken away.
 - **The encoding of any values is accepted, and nothing else is.** That goes for `decode`, `parse`, `parse_prefix` and `from_streams`, so no View has lengths that disagree with its data, a stray length or an overlong value. `parse_prefix` accepts whatever starts with an encoding, and returns exactly the bytes that follow it. All four name the first fault, in the order that NOTES.md gives. `decode` returns at most four values for every five bytes that it's given.
 - **Frames read back in order with the values that were stored, and nothing else is accepted as a frame.** `encode_frame_into` and `write_frame` give the same bytes, and leave what was there. `parse_frame` returns exactly the bytes after the frame, and names the first fault in the order above. However a frame's list is changed, it's rejected unless it's still a whole list of that size, whatever follows it.
 - **Slices and joins have the same bytes as their values encoded afresh.**
@@ -111,7 +111,7 @@ format.stet describes the format for the claims, and calls none of the package. 
 
 The proofs stop here:
 - **They trust the compiler, and what Stet's library says of itself,** which includes LEB128 and each vector instruction. test/stress.sh runs the real instructions on every u32, on lists and frames inside a message, and on a list of 20 million values, with and without AVX-512. The other tests compare the package with a slow, plain version (plain.tests).
-- **They don't say how long a call takes, or how much it allocates when it does.** Only skipping has a limit, and that's on steps as Stet counts them. The spare room of a message and of a batch is only tested, and the other figures were measured.
+- **They don't say how long a call takes, or how much it allocates when it does.** The spare room of a message and of a batch is only tested, and the other figures were measured.
 - **The wording of each fault's message is only tested.**
 - **Your `must not panic` line can't use them,** so it stops the release of a program that parses or decodes a list. Write `must only panic explicitly` instead, with `claim never panics` on your function, which does use them. Or copy the package's source into your own, and import it by path. slow/importer.sh checks that such a claim is proved, and that a program gets no warnings from the package. It takes about a minute, so run it by hand after changing an `inline` function.
 

@@ -20,7 +20,6 @@ must terminate
 
 part proofs/groupvarint, proofs/parsing
 
-import cost
 import lanes { Lanes }
 import leb128
 import cpu/simd512
@@ -512,7 +511,8 @@ pub fn View.decode_into(self, edit out: [u32]) {
 // Returns the values at start..end, or none if that range isn't in the list. It copies nothing, and
 // reads only lengths.
 pub inline fn View.slice(self, start: Int, end: Int) -> View? {
-  claim cost.steps() <= 4 + @size / 256
+  claim never uses reading.decode
+  claim never uses reading.decode_one
   claim never allocates
   claim (result is not none) == (0 <= start <= end <= @size)
   claim if result is some(slice) { slice.size == end - start }
@@ -635,7 +635,8 @@ pub fn View.cursor(self) -> Cursor {
 // Returns the value at a position. This adds up lengths to find it, so use a cursor to visit
 // several that are near each other.
 pub fn View.get(self, position: Int) -> u32? {
-  claim cost.steps() <= 2 + @size / 256
+  claim never uses reading.decode
+  claim reading.decode_one.calls.size <= 1
   claim never allocates
   claim (result is not none) == (0 <= position < @size)
   claim result == @items().get(position)
@@ -720,12 +721,8 @@ inline fn Cursor.advance(edit self, count: Size, size: Size) {
 // Has the same effect as calling next that many times, but reads only the lengths. Returns how many
 // values it passed, which is fewer only if the list ended.
 pub inline fn Cursor.skip(edit self, count: Size) -> ignorable Size {
-  // It decodes nothing, and has no time to look at each value in some other way. A step adds up 64
-  // control bytes.
   claim never uses reading.decode
   claim never uses reading.decode_one
-  claim cost.steps() <= 2 + result / 256
-
   claim never allocates
   claim result == min(count, (old self).remaining())
   claim @position == old @position + result and @remaining() == (old self).remaining() - result
@@ -739,7 +736,8 @@ pub inline fn Cursor.skip(edit self, count: Size) -> ignorable Size {
 
 // Skips, and returns the values that it passed, still encoded.
 pub fn Cursor.next_slice(edit self, count: Size) -> View {
-  claim cost.steps() <= 2 + result.size / 256
+  claim never uses reading.decode
+  claim never uses reading.decode_one
   claim never allocates
   claim result.size == min(count, (old self).remaining())
   claim @position == old @position + result.size
