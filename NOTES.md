@@ -6,15 +6,22 @@ None.
 ## Rules that must always hold
 1. I get back exactly the values that I stored, in order.
 2. Every value takes the fewest whole bytes that hold it, and at least one.
-3. Skipping lands on the same value as decoding one at a time, and uses only the lengths.
+3. Skipping lands on the same value as decoding one at a time. In a plain list, it uses only the lengths.
 4. A stream whose lengths disagree with its data is rejected before I see any value, and no bytes can crash the reader.
 5. Slicing or joining lists gives the same bytes as encoding those values afresh.
 6. A frame whose lengths don't add up to its data is rejected before I see any value, whatever follows it.
 7. Frames read back in order with exactly the values that I stored. Nothing else is accepted as a frame, and no bytes crash or hang the reader.
+8. A sorted list gives back exactly the values that I stored. However I got it, they never go down or wrap around.
+9. Seeking and skipping in a sorted list land on the same value as reading one at a time.
+10. Slices and joins of sorted lists have the same bytes as their values written afresh, with each gap in the fewest bytes.
 
 ## Other rules
-- Values are unsigned and have 32 bits. A caller with signed or sorted numbers applies zigzag or differences first.
+- Values are unsigned and have 32 bits. A caller with signed numbers applies zigzag first.
 - A value with a needless zero byte on top is rejected, since slicing and joining copy bytes and would pass it on.
 - Only a frame stores its size. So rule 4 covers the bytes that `parse_prefix` takes for a list, which may not be those that were written for it.
 - A stream with several faults is rejected for the first of these: its count, its control size, a stray length, its data size, and then its first overlong value.
 - A count that's padded with needless LEB128 bytes is rejected, as is one above 2^56.
+- A sorted list is stored as exactly the plain list of its gaps. Nothing in the bytes says that it's sorted, so any plain list opens as one if its total fits in 32 bits.
+- A write or a join that would go down fails with the position, in the whole list, of the first value that's less than the one before it. It changes nothing.
+- A seek never moves back, and doesn't pass the value that it returns. If there's none, the cursor goes to the end.
+- An intersection has each value as many times as the list that has fewer of it.
