@@ -82,3 +82,29 @@ pub fn every_group() -> List<u32> {
 }
 
 expect control(every_group()) == List.filled_by(256, i => u8(i))
+
+// A sorted list's first value, and then each value less the one before.
+pub fn gaps(values: [u32]) -> List<u32> {
+  List.filled_by(values.size, i => if i == 0 { values[0] } else { values[i] - values[i - 1] })
+}
+
+// The position of the first value that's less than the one before it.
+pub fn first_fall(values: [u32]) -> Int? {
+  for i in 1..values.size {
+    if values[i] < values[i - 1] { return i }
+  }
+
+  none
+}
+
+// Sorted values. The seed picks how wide most of the gaps are, from nearly all repeats up to three
+// bytes, and a few have any length. A gap that wouldn't fit is left out, as a repeat.
+pub fn sorted_sample(seed: Int, count: Size) -> List<u32> {
+  var rng = random.new(seed), value = 0
+  widest = [2, 256, 1000, 200_000][seed.floor_mod(4)]
+  List.filled_by(count, _ => {
+    gap = rng.below(if rng.below(100) == 0 { 256.pow(rng.between(1, 4)) } else { widest })
+    if value + gap <= u32.max_value() { value += gap }
+    u32(value)
+  })
+}
