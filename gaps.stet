@@ -30,3 +30,21 @@ pub spec fn gaps_of(start: u32, values: [u32]) -> List<u32> {
 
   range_list(0, values.size).map(i => u32(max(values[i] - value_before(start, values, i), 0)))
 }
+
+// No value would be above the largest u32.
+pub spec fn fit(start: u32, gaps: [u32]) -> Bool { start + gaps.sum() <= 0xffff_ffff }
+
+// The value at this position is the first that would be above the largest u32.
+pub spec fn first_overflows_at(position: Int, gaps: [u32]) -> Bool {
+  0 <= position < gaps.size and fit(0, gaps[..position]) and not fit(0, gaps[..position + 1])
+}
+
+// Each gap added to all of those before it. This only means something for gaps that fit.
+pub spec fn totals_of(start: u32, gaps: [u32]) -> List<u32> {
+  opaque
+
+  claim result.size == gaps.size
+  claim every i in 0..gaps.size { result[i] == min(start + gaps[..i + 1].sum(), 0xffff_ffff) }
+
+  range_list(0, gaps.size).map(i => u32(min(start + gaps[..i + 1].sum(), 0xffff_ffff)))
+}

@@ -8,7 +8,7 @@ must not panic
 must terminate
 
 import ./format { encoding, frame_of }
-import ./gaps { first_falls_at, gaps_of, rises_from }
+import ./gaps { first_falls_at, first_overflows_at, fit, gaps_of, rises_from, totals_of }
 import ./groupvarint
 
 // A value is less than the one before it. This is the position that the first such value would
@@ -18,6 +18,16 @@ pub data OutOfOrder { position: Size }
 OutOfOrder is Shown {
   fn text(self) -> Text {
     "the value at position {@position} is less than the one before it"
+  }
+}
+
+// A list's gaps add up to more than a u32 holds. This is the position of the first value that would
+// be too large.
+pub data Overflow { position: Size }
+
+Overflow is Shown {
+  fn text(self) -> Text {
+    "the value at position {@position} would be above 4,294,967,295"
   }
 }
 
@@ -52,4 +62,75 @@ fn find_gaps(start: u32, values: [u32]) -> List<u32> fails OutOfOrder {
   }
 
   found
+}
+
+// Turns gaps into the values that follow `start`, and returns the last.
+fn add_up(start: u32, edit numbers: [u32]) -> u32 {
+  proved require fit(start, numbers)
+  claim numbers == totals_of(start, old numbers)
+  claim result == start + (old numbers).sum()
+
+  var total = start
+  for edit number in numbers {
+    total += number
+    number = total
+  }
+
+  total
+}
+
+// A sorted list that borrows its gaps. They're known to fit, so reading it can't fail.
+pub type View {
+  pub readonly size: Size,
+  gaps: groupvarint.View,
+  // What the first gap is added to. It's zero, except in a slice.
+  base: u32,
+  // The base with every gap added.
+  total: u32,
+} where size == gaps.size
+  claim @total == @base + @gaps.items().sum()
+
+// The list's values, for claims.
+pub spec fn View.items(self) -> List<u32> { totals_of(@base, @gaps.items()) }
+
+// Takes a plain list as the gaps of a sorted one. This adds them all up.
+pub fn View.open(gaps: groupvarint.View) -> View fails Overflow {
+  claim never allocates
+  claim succeeds == fit(0, gaps.items())
+  claim if succeeds {
+    result.items().is_sorted() and gaps_of(0, result.items()) == gaps.items()
+  }
+
+  claim if fails fault { first_overflows_at(fault.position, gaps.items()) }
+
+  var cursor = gaps.cursor(), total: u32 = 0
+  while cursor.next() is some(gap) {
+    total = total.checked_add(gap) else fail Overflow { position: cursor.position - 1 }
+  }
+
+  View { size: gaps.size, gaps, base: 0, total }
+}
+
+pub fn View.values(self) -> List<u32> {
+  claim result.size == @size
+  claim result == @items()
+
+  var values = @gaps.values()
+  _ = add_up(@base, edit values)
+  values
+}
+
+// This and `last` take the same time however long the list is.
+pub fn View.first(self) -> u32? {
+  claim never allocates
+  claim result == @items().first()
+
+  @base + try @gaps.get(0)
+}
+
+pub fn View.last(self) -> u32? {
+  claim never allocates
+  claim result == @items().last()
+
+  if @size == 0 { none } else { @total }
 }

@@ -43,3 +43,73 @@ test "the widest gap fits, and a fall from the top isn't taken for a gap of one"
 }
 
 expect "{OutOfOrder { position: 2 }}" == "the value at position 2 is less than the one before it"
+
+fn open_bytes(bytes: [u8]) -> View { View.open(groupvarint.View.parse(bytes)) }
+
+fn expect_holds(view: View, values: [u32]) {
+  expect view.size == values.size and view.values() == values
+  expect view.first() == values.first() and view.last() == values.last()
+}
+
+test "gaps open as their values, worked by hand" {
+  expect_holds(open_bytes(example_bytes), example)
+  expect open_bytes(example_bytes).last() == 70_000
+  expect open_bytes([0]).first() is none and open_bytes([0]).last() is none
+}
+
+test "gaps open wherever they came from" (seed: Int, count: u16, after: List<u8>) {
+  values = plain.sorted_sample(seed, count % 600)
+  found = plain.gaps(values)
+  expect_holds(open_bytes(plain.encode(found)), values)
+  expect_holds(View.open(groupvarint.View.parse_frame(plain.frame(found) + after).0), values)
+  expect_holds(View.open(groupvarint.Packed.of(found).view()), values)
+
+  (control, data) = (plain.control(found), plain.data(found))
+  expect_holds(View.open(groupvarint.View.from_streams(found.size, control, data)), values)
+}
+
+test "a plain slice of gaps opens as a list of its own" {
+  slice = try groupvarint.View.parse(example_bytes).slice(1, 4)
+  expect_holds(View.open(slice), [3, 3, 300])
+}
+
+test "gaps may add up to the largest u32, and no more" {
+  expect_holds(open_bytes(plain.encode([0xffff_ffff, 0])), [0xffff_ffff, 0xffff_ffff])
+  expect open_bytes(plain.encode([0xffff_ffff, 0, 1])) fails Overflow { position: 2 }
+  expect open_bytes(plain.encode([0x8000_0000, 0x8000_0000, 5])) fails Overflow { position: 1 }
+}
+
+test "an overflow is found at any position, whatever the gaps' lengths" {
+  gap = each(u32(1), 0x100, 0xff_ffff)
+  start = each(0, 1)
+  for position in 1..=140 {
+    // The gaps before `position` add up to just the largest u32.
+    head = List.filled(start, u32(0xffff_ffff)) + [0xffff_ffff - u32(position - 1) * gap]
+    packed = groupvarint.Packed.of(head + List.filled(300, gap))
+    fitting = try packed.view().slice(start, start + position)
+    expect View.open(fitting).last() == 0xffff_ffff
+    expect View.open(try packed.view().slice(start, packed.size)) fails Overflow { position }
+  }
+}
+
+test "gaps that would wrap around to zero are an overflow" {
+  gap = each(u32(0x800_0000), 0x2000_0000, 0x8000_0000)
+  position = (1 << 32) / Int(gap) - 1
+  expect open_bytes(plain.encode(List.filled(256, gap))) fails Overflow { position }
+}
+
+fn reason(bytes: [u8]) -> Text {
+  _ = open_bytes(bytes) catch fault {
+    return match fault {
+      groupvarint.Damaged(damage) => "damaged: {damage}"
+      Overflow(overflow) => "overflow: {overflow}"
+    }
+  }
+
+  "accepted"
+}
+
+test reason {
+  []                                => "damaged: the number of values is missing or invalid"
+  [2, 3, 0xff, 0xff, 0xff, 0xff, 1] => "overflow: the value at position 1 would be above 4,294,967,295"
+}
