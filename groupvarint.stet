@@ -764,3 +764,10 @@ pub fn Cursor.read(edit self, edit out: [u32]) -> Size {
   @advance(count, reading.decode(@view.control, start, @view.data[@offset..], edit out[..count]))
   count
 }
+
+// Returns how many values to read so as to take up to a block, and stop at a whole control byte.
+internal inline fn Cursor.rest_of_block(self) -> blocks.Count {
+  claim result <= @remaining() and (result == 0) == (@remaining() == 0)
+
+  min(@remaining(), blocks.value_count - (@position + @view.first) % 4)
+}

@@ -7,6 +7,9 @@ pub module
 must not panic
 must terminate
 
+import masks
+import cpu/simd512
+import ./blocks
 import ./format { encoding, frame_of }
 import ./gaps { first_falls_at, first_overflows_at, fit, gaps_of, rises_from, totals_of }
 import ./groupvarint
@@ -133,4 +136,173 @@ pub fn View.last(self) -> u32? {
   claim result == @items().last()
 
   if @size == 0 { none } else { @total }
+}
+
+// Returns the value at a position. This adds up the gaps before it, so use a cursor to visit
+// several.
+pub fn View.get(self, position: Int) -> u32? {
+  claim never allocates
+  claim result == @items().get(position)
+
+  if not 0 <= position < @size { return none }
+  var cursor = @cursor()
+  cursor.skip(position)
+  cursor.next()
+}
+
+pub fn View.cursor(self) -> Cursor {
+  claim never allocates
+  claim result.position == 0 and result.remaining() == @size
+  claim result.ahead() == @items()
+
+  block = [@base; blocks.value_count]
+  Cursor { position: 0, block, lane: blocks.value_count, gaps: @gaps.cursor() }
+}
+
+// Moves forward through a sorted list. To come back to a place, keep a copy of the cursor.
+pub type Cursor {
+  // How many values are behind the cursor.
+  pub readonly position: Size,
+  // The next values are ready here, from `lane` on. Even if none is, the last lane has the value
+  // that the next gap is added to.
+  block: [u32; blocks.value_count],
+  lane: blocks.Count,
+  // The gaps of the values after those.
+  gaps: groupvarint.Cursor,
+}
+  claim @gaps.position == @position + blocks.value_count - @lane
+  claim @block.is_sorted() and fit(@block[last_lane], @gaps.ahead())
+
+const last_lane = blocks.value_count - 1
+
+// The values that a cursor has yet to pass, for claims.
+pub spec fn Cursor.ahead(self) -> List<u32> {
+  @block[@lane..] + totals_of(@block[last_lane], @gaps.ahead())
+}
+
+pub fn Cursor.remaining(self) -> Size {
+  claim result == @ahead().size
+
+  @ready() + @gaps.remaining()
+}
+
+inline fn Cursor.ready(self) -> blocks.Count { blocks.value_count - @lane }
+
+// Moves past values that are ready.
+fn Cursor.pass(edit self, count: blocks.Count) {
+  require count <= @ready()
+
+  @lane += count
+  @position += count
+}
+
+// Decodes more values once the block is used up. Returns false if the list has ended.
+fn Cursor.refill(edit self) -> Bool {
+  require @ready() == 0
+  claim result == (@ready() > 0) and result == (@remaining() > 0)
+  claim @position == old @position and @ahead() == (old self).ahead()
+
+  start = @block[last_lane]
+  @lane = blocks.value_count - @gaps.rest_of_block()
+  _ = @gaps.read(edit @block[@lane..])
+  _ = add_up(start, edit @block[@lane..])
+  @ready() > 0
+}
+
+pub Cursor is Iterator {
+  inline fn next(edit self) -> u32? {
+    claim never allocates
+    claim @position == old @position + min(1, (old self).remaining())
+    claim @remaining() == max(0, (old self).remaining() - 1)
+    claim result == (old self).ahead().first()
+    claim @ahead() == (old self).ahead()[min(1, (old self).remaining())..]
+
+    if @ready() == 0 and not @refill() { return none }
+    value = @block[@lane]
+    @pass(1)
+    value
+  }
+}
+
+// Has the same effect as calling next that many times. Returns how many values it passed, which is
+// fewer only if the list ended.
+pub fn Cursor.skip(edit self, count: Size) -> ignorable Size {
+  claim never allocates
+  claim result == min(count, (old self).remaining())
+  claim @position == old @position + result and @remaining() == (old self).remaining() - result
+  claim @ahead() == (old self).ahead()[result..]
+
+  skipped = min(count, @remaining())
+  end = @position + skipped
+  while @position + @ready() < end {
+    @pass(@ready())
+    _ = @refill()
+  }
+
+  @pass(end - @position)
+  skipped
+}
+
+// Moves to the first value still ahead that's at or above the target, and returns it without
+// passing it. If there's none, it goes to the end.
+pub inline fn Cursor.seek(edit self, target: u32) -> u32? {
+  claim never allocates
+  claim @has_only_passed_below(target, old self)
+  claim result == @ahead().first()
+  claim if result is some(value) { value >= target }
+
+  if (@ready() == 0 or @block[last_lane] < target) and not @refill_to(target) { return none }
+
+  // The shortest seeks are quicker without vectors.
+  if @block[@lane] < target {
+    @pass(1)
+    if @block[@lane] < target { @pass(count_below(@block, @lane, target)) }
+  }
+
+  @block[@lane]
+}
+
+// Since `before`, the cursor hasn't moved back, or past any value that's at or above the target.
+pub spec fn Cursor.has_only_passed_below(self, target: Int, before: Cursor) -> Bool {
+  passed = @position - before.position
+  0 <= passed <= before.ahead().size
+    and @ahead() == before.ahead()[passed..]
+    and every i in 0..passed { before.ahead()[i] < target }
+}
+
+// Passes values below the target until one that isn't is ready. Returns false if the list ends
+// first.
+fn Cursor.refill_to(edit self, target: u32) -> Bool {
+  while @ready() == 0 or @block[last_lane] < target {
+    @pass(@ready())
+    if not @refill() { return false }
+  }
+
+  true
+}
+
+// Returns how many values come before the first that's at or above the target, from a lane on.
+simd fn count_below(block: [u32; blocks.value_count], lane: blocks.Count, target: u32) -> Int {
+  simd512.enable()
+  masks.first_set_bit(u64(masks.bitmask_x32(k => block[k] >= target)) >> lane)
+}
+
+// Puts the next values at the start of a buffer. Returns how many there were, which is less than
+// the buffer's size only if the list ended.
+pub fn Cursor.read(edit self, edit out: [u32]) -> Size {
+  claim never allocates
+  claim result == min(out.size, (old self).remaining())
+  claim @position == old @position + result and @remaining() == (old self).remaining() - result
+  claim out == (old self).ahead()[..result] + (old out)[result..]
+  claim @ahead() == (old self).ahead()[result..]
+
+  copied = min(out.size, @ready())
+  out[..copied].copy_from(@block[@lane..][..copied])
+  @pass(copied)
+  if copied == out.size { return copied }
+
+  decoded = @gaps.read(edit out[copied..])
+  @block[last_lane] = add_up(@block[last_lane], edit out[copied..][..decoded])
+  @position += decoded
+  copied + decoded
 }

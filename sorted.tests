@@ -113,3 +113,121 @@ test reason {
   []                                => "damaged: the number of values is missing or invalid"
   [2, 3, 0xff, 0xff, 0xff, 0xff, 1] => "overflow: the value at position 1 would be above 4,294,967,295"
 }
+
+test "get and for see the values that were stored" (seed: Int, count: u16, position: Int) {
+  values = plain.sorted_sample(seed, count % 600)
+  bytes = plain_bytes(values)
+  view = open_bytes(bytes)
+  expect view.cursor().list() == values
+  for at in [position, -1, 0, values.size / 2, values.size - 1, values.size] {
+    expect view.get(at) == values.get(at)
+  }
+}
+
+expect open_bytes(example_bytes).get(3) == 1300
+
+test "a cursor stops at the end, however far it's sent" {
+  var cursor = open_bytes(example_bytes).cursor(), buffer = [u32(42); 2]
+  expect cursor.skip(1 << 56) == 5
+  expect cursor.next() is none and cursor.skip(1) == 0 and cursor.position == 5
+  expect cursor.read(edit buffer) == 0 and buffer == [42, 42]
+}
+
+test "skipping lands on the same value as reading one at a time" {
+  values = plain.sorted_sample(each(0..4), 260)
+  bytes = plain_bytes(values)
+  var start = open_bytes(bytes).cursor()
+  for _ in 0..each(0, 1, 31, 32, 33) { _ = start.next() }
+
+  var stepper = copy start
+  for count in 0..=start.remaining() + 1 {
+    var skipper = copy start
+    expect skipper.skip(count) == min(count, start.remaining())
+    expect skipper.position == stepper.position
+    value = stepper.next()
+    expect value == values.get(start.position + count) and skipper.next() == value
+  }
+}
+
+// `seek_near` aims at the value that many places ahead, or at one less or more.
+type Move = next | skip(u8) | read(u8) | seek(u32) | seek_near(u8, Nudge)
+type Nudge = Int where -1 <= it <= 1
+
+// Returns how many values the cursor should have passed.
+fn expect_seeks(edit cursor: Cursor, ahead: [u32], target: u32) -> Size {
+  passed = ahead.count(value => value < target)
+  expect cursor.seek(target) == ahead.get(passed)
+  passed
+}
+
+fn expect_cursor_follows(view: View, values: [u32], moves: [Move]) {
+  var cursor = view.cursor(), rest = values
+  for move in moves {
+    match move {
+      :next => {
+        expect cursor.next() == rest.first()
+        rest = rest[min(1, rest.size)..]
+      }
+      :skip(count) => {
+        passed = rest.first_items(count)
+        expect cursor.skip(count) == passed.size
+        rest = rest[passed.size..]
+      }
+      :read(count) => {
+        passed = rest.first_items(count)
+        var buffer = List.filled(count, u32(42))
+        expect cursor.read(edit buffer) == passed.size
+        expect buffer == passed.list() + List.filled(count - passed.size, u32(42))
+        rest = rest[passed.size..]
+      }
+      :seek(target) => rest = rest[expect_seeks(edit cursor, rest, target)..]
+      :seek_near(distance, nudge) => if rest.get(distance) is some(value) {
+        rest = rest[expect_seeks(edit cursor, rest, u32.of(Int(value) + nudge) else value)..]
+      }
+    }
+
+    expect cursor.remaining() == rest.size and cursor.position == values.size - rest.size
+  }
+
+  expect (copy cursor).list() == rest
+}
+
+test "a cursor agrees with a list of the values" (seed: Int, count: u16, moves: List<Move>) {
+  values = plain.sorted_sample(seed, count % 1000)
+  expect_cursor_follows(open_bytes(plain_bytes(values)), values, moves)
+}
+
+test "seeks on one cursor, worked by hand" {
+  var cursor = open_bytes(example_bytes).cursor()
+  expect cursor.seek(0) == 1000 and cursor.position == 0
+  for target in [u32(1001), 1003, 5] { expect cursor.seek(target) == 1003 and cursor.position == 1 }
+  expect cursor.next() == 1003
+  expect cursor.seek(1003) == 1003 and cursor.position == 2
+  expect cursor.seek(1004) == 1300 and cursor.position == 3
+  for target in [u32(70_001), 0] { expect cursor.seek(target) is none and cursor.position == 5 }
+}
+
+test "seeking lands on the same value as reading one at a time" {
+  values = plain.sorted_sample(each(0..4), 260)
+  bytes = plain_bytes(values)
+  var start = open_bytes(bytes).cursor()
+  start.skip(each(0, 1, 31, 32, 33))
+  for value in values {
+    for target in [value, value.saturating_add(1)] {
+      var seeker = copy start
+      passed = expect_seeks(edit seeker, values[start.position..], target)
+      expect seeker.position == start.position + passed
+      expect seeker.next() == values.get(start.position + passed)
+    }
+  }
+}
+
+test "a seek stops at the first of a long run of repeats" {
+  (before, value) = (each(0, 1, 31, 32, 33, 64), each(u32(7), 0xffff_ffff))
+  bytes = plain_bytes(List.filled(before, u32(0)) + List.filled(400, value))
+  var cursor = open_bytes(bytes).cursor()
+  expect cursor.seek(0) is not none and cursor.position == 0
+  expect cursor.seek(value) == value and cursor.position == before
+  cursor.skip(64)
+  expect cursor.seek(value) == value and cursor.position == before + 64
+}
