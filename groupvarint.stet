@@ -620,6 +620,30 @@ pub fn View.write_frame(self, edit out: List<u8>) {
   @write(edit out)
 }
 
+// Adds the list that has one more value in front of these, without decoding them.
+internal fn View.write_after(self, front: u32, edit out: List<u8>) {
+  claim out == old out + encoding([front] + @items())
+
+  length = lengths.needed_for(front)
+  out.reserve(@room_to_write() + 1 + length)
+  leb128.put(edit out, u64(@size + 1))
+
+  // As in `write`, the bytes that are there already stand in for whole control bytes.
+  before = 4 * out.size
+  out.push(u8(length - 1))
+  lengths.extend(edit out, before + 1, @control, @first, @size)
+  out.extend(front.le_bytes()[..length])
+  @append_data(edit out)
+}
+
+// Adds the same list as a frame.
+internal fn View.write_frame_after(self, front: u32, edit out: List<u8>) {
+  claim out == old out + frame_of([front] + @items())
+
+  put_frame_size(@size + 1, lengths.needed_for(front) + @data_size, edit out)
+  @write_after(front, edit out)
+}
+
 inline fn View.room_to_write(self) -> Int {
   leb128.max_size + lengths.control_size(@size) + @data_size + data_slack
 }

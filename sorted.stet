@@ -150,6 +150,55 @@ pub fn View.get(self, position: Int) -> u32? {
   cursor.next()
 }
 
+// Returns the values at start..end, or none if that range isn't in the list. It copies nothing, but
+// adds up the gaps before `end`.
+pub fn View.slice(self, start: Int, end: Int) -> View? {
+  claim never allocates
+  claim (result is not none) == (0 <= start <= end <= @size)
+  claim if result is some(slice) { slice.size == end - start }
+  claim if result is some(slice) { slice.items() == @items()[start..end] }
+
+  gaps = try @gaps.slice(start, end)
+  first_gap = gaps.get(0) else return View { size: 0, gaps, base: 0, total: 0 }
+  var cursor = @cursor()
+  cursor.skip(start)
+  first = cursor.peek() else never
+  cursor.skip(gaps.size - 1)
+  last = cursor.peek() else never
+  View { size: gaps.size, gaps, base: first - first_gap, total: last }
+}
+
+// Returns what `encode` would for these values, without decoding them.
+pub fn View.to_bytes(self) -> List<u8> {
+  claim result == encoding(gaps_of(0, @items()))
+
+  first = @first() else return @gaps.to_bytes()
+  var bytes = List<u8>()
+  @later_gaps().write_after(first, edit bytes)
+  bytes.shrink_to_fit()
+  bytes
+}
+
+// Adds what `encode_frame_into` would for these values, without decoding them.
+pub fn View.write_frame(self, edit out: List<u8>) {
+  claim out == old out + frame_of(gaps_of(0, @items()))
+
+  first = @first() else return @gaps.write_frame(edit out)
+  @later_gaps().write_frame_after(first, edit out)
+}
+
+// Only a list's first gap depends on what comes before it, so the others can be copied as they are.
+fn View.later_gaps(self) -> groupvarint.View {
+  require @size > 0
+  claim every start: u32 {
+    if start <= @items()[0] {
+      gaps_of(start, @items()) == [@items()[0] - start] + result.items()
+    }
+  }
+
+  @gaps.slice(1, @size) else never
+}
+
 pub fn View.cursor(self) -> Cursor {
   claim never allocates
   claim result.position == 0 and result.remaining() == @size
@@ -209,6 +258,15 @@ fn Cursor.refill(edit self) -> Bool {
   @ready() > 0
 }
 
+// Returns the next value without passing it.
+inline fn Cursor.peek(edit self) -> u32? {
+  claim @position == old @position and @ahead() == (old self).ahead()
+  claim result == @ahead().first() and (result is none) == (@ready() == 0)
+
+  if @ready() == 0 and not @refill() { return none }
+  @block[@lane]
+}
+
 pub Cursor is Iterator {
   inline fn next(edit self) -> u32? {
     claim never allocates
@@ -217,8 +275,7 @@ pub Cursor is Iterator {
     claim result == (old self).ahead().first()
     claim @ahead() == (old self).ahead()[min(1, (old self).remaining())..]
 
-    if @ready() == 0 and not @refill() { return none }
-    value = @block[@lane]
+    value = try @peek()
     @pass(1)
     value
   }

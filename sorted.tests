@@ -49,6 +49,7 @@ fn open_bytes(bytes: [u8]) -> View { View.open(groupvarint.View.parse(bytes)) }
 fn expect_holds(view: View, values: [u32]) {
   expect view.size == values.size and view.values() == values
   expect view.first() == values.first() and view.last() == values.last()
+  expect view.to_bytes() == plain_bytes(values)
 }
 
 test "gaps open as their values, worked by hand" {
@@ -230,4 +231,65 @@ test "a seek stops at the first of a long run of repeats" {
   expect cursor.seek(value) == value and cursor.position == before
   cursor.skip(64)
   expect cursor.seek(value) == value and cursor.position == before + 64
+}
+
+test "slices, worked by hand" {
+  view = open_bytes(example_bytes)
+  middle = try view.slice(1, 4)
+  expect middle.values() == [1003, 1003, 1300]
+  expect middle.to_bytes() == [3, 0x11, 0xeb, 3, 0, 0x29, 1]
+  expect (try middle.slice(2, 3)).to_bytes() == [1, 1, 0x14, 5]
+  expect (try view.slice(5, 5)).to_bytes() == [0]
+}
+
+test "a range that isn't in the list has no slice" {
+  (start, end) = each((4, 6), (-1, 2), (2, 1), (6, 6), (Int.min_value(), Int.max_value()))
+  expect open_bytes(example_bytes).slice(start, end) is none
+}
+
+test "every slice has the bytes of its values, written afresh" {
+  values = plain.sorted_sample(each(0..4), 45)
+  bytes = plain_bytes(values)
+  view = open_bytes(bytes)
+  for start in 0..=values.size {
+    for end in start..=values.size { expect_holds(try view.slice(start, end), values[start..end]) }
+  }
+}
+
+test "a slice of a slice is a sorted list like any other" (
+  seed: Int,
+  cuts: [u8; 4],
+  moves: List<Move>,
+) {
+  values = plain.sorted_sample(seed, 600)
+  bytes = plain_bytes(values)
+  outer = try open_bytes(bytes).slice(cuts[0], values.size - cuts[1] % 8)
+  inner = try outer.slice(cuts[2], outer.size - cuts[3] % 8)
+  expected = values[Int(cuts[0]) + cuts[2]..values.size - cuts[1] % 8 - cuts[3] % 8]
+  expect_holds(inner, expected)
+  expect inner.get(inner.size) is none and inner.get(-1) is none
+  expect_cursor_follows(inner, expected, moves)
+}
+
+test "a slice has the same frame as its values, and leaves what was there" (
+  before: List<u8>,
+  seed: Int,
+  count: u16,
+  margins: (u8, u8),
+) {
+  (start, end) = (Int(margins.0), Int(margins.0) + count % 400)
+  values = plain.sorted_sample(seed, end + margins.1)
+  var message = copy before
+  (try open_bytes(plain_bytes(values)).slice(start, end)).write_frame(edit message)
+  expect message == before + plain.frame(plain.gaps(values[start..end]))
+}
+
+test "a slice's first value may need more bytes than its gap, and lengthen its frame's size" {
+  first = each(u32(0xff), 0x100, 0xffff, 0x1_0000, 0xff_ffff, 0x100_0000, 0xffff_ffff)
+  count = each(1, 98, 99, 100, 101, 127, 128)
+  values = List.filled(count, first)
+  var message = List<u8>()
+  bytes = plain_bytes([first - 1] + values)
+  (try open_bytes(bytes).slice(1, count + 1)).write_frame(edit message)
+  expect message == plain.frame(plain.gaps(values))
 }
