@@ -39,7 +39,7 @@ pub fn encode(values: [u32]) -> List<u8> fails OutOfOrder {
   claim if succeeds { result == encoding(gaps_of(0, values)) }
   claim if fails fault { first_falls_at(fault.position, 0, values) }
 
-  groupvarint.encode(find_gaps(0, values))
+  groupvarint.encode(find_gaps(0, 0, values))
 }
 
 // Adds a frame to the end of a message. If it fails, the message is as it was.
@@ -48,19 +48,20 @@ pub fn encode_frame_into(values: [u32], edit out: List<u8>) fails OutOfOrder {
   claim out == if succeeds { old out + frame_of(gaps_of(0, values)) } else { old out }
   claim if fails fault { first_falls_at(fault.position, 0, values) }
 
-  groupvarint.encode_frame_into(find_gaps(0, values), edit out)
+  groupvarint.encode_frame_into(find_gaps(0, 0, values), edit out)
 }
 
-// Returns the gaps of values that are to follow `start`.
-fn find_gaps(start: u32, values: [u32]) -> List<u32> fails OutOfOrder {
+// Returns the gaps of values that are to follow `count` others, of which `start` is the last.
+fn find_gaps(count: Size, start: u32, values: [u32]) -> List<u32> fails OutOfOrder {
+  proved require count <= 4 * Size.max_items()
   claim succeeds == rises_from(start, values)
   claim if succeeds { result == gaps_of(start, values) }
-  claim if fails fault { first_falls_at(fault.position, start, values) }
+  claim if fails fault { first_falls_at(fault.position - count, start, values) }
 
   var found = List.filled(values.size, u32(0)), previous = start
-  for position, value in values {
-    if value < previous { fail OutOfOrder { position } }
-    found[position] = value - previous
+  for at, value in values {
+    if value < previous { fail OutOfOrder { position: count + at } }
+    found[at] = value - previous
     previous = value
   }
 
@@ -80,6 +81,98 @@ fn add_up(start: u32, edit numbers: [u32]) -> u32 {
   }
 
   total
+}
+
+// A sorted list that owns its gaps. A call that fails leaves it as it was.
+pub type Packed {
+  pub readonly size: Size = 0,
+  gaps: groupvarint.Packed = groupvarint.Packed.new(),
+  // The last value, or zero if there's none.
+  total: u32 = 0,
+}
+  claim @size == @gaps.size and @total == @gaps.items().sum()
+
+// The list's values, for claims.
+pub spec fn Packed.items(self) -> List<u32> { totals_of(0, @gaps.items()) }
+
+// A list has only one encoding, so two are equal exactly when their values are.
+pub Packed is Equal
+
+pub fn Packed.new() -> Packed {
+  claim result.items() == []
+
+  Packed {}
+}
+
+pub fn Packed.of(values: [u32]) -> Packed fails OutOfOrder {
+  claim succeeds == values.is_sorted()
+  claim if succeeds { result.items() == values }
+  claim if fails fault { first_falls_at(fault.position, 0, values) }
+
+  var packed = Packed.new()
+  packed.extend(values)
+  packed
+}
+
+pub fn Packed.push(edit self, value: u32) fails OutOfOrder {
+  spec all = (old self).items() + [value]
+
+  claim succeeds == rises_from(0, all)
+  claim if succeeds { @items() == all } else { identical(self, old self) }
+  claim if fails fault { first_falls_at(fault.position, 0, all) }
+
+  if value < @total { fail OutOfOrder { position: @size } }
+  @gaps.push(value - @total)
+  @size = @gaps.size
+  @total = value
+}
+
+// Adds the values at the end. It's faster than pushing each one.
+pub fn Packed.extend(edit self, values: [u32]) fails OutOfOrder {
+  spec all = (old self).items() + values
+
+  claim succeeds == rises_from(0, all)
+  claim if succeeds { @items() == all } else { identical(self, old self) }
+  claim if fails fault { first_falls_at(fault.position, 0, all) }
+
+  last = values.last() else return
+  @gaps.extend(find_gaps(@size, @total, values))
+  @size = @gaps.size
+  @total = last
+}
+
+// Adds a sorted list at the end, without decoding it.
+pub fn Packed.append(edit self, view: View) fails OutOfOrder {
+  spec all = (old self).items() + view.items()
+
+  claim succeeds == rises_from(0, all)
+  claim if succeeds { @items() == all } else { identical(self, old self) }
+  claim if fails fault { first_falls_at(fault.position, 0, all) }
+
+  @push(view.first() else return)
+  @gaps.append(view.later_gaps())
+  @size = @gaps.size
+  @total = view.total
+}
+
+// Makes one list of several, in the order given, without decoding them.
+pub fn join(views: [View]) -> Packed fails OutOfOrder {
+  spec all = views.flat_map(view => view.items())
+
+  claim succeeds == rises_from(0, all)
+  claim if succeeds { result.items() == all }
+  claim if fails fault { first_falls_at(fault.position, 0, all) }
+
+  var joined = Packed.new()
+  for view in views { joined.append(view) }
+  joined
+}
+
+pub fn Packed.view(self) -> View {
+  claim never allocates
+  claim result.items() == @items()
+
+  View { size: @size, gaps: @gaps.view(), base: 0, total: @total }
 }
 
 // A sorted list that borrows its gaps. They're known to fit, so reading it can't fail.

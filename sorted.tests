@@ -293,3 +293,99 @@ test "a slice's first value may need more bytes than its gap, and lengthen its f
   (try open_bytes(bytes).slice(1, count + 1)).write_frame(edit message)
   expect message == plain.frame(plain.gaps(values))
 }
+
+test "the example has the same bytes however it's built" {
+  var pushed = Packed.new(), batched = Packed.new()
+  for value in example { pushed.push(value) }
+  for batch in example.chunks(2) { batched.extend(batch) }
+  expect pushed.view().to_bytes() == example_bytes
+  expect batched == pushed and Packed.of(example) == pushed
+  expect Packed.new().view().to_bytes() == [0]
+}
+
+test "a batch that goes down leaves the list as it was" {
+  var packed = Packed.of([5, 9])
+  expect packed.extend([9, 12, 11]) fails OutOfOrder { position: 4 }
+  expect packed.extend([8, 12, 11]) fails OutOfOrder { position: 2 }
+  expect packed.push(8) fails OutOfOrder { position: 2 }
+  expect packed.append(Packed.of([8, 20]).view()) fails OutOfOrder { position: 2 }
+  expect_holds(packed.view(), [5, 9])
+  packed.push(9)
+  expect_holds(packed.view(), [5, 9, 9])
+  expect Packed.of([5, 9, 8, 7]) fails OutOfOrder { position: 2 }
+}
+
+test "joins, worked by hand" {
+  (front, empty) = (Packed.of([5, 300]), Packed.new())
+  joined = join([front.view(), empty.view(), Packed.of([300, 301]).view()])
+  expect joined.view().to_bytes() == [4, 4, 5, 0x27, 1, 0, 1]
+
+  lower = Packed.of([299])
+  expect join([front.view(), empty.view(), lower.view()]) fails OutOfOrder { position: 2 }
+
+  view = open_bytes(example_bytes)
+  expect join([try view.slice(0, 2), try view.slice(2, 5)]).view().to_bytes() == example_bytes
+  expect join([]) == empty
+}
+
+test "slices join as their values would, in any order" (seed: Int, ranges: List<(u8, u8)>) {
+  values = plain.sorted_sample(seed, 600)
+  packed = Packed.of(values)
+  var views = List<View>(), all = List<u32>()
+  for (start, count) in if each(true, false) { ranges.sorted() } else { ranges } {
+    end = 2 * Int(start) + count % 40
+    views.push(try packed.view().slice(2 * Int(start), end))
+    all.extend(values[2 * Int(start)..end])
+  }
+
+  match plain.first_fall(all) {
+    some(position) => expect join(views) fails OutOfOrder { position }
+    none => expect_holds(join(views).view(), all)
+  }
+}
+
+// Each starts from the list's last value, moved by the nudge. A batch with a fall has one value
+// made zero.
+type Edit = push(Nudge) | extend(Nudge, u8, u8?) | append(Nudge, u8)
+
+fn position_refused(edit packed: Packed, step: Edit, more: [u32]) -> Int? {
+  {
+    match step {
+      :push(_) => packed.push(more[0])
+      :extend(_, _, _) => packed.extend(more)
+      :append(_, _) => {
+        source = Packed.of(more.first_items(1).map(first => first / 2) + more.list())
+        packed.append(
+          source.view().slice(source.size - more.size, source.size) else panic("inside")
+        )
+      }
+    }
+  } catch fault {
+    return fault.position
+  }
+
+  none
+}
+
+test "a list that's being built agrees with a list of the values" (seed: Int, edits: List<Edit>) {
+  var packed = Packed.new(), model = List<u32>()
+  for step in edits {
+    (nudge, count) = match step {
+      :push(nudge) => (nudge, 1)
+      :extend(nudge, count, _) | :append(nudge, count) => (nudge, Int(count))
+    }
+
+    start = u32.of(Int(model.last() else 1) + nudge) else 0
+    offsets = plain.sorted_sample(seed, count)
+    var more = offsets.map(offset => start.saturating_add(offset - offsets[0]))
+    if step is :extend(_, _, some(fall)) and count > 0 { more[fall % count] = 0 }
+
+    fall = plain.first_fall(model + more)
+    expect position_refused(edit packed, step, more) == fall
+    if fall is none { model.extend(more) }
+    expect packed.size == model.size and packed.view().last() == model.last()
+  }
+
+  expect_holds(packed.view(), model)
+  expect packed == Packed.of(model)
+}
