@@ -108,3 +108,14 @@ pub fn sorted_sample(seed: Int, count: Size) -> List<u32> {
     u32(value)
   })
 }
+
+// Each of the first list's values, for as long as the second has one left to pair it with.
+pub fn intersect(first: [u32], second: [u32]) -> List<u32> {
+  var unpaired = second.list(), common = List<u32>()
+  for value in first {
+    _ = unpaired.remove(unpaired.find(value) else continue)
+    common.push(value)
+  }
+
+  common
+}

@@ -301,6 +301,32 @@ pub fn View.cursor(self) -> Cursor {
   Cursor { position: 0, block, lane: blocks.value_count, gaps: @gaps.cursor() }
 }
 
+// Returns the values that are in both lists, in order. A value comes as many times as it does in
+// the list that has fewer of it.
+pub fn intersect(first: View, second: View) -> List<u32> {
+  claim result.is_sorted()
+  claim every value: u32 {
+    result.count_of(value) == min(first.items().count_of(value), second.items().count_of(value))
+  }
+
+  // Whichever cursor is behind seeks the other's value, so the order of the lists doesn't matter.
+  var left = first.cursor(), right = second.cursor(), common = List<u32>()
+  while left.peek() is some(value) {
+    decreases left.remaining()
+
+    found = right.seek(value) else break
+    if found == value {
+      common.push(value)
+      _ = left.next()
+      _ = right.next()
+    } else {
+      _ = left.seek(found)
+    }
+  }
+
+  common
+}
+
 // Moves forward through a sorted list. To come back to a place, keep a copy of the cursor.
 pub type Cursor {
   // How many values are behind the cursor.

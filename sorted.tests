@@ -1,3 +1,4 @@
+import random
 import ./plain
 
 const example: List<u32> = [1000, 1003, 1003, 1300, 70_000]
@@ -388,4 +389,37 @@ test "a list that's being built agrees with a list of the values" (seed: Int, ed
 
   expect_holds(packed.view(), model)
   expect packed == Packed.of(model)
+}
+
+fn expect_intersection(first: View, second: [u32], expected: [u32]) {
+  packed = Packed.of(second)
+  expect intersect(first, packed.view()) == expected
+  expect intersect(packed.view(), first) == expected
+}
+
+test "intersections, worked by hand" {
+  view = open_bytes(example_bytes)
+  expect_intersection(view, [3, 1003, 1003, 1003, 70_000, 80_000], [1003, 1003, 70_000])
+  expect_intersection(view, [1003], [1003])
+  expect_intersection(view, [], [])
+  expect_intersection(view, example, example)
+
+  ends: List<u32> = [0, 0, 0xffff_ffff, 0xffff_ffff]
+  expect_intersection(Packed.of(ends).view(), ends[1..], ends[1..])
+}
+
+test "an intersection pairs off equal values" (seed: Int, count: u16, start: u8, rarity: u8) {
+  values = plain.sorted_sample(seed, Int(start) + count % 1000)
+  packed = Packed.of(values)
+
+  // The other list has some of those values, up to three times, and some near misses.
+  var rng = random.new(seed), other = List<u32>()
+  for value in values {
+    if rng.below(1 + Int(rarity)) > 0 { continue }
+    other.grow_by(rng.between(1, 3), value.saturating_add(u32(rng.below(2))))
+  }
+
+  other.sort()
+  slice = try packed.view().slice(start, values.size)
+  expect_intersection(slice, other, plain.intersect(values[start..], other))
 }
