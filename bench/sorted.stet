@@ -1,0 +1,132 @@
+// Times an index's job on a sorted list of two million values, beside the same work done by hand on
+// a plain list of gaps.
+import groupvarint
+import random
+import groupvarint/sorted
+
+const size = 2_000_000
+const rounds = 15
+
+// Prints the best of several timings.
+inline fn report<E>(name: Str, call: fn() -> Int fails E) fails E {
+  var best = 1h, checksum = 0
+  for _ in 0..rounds {
+    start = Clock.monotonic()
+    checksum = checksum +% call()
+    best = min(best, Clock.monotonic() - start)
+  }
+
+  // Printing the checksum keeps the compiler from dropping the work.
+  milliseconds = (best.float_seconds() * 1e3).to_fixed(2)
+  Console.print("  {name.pad_end(36)} {milliseconds.pad_start(6)} ms  ({checksum % 1000})")
+}
+
+// Decodes the gaps a batch at a time and adds them up, which is the quickest way by hand. Returns
+// how many of the wanted values it found.
+fn match_by_hand(gaps: groupvarint.View, wanted: [u32]) -> Int {
+  var cursor = gaps.cursor(), buffer = [u32(0); 1024], value: u32 = 0, rest = wanted, found = 0
+  var target = wanted[0]
+  while cursor.remaining() > 0 {
+    count = cursor.read(edit buffer)
+    for gap in buffer[..count] {
+      value += gap
+      while value >= target {
+        found += Int(value == target)
+        rest = rest[1..]
+        target = rest.first() else return found
+      }
+    }
+  }
+
+  found
+}
+
+fn sum_by_next(view: sorted.View) -> Int {
+  var sum = 0
+  for value in view.cursor() { sum += value }
+  sum
+}
+
+fn sum_by_seeks(view: sorted.View, targets: [u32]) -> Int {
+  var cursor = view.cursor(), sum = 0
+  for target in targets { sum += (cursor.seek(target) else 0) }
+  sum
+}
+
+// Each target depends on the last answer, as it does when cursors take turns.
+fn sum_by_strides(view: sorted.View, stride: u32) -> Int {
+  var cursor = view.cursor(), sum = 0, target: u32 = 0
+  while cursor.seek(target) is some(value) {
+    sum += value
+    target = value + stride
+  }
+
+  sum
+}
+
+fn time_writing(values: [u32]) {
+  report("encode", () => sorted.encode(values).size)
+  report("push", () => {
+    var packed = sorted.Packed.new()
+    for value in values { packed.push(value) }
+    packed.size
+  })
+
+  packed = sorted.Packed.of(values)
+  front = packed.view().slice(0, size / 2 + 1) else panic("it's inside the list")
+  back = packed.view().slice(front.size, size) else panic("it's inside the list")
+  report("join two halves", () => sorted.join([front, back]).size)
+  report("to_bytes of the second half", () => back.to_bytes().size)
+}
+
+fn time_reading(values: [u32], edit rng: random.Rng) {
+  bytes = sorted.encode(values)
+  gaps = groupvarint.View.parse(bytes)
+  view = sorted.View.open(gaps)
+  report("parse {bytes.size.with_commas()} bytes", () => groupvarint.View.parse(bytes).size)
+  report("open", () => sorted.View.open(gaps).size)
+  report("values", () => view.values()[size - 1])
+  report("next, through the list", () => sum_by_next(view))
+  for step in [1, 2, 4, 16, 100] {
+    even = List.filled_by(size / step, i => values[i * step])
+    report("seek to 1 value in {step}", () => sum_by_seeks(view, even))
+    if step == 1 { continue }
+    uneven = values.filter(_ => rng.below(step) == 0)
+    report("seek to 1 in {step}, at random", () => sum_by_seeks(view, uneven))
+  }
+
+  report("seek past each value", () => sum_by_strides(view, 1))
+}
+
+fn time_matching(values: [u32], edit rng: random.Rng) {
+  bytes = sorted.encode(values)
+  gaps = groupvarint.View.parse(bytes)
+  view = sorted.View.open(gaps)
+  last = values.last_items(1)
+  report("seek to the last", () => sum_by_seeks(view, last))
+  report("seek to the last, by hand", () => match_by_hand(gaps, last))
+
+  wanted = List.filled_by(100, _ => values[rng.below(size)] + u32(rng.below(2))).sorted()
+  short = sorted.Packed.of(wanted)
+  report("intersect 100 with it", () => sorted.intersect(short.view(), view).size)
+  report("intersect it with 100", () => sorted.intersect(view, short.view()).size)
+  report("intersect by hand", () => match_by_hand(gaps, wanted))
+}
+
+fn main() {
+  var rng = random.new(1)
+
+  // The second has a wide gap in about every other block, which is the worst for branches.
+  for widest in [100, 261, 1000] {
+    var value: u32 = 0
+    values = List.filled_by(size, _ => {
+      value += u32(rng.between(1, widest))
+      value
+    })
+
+    Console.print("gaps of 1 to {widest}")
+    time_writing(values)
+    time_reading(values, edit rng)
+    time_matching(values, edit rng)
+  }
+}
