@@ -32,6 +32,7 @@ import ./format {
 import ./lengths
 import ./marks { Marks, Place }
 import ./reading
+import ./summing
 import ./writing
 
 pub type Damaged = checking.Damaged
@@ -794,4 +795,19 @@ internal inline fn Cursor.rest_of_block(self) -> blocks.Count {
   claim result <= @remaining() and (result == 0) == (@remaining() == 0)
 
   min(@remaining(), blocks.value_count - (@position + @view.first) % 4)
+}
+
+// Passes up to `count` values whose sum is at most `limit`, and returns that sum. It only takes
+// whole blocks that are quick to add up, so it may stop early, or not move at all.
+internal inline fn Cursor.add_up_blocks(edit self, count: Size, limit: u32) -> u32 {
+  require count <= @remaining()
+  claim old @position <= @position <= old @position + count
+  claim @ahead() == (old self).ahead()[@position - old @position..]
+  claim result <= limit and result == (old self).ahead()[..@position - old @position].sum()
+
+  start = @position + @view.first
+  if start % 4 != 0 or count < blocks.value_count { return 0 }
+  run = summing.leading_blocks(@view.control[start / 4..], @view.data[@offset..], count, limit)
+  @advance(run.count, run.size)
+  run.sum
 }

@@ -163,7 +163,7 @@ simd fn decode_blocks(control: [u8], data: [u8], edit out: [u32]) -> Size {
   data.size - rest.size + blocks.size_of_first(codes, last.size)
 }
 
-inline fn decode_block(control: [u8], data: [u8], edit out: [u32]) -> Size {
+pub inline fn decode_block(control: [u8], data: [u8], edit out: [u32]) -> Size {
   require control.size == blocks.group_count, data.size >= blocks.max_size
   require out.size == blocks.value_count
   claim out == values_at(control, 0, out.size, data)

@@ -200,7 +200,11 @@ pub fn View.open(gaps: groupvarint.View) -> View fails Overflow {
   claim if fails fault { first_overflows_at(fault.position, gaps.items()) }
 
   var cursor = gaps.cursor(), total: u32 = 0
-  while cursor.next() is some(gap) {
+  loop {
+    decreases cursor.remaining()
+
+    total += cursor.add_up_blocks(cursor.remaining(), u32.max_value() - total)
+    gap = cursor.next() else break
     total = total.checked_add(gap) else fail Overflow { position: cursor.position - 1 }
   }
 
@@ -364,6 +368,14 @@ fn Cursor.pass(edit self, count: blocks.Count) {
   @position += count
 }
 
+// Passes some of the next `count` values, without decoding them, if they're at most `highest`.
+fn Cursor.pass_blocks(edit self, count: Size, highest: u32) {
+  require @ready() == 0, @block[last_lane] <= highest
+
+  @block[last_lane] += @gaps.add_up_blocks(count, highest - @block[last_lane])
+  @position = @gaps.position
+}
+
 // Decodes more values once the block is used up. Returns false if the list has ended.
 fn Cursor.refill(edit self) -> Bool {
   require @ready() == 0
@@ -389,6 +401,7 @@ inline fn Cursor.peek(edit self) -> u32? {
 pub Cursor is Iterator {
   inline fn next(edit self) -> u32? {
     claim never allocates
+    claim (result is none) == ((old self).remaining() == 0)
     claim @position == old @position + min(1, (old self).remaining())
     claim @remaining() == max(0, (old self).remaining() - 1)
     claim result == (old self).ahead().first()
@@ -412,6 +425,7 @@ pub fn Cursor.skip(edit self, count: Size) -> ignorable Size {
   end = @position + skipped
   while @position + @ready() < end {
     @pass(@ready())
+    @pass_blocks(end - @position, u32.max_value())
     _ = @refill()
   }
 
@@ -451,6 +465,7 @@ pub spec fn Cursor.has_only_passed_below(self, target: Int, before: Cursor) -> B
 fn Cursor.refill_to(edit self, target: u32) -> Bool {
   while @ready() == 0 or @block[last_lane] < target {
     @pass(@ready())
+    if @block[last_lane] < target { @pass_blocks(@remaining(), target - 1) }
     if not @refill() { return false }
   }
 
