@@ -114,7 +114,7 @@ pub fn Packed.of(values: [u32]) -> Packed fails OutOfOrder {
   packed
 }
 
-pub fn Packed.push(edit self, value: u32) fails OutOfOrder {
+pub inline fn Packed.push(edit self, value: u32) fails OutOfOrder {
   spec all = (old self).items() + [value]
 
   claim succeeds == rises_from(0, all)
@@ -301,8 +301,7 @@ pub fn View.cursor(self) -> Cursor {
   claim result.position == 0 and result.remaining() == @size
   claim result.ahead() == @items()
 
-  block = [@base; blocks.value_count]
-  Cursor { position: 0, block, lane: blocks.value_count, gaps: @gaps.cursor() }
+  Cursor { position: 0, gaps: @gaps.cursor(), block: [@base; blocks.value_count] }
 }
 
 // Returns the values that are in both lists, in order. A value comes as many times as it does in
@@ -335,21 +334,22 @@ pub fn intersect(first: View, second: View) -> List<u32> {
 pub type Cursor {
   // How many values are behind the cursor.
   pub readonly position: Size,
-  // The next values are ready here, from `lane` on. Even if none is, the last lane has the value
-  // that the next gap is added to.
-  block: [u32; blocks.value_count],
-  lane: blocks.Count,
-  // The gaps of the values after those.
+  // This runs up to a block ahead of `position`. The values between the two are ready.
   gaps: groupvarint.Cursor,
-}
-  claim @gaps.position == @position + blocks.value_count - @lane
+  // It ends with those values. Even if there are none, its last lane has the value that the next
+  // gap is added to.
+  block: [u32; blocks.value_count],
+  // A bit for each of the last eight searches of the block, set if it passed more than one value.
+  longer_seeks: u8 = 0,
+} where position <= gaps.position
+  claim @ready() <= blocks.value_count
   claim @block.is_sorted() and fit(@block[last_lane], @gaps.ahead())
 
 const last_lane = blocks.value_count - 1
 
 // The values that a cursor has yet to pass, for claims.
 pub spec fn Cursor.ahead(self) -> List<u32> {
-  @block[@lane..] + totals_of(@block[last_lane], @gaps.ahead())
+  @block[blocks.value_count - @ready()..] + totals_of(@block[last_lane], @gaps.ahead())
 }
 
 pub fn Cursor.remaining(self) -> Size {
@@ -358,15 +358,10 @@ pub fn Cursor.remaining(self) -> Size {
   @ready() + @gaps.remaining()
 }
 
-inline fn Cursor.ready(self) -> blocks.Count { blocks.value_count - @lane }
+inline fn Cursor.ready(self) -> Size { @gaps.position - @position }
 
-// Moves past values that are ready.
-fn Cursor.pass(edit self, count: blocks.Count) {
-  require count <= @ready()
-
-  @lane += count
-  @position += count
-}
+// Where the next value is in the block, if it's ready.
+inline fn Cursor.lane(self) -> masks.Lane32 { (@position - @gaps.position) & last_lane }
 
 // Passes some of the next `count` values, without decoding them, if they're at most `highest`.
 fn Cursor.pass_blocks(edit self, count: Size, highest: u32) {
@@ -383,9 +378,9 @@ fn Cursor.refill(edit self) -> Bool {
   claim @position == old @position and @ahead() == (old self).ahead()
 
   start = @block[last_lane]
-  @lane = blocks.value_count - @gaps.rest_of_block()
-  _ = @gaps.read(edit @block[@lane..])
-  _ = add_up(start, edit @block[@lane..])
+  lane = blocks.value_count - @gaps.rest_of_block()
+  _ = @gaps.read(edit @block[lane..])
+  _ = add_up(start, edit @block[lane..])
   @ready() > 0
 }
 
@@ -395,7 +390,7 @@ inline fn Cursor.peek(edit self) -> u32? {
   claim result == @ahead().first() and (result is none) == (@ready() == 0)
 
   if @ready() == 0 and not @refill() { return none }
-  @block[@lane]
+  @block[@lane()]
 }
 
 pub Cursor is Iterator {
@@ -408,7 +403,7 @@ pub Cursor is Iterator {
     claim @ahead() == (old self).ahead()[min(1, (old self).remaining())..]
 
     value = try @peek()
-    @pass(1)
+    @position += 1
     value
   }
 }
@@ -424,12 +419,12 @@ pub fn Cursor.skip(edit self, count: Size) -> ignorable Size {
   skipped = min(count, @remaining())
   end = @position + skipped
   while @position + @ready() < end {
-    @pass(@ready())
+    @position = @gaps.position
     @pass_blocks(end - @position, u32.max_value())
     _ = @refill()
   }
 
-  @pass(end - @position)
+  @position = end
   skipped
 }
 
@@ -441,15 +436,22 @@ pub inline fn Cursor.seek(edit self, target: u32) -> u32? {
   claim result == @ahead().first()
   claim if result is some(value) { value >= target }
 
-  if (@ready() == 0 or @block[last_lane] < target) and not @refill_to(target) { return none }
-
-  // The shortest seeks are quicker without vectors.
-  if @block[@lane] < target {
-    @pass(1)
-    if @block[@lane] < target { @pass(count_below(@block, @lane, target)) }
+  // Branches are quickest while every seek is this short. Otherwise they'd often be mispredicted.
+  if @longer_seeks == 0 and @ready() > 1 {
+    here = @block[@lane()]
+    if here >= target { return here }
+    after = @block[@lane() + 1]
+    if after >= target {
+      @position += 1
+      return after
+    }
   }
 
-  @block[@lane]
+  if (@ready() == 0 or @block[last_lane] < target) and not @refill_to(target) { return none }
+  lane = max(@lane(), first_lane_reaching(@block, target))
+  @longer_seeks = (@longer_seeks <<% 1) | u8(lane - @lane() > 1)
+  @position = @gaps.position - blocks.value_count + lane
+  @block[lane]
 }
 
 // Since `before`, the cursor hasn't moved back, or past any value that's at or above the target.
@@ -464,18 +466,23 @@ pub spec fn Cursor.has_only_passed_below(self, target: Int, before: Cursor) -> B
 // first.
 fn Cursor.refill_to(edit self, target: u32) -> Bool {
   while @ready() == 0 or @block[last_lane] < target {
-    @pass(@ready())
-    if @block[last_lane] < target { @pass_blocks(@remaining(), target - 1) }
+    @position = @gaps.position
+
+    // A target that's no further off than this block spans is likely to be in the next.
+    last = @block[last_lane]
+    if Int(target) - last > last - @block[0] { @pass_blocks(@remaining(), target - 1) }
     if not @refill() { return false }
   }
 
   true
 }
 
-// Returns how many values come before the first that's at or above the target, from a lane on.
-simd fn count_below(block: [u32; blocks.value_count], lane: blocks.Count, target: u32) -> Int {
+simd fn first_lane_reaching(block: [u32; blocks.value_count], target: u32) -> masks.Lane32 {
+  proved require block[last_lane] >= target
+  claim block[result] >= target and every lane in 0..result { block[lane] < target }
+
   simd512.enable()
-  masks.first_set_bit(u64(masks.bitmask_x32(k => block[k] >= target)) >> lane)
+  masks.first_set_bit(masks.bitmask_x32(lane => block[lane] >= target))
 }
 
 // Puts the next values at the start of a buffer. Returns how many there were, which is less than
@@ -488,8 +495,8 @@ pub fn Cursor.read(edit self, edit out: [u32]) -> Size {
   claim @ahead() == (old self).ahead()[result..]
 
   copied = min(out.size, @ready())
-  out[..copied].copy_from(@block[@lane..][..copied])
-  @pass(copied)
+  out[..copied].copy_from(@block[@lane()..][..copied])
+  @position += copied
   if copied == out.size { return copied }
 
   decoded = @gaps.read(edit out[copied..])

@@ -423,3 +423,15 @@ test "an intersection pairs off equal values" (seed: Int, count: u16, start: u8,
   slice = try packed.view().slice(start, values.size)
   expect_intersection(slice, other, plain.intersect(values[start..], other))
 }
+
+test "short seeks go through a whole list, with or without longer ones between them" {
+  values = plain.sorted_sample(each(0..4), 400)
+  bytes = plain_bytes(values)
+  (usual, sometimes) = (each(0, 1, 2), each(1, 5, 70))
+  var cursor = open_bytes(bytes).cursor(), rest = values[..]
+  for turn in 0..values.size {
+    near = rest.get(if turn % 12 == 11 { sometimes } else { usual }) else break
+    rest = rest[expect_seeks(edit cursor, rest, near.saturating_add(u32(turn % 2)))..]
+    expect cursor.position == values.size - rest.size
+  }
+}
