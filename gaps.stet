@@ -1,6 +1,8 @@
 // How a sorted list's values stand to its gaps, in the words that the claims use. None of this is
 // built, and it calls none of the package. `start` is what the first gap is added to, which is zero
-// for a whole list.
+// for a whole list. proofs/gaps.stet has the lemmas.
+
+part proofs/gaps
 
 // The value that comes before a position.
 pub spec fn value_before(start: u32, values: [u32], position: Int) -> u32 {

@@ -631,6 +631,7 @@ internal fn View.write_after(self, front: u32, edit out: List<u8>) {
 
   // As in `write`, the bytes that are there already stand in for whole control bytes.
   before = 4 * out.size
+  proof @goes_after(front, out)
   out.push(u8(length - 1))
   lengths.extend(edit out, before + 1, @control, @first, @size)
   out.extend(front.le_bytes()[..length])
@@ -641,6 +642,7 @@ internal fn View.write_after(self, front: u32, edit out: List<u8>) {
 internal fn View.write_frame_after(self, front: u32, edit out: List<u8>) {
   claim out == old out + frame_of([front] + @items())
 
+  proof @goes_after(front, out)
   put_frame_size(@size + 1, lengths.needed_for(front) + @data_size, edit out)
   @write_after(front, edit out)
 }
@@ -799,7 +801,7 @@ internal inline fn Cursor.rest_of_block(self) -> blocks.Count {
 
 // Passes up to `count` values whose sum is at most `limit`, and returns that sum. It only takes
 // whole blocks that are quick to add up, so it may stop early, or not move at all.
-internal inline fn Cursor.add_up_blocks(edit self, count: Size, limit: u32) -> u32 {
+internal fn Cursor.add_up_blocks(edit self, count: Size, limit: u32) -> u32 {
   require count <= @remaining()
   claim old @position <= @position <= old @position + count
   claim @ahead() == (old self).ahead()[@position - old @position..]
@@ -807,7 +809,11 @@ internal inline fn Cursor.add_up_blocks(edit self, count: Size, limit: u32) -> u
 
   start = @position + @view.first
   if start % 4 != 0 or count < blocks.value_count { return 0 }
+  proof @view.cuts(@position, @position + count)
+  proof format.control_dropped(@view.control, start / 4, 0, count)
   run = summing.leading_blocks(@view.control[start / 4..], @view.data[@offset..], count, limit)
+  proof @view.cuts(@position, @position + run.count)
+  proof format.control_dropped(@view.control, start / 4, 0, run.count)
   @advance(run.count, run.size)
   run.sum
 }

@@ -7,11 +7,16 @@ pub module
 must not panic
 must terminate
 
+part proofs/sorted
+
 import masks
 import cpu/simd512
 import ./blocks
 import ./format { encoding, frame_of }
-import ./gaps { first_falls_at, first_overflows_at, fit, gaps_of, rises_from, totals_of }
+import ./gaps {
+  first_falls_at, first_overflows_at, fit, gaps_of, rises_from, totals_of, totals_rise,
+  totals_split, value_before, values_follow, fall_stays_first, in_order,
+}
 import ./groupvarint
 
 // A value is less than the one before it. This is the position that the first such value would
@@ -60,6 +65,9 @@ fn find_gaps(count: Size, start: u32, values: [u32]) -> List<u32> fails OutOfOrd
 
   var found = List.filled(values.size, u32(0)), previous = start
   for at, value in values {
+    invariant previous == value_before(start, values, at) and rises_from(start, values[..at])
+    invariant found[..at] == gaps_of(start, values)[..at]
+
     if value < previous { fail OutOfOrder { position: count + at } }
     found[at] = value - previous
     previous = value
@@ -135,6 +143,7 @@ pub fn Packed.extend(edit self, values: [u32]) fails OutOfOrder {
   claim if succeeds { @items() == all } else { identical(self, old self) }
   claim if fails fault { first_falls_at(fault.position, 0, all) }
 
+  proof values_follow(@gaps.items(), @total, values)
   last = values.last() else return
   @gaps.extend(find_gaps(@size, @total, values))
   @size = @gaps.size
@@ -149,6 +158,8 @@ pub fn Packed.append(edit self, view: View) fails OutOfOrder {
   claim if succeeds { @items() == all } else { identical(self, old self) }
   claim if fails fault { first_falls_at(fault.position, 0, all) }
 
+  proof values_follow(@gaps.items(), @total, view.items())
+  proof view.rises()
   @push(view.first() else return)
   @gaps.append(view.later_gaps())
   @size = @gaps.size
@@ -164,7 +175,13 @@ pub fn join(views: [View]) -> Packed fails OutOfOrder {
   claim if fails fault { first_falls_at(fault.position, 0, all) }
 
   var joined = Packed.new()
-  for view in views { joined.append(view) }
+  for at, view in views {
+    invariant joined.items() == views[..at].flat_map(each => each.items())
+
+    proof fall_stays_first(joined.items() + view.items(), all)
+    joined.append(view)
+  }
+
   joined
 }
 
@@ -202,6 +219,8 @@ pub fn View.open(gaps: groupvarint.View) -> View fails Overflow {
   var cursor = gaps.cursor(), total: u32 = 0
   loop {
     decreases cursor.remaining()
+    invariant cursor.position <= gaps.size and cursor.ahead() == gaps.items()[cursor.position..]
+    invariant total == gaps.items()[..cursor.position].sum()
 
     total += cursor.add_up_blocks(cursor.remaining(), u32.max_value() - total)
     gap = cursor.next() else break
@@ -213,7 +232,7 @@ pub fn View.open(gaps: groupvarint.View) -> View fails Overflow {
 
 pub fn View.values(self) -> List<u32> {
   claim result.size == @size
-  claim result == @items()
+  claim result == @items() and result.is_sorted()
 
   var values = @gaps.values()
   _ = add_up(@base, edit values)
@@ -257,6 +276,7 @@ pub fn View.slice(self, start: Int, end: Int) -> View? {
 
   gaps = try @gaps.slice(start, end)
   first_gap = gaps.get(0) else return View { size: 0, gaps, base: 0, total: 0 }
+  proof @cuts(start, end)
   var cursor = @cursor()
   cursor.skip(start)
   first = cursor.peek() else never
@@ -316,14 +336,31 @@ pub fn intersect(first: View, second: View) -> List<u32> {
   var left = first.cursor(), right = second.cursor(), common = List<u32>()
   while left.peek() is some(value) {
     decreases left.remaining()
+    invariant common.is_sorted()
+    invariant if common.last() is some(last) {
+      every each in left.ahead() { last <= each }
+    }
 
-    found = right.seek(value) else break
+    invariant every each: u32 {
+      common.count_of(each) + in_both(each, left.ahead(), right.ahead())
+        == in_both(each, first.items(), second.items())
+    }
+
+    proof left.rises()
+    spec before = right
+    reached = right.seek(value)
+    proof passing_loses_none(before.ahead(), right.position - before.position, value, left.ahead())
+    found = reached else break
+    proof right.rises()
+    spec from = left
     if found == value {
+      proof pairs_off(left.ahead(), right.ahead())
       common.push(value)
       _ = left.next()
       _ = right.next()
     } else {
       _ = left.seek(found)
+      proof passing_loses_none(from.ahead(), left.position - from.position, found, right.ahead())
     }
   }
 
@@ -360,14 +397,24 @@ pub fn Cursor.remaining(self) -> Size {
 
 inline fn Cursor.ready(self) -> Size { @gaps.position - @position }
 
-// Where the next value is in the block, if it's ready.
-inline fn Cursor.lane(self) -> masks.Lane32 { (@position - @gaps.position) & last_lane }
+// Where the value at a position is in the block, if it's ready.
+inline fn Cursor.lane_at(self, position: Size) -> masks.Lane32 {
+  (position - @gaps.position).floor_mod(blocks.value_count)
+}
+
+inline fn Cursor.lane(self) -> masks.Lane32 { @lane_at(@position) }
 
 // Passes some of the next `count` values, without decoding them, if they're at most `highest`.
 fn Cursor.pass_blocks(edit self, count: Size, highest: u32) {
-  require @ready() == 0, @block[last_lane] <= highest
+  require @ready() == 0, count <= @remaining(), @block[last_lane] <= highest
+  claim @ready() == 0 and @position <= old @position + count
+  claim @has_only_passed_below(highest + 1, old self)
 
-  @block[last_lane] += @gaps.add_up_blocks(count, highest - @block[last_lane])
+  start = @block[last_lane]
+  spec before = @gaps
+  @block[last_lane] = start + @gaps.add_up_blocks(count, highest - start)
+  proof totals_split(start, before.ahead(), @gaps.position - @position)
+  proof totals_rise(start, before.ahead()[..@gaps.position - @position])
   @position = @gaps.position
 }
 
@@ -379,6 +426,7 @@ fn Cursor.refill(edit self) -> Bool {
 
   start = @block[last_lane]
   lane = blocks.value_count - @gaps.rest_of_block()
+  proof @splits(blocks.value_count - lane)
   _ = @gaps.read(edit @block[lane..])
   _ = add_up(start, edit @block[lane..])
   @ready() > 0
@@ -419,6 +467,10 @@ pub fn Cursor.skip(edit self, count: Size) -> ignorable Size {
   skipped = min(count, @remaining())
   end = @position + skipped
   while @position + @ready() < end {
+    decreases end - @gaps.position
+    invariant old @position <= @position <= end <= @position + @remaining()
+    invariant @ahead() == (old self).ahead()[@position - old @position..]
+
     @position = @gaps.position
     @pass_blocks(end - @position, u32.max_value())
     _ = @refill()
@@ -440,7 +492,7 @@ pub inline fn Cursor.seek(edit self, target: u32) -> u32? {
   if @longer_seeks == 0 and @ready() > 1 {
     here = @block[@lane()]
     if here >= target { return here }
-    after = @block[@lane() + 1]
+    after = @block[@lane_at(@position + 1)]
     if after >= target {
       @position += 1
       return after
@@ -448,9 +500,11 @@ pub inline fn Cursor.seek(edit self, target: u32) -> u32? {
   }
 
   if (@ready() == 0 or @block[last_lane] < target) and not @refill_to(target) { return none }
+  proof @rises()
   lane = max(@lane(), first_lane_reaching(@block, target))
-  @longer_seeks = (@longer_seeks <<% 1) | u8(lane - @lane() > 1)
-  @position = @gaps.position - blocks.value_count + lane
+  passed = lane - @lane()
+  @longer_seeks = (@longer_seeks <<% 1) | u8(passed > 1)
+  @position += passed
   @block[lane]
 }
 
@@ -465,7 +519,14 @@ pub spec fn Cursor.has_only_passed_below(self, target: Int, before: Cursor) -> B
 // Passes values below the target until one that isn't is ready. Returns false if the list ends
 // first.
 fn Cursor.refill_to(edit self, target: u32) -> Bool {
+  claim @has_only_passed_below(target, old self)
+  claim if result { @ready() > 0 and @block[last_lane] >= target } else { @remaining() == 0 }
+
   while @ready() == 0 or @block[last_lane] < target {
+    decreases @gaps.remaining()
+    invariant @has_only_passed_below(target, old self)
+
+    proof @rises()
     @position = @gaps.position
 
     // A target that's no further off than this block spans is likely to be in the next.
@@ -499,6 +560,7 @@ pub fn Cursor.read(edit self, edit out: [u32]) -> Size {
   @position += copied
   if copied == out.size { return copied }
 
+  proof @splits(min(out.size - copied, @gaps.remaining()))
   decoded = @gaps.read(edit out[copied..])
   @block[last_lane] = add_up(@block[last_lane], edit out[copied..][..decoded])
   @position += decoded

@@ -79,3 +79,23 @@ proof fn View.has_item(self, position: Int) {
 
   @cuts(position, position + 1)
 }
+
+// The streams of a view's values with one more in front, when they're written after some bytes.
+proof fn View.goes_after(self, front: u32, bytes: [u8]) {
+  spec all = [front] + @items()
+  spec started = bytes + [u8(format.length_of(front) - 1)]
+  claim format.ends_at(started, 4 * bytes.size + 1)
+  claim format.control_for(lengths_at(started, 0, 4 * bytes.size + 1) + @lengths())
+    == bytes + control_of(all)
+  claim data_of(all) == format.bytes_of(front) + @data[..@data_size]
+
+  format.agreed_are_written(@lengths(), @data)
+  format.lengths_join([front], @items())
+  format.data_joins([front], @items())
+  format.data_of_one(front)
+  format.control_after_bytes(bytes, lengths_of(all))
+  prove lengths_at(started, 0, 4 * bytes.size + 1)
+    == lengths_at(bytes, 0, 4 * bytes.size) + [format.length_of(front)]
+  prove lengths_at(started, 0, 4 * bytes.size + 1) + @lengths()
+    == lengths_at(bytes, 0, 4 * bytes.size) + lengths_of(all)
+}

@@ -23,7 +23,7 @@ proof fn spreads_group(control: [u8], group: Int, data: [u8], row: [u8]) {
 
 // The `count` values after those that are done can be read from a copy of their control bytes, and
 // from the rest of the data, padded or not.
-proof fn next_block(control: [u8], done: Int, count: Int, end: Int, data: [u8], codes: [u8]) {
+pub proof fn next_block(control: [u8], done: Int, count: Int, end: Int, data: [u8], codes: [u8]) {
   require 0 <= done, 0 <= count <= 32, done + count <= end, size_at(control, 0, end) <= data.size
   require data.size <= 1 << 48
   require every i in 0..count {

@@ -1,0 +1,85 @@
+part of gaps
+
+// Gaps that fit give values that rise, and are the gaps of those values.
+pub proof fn totals_rise(start: u32, gaps: [u32]) {
+  require fit(start, gaps)
+
+  spec values = totals_of(start, gaps)
+  claim every i in 0..gaps.size { values[i] == value_before(start, values, i) + gaps[i] }
+  claim rises_from(start, values) and gaps_of(start, values) == gaps
+  claim every i in 0..gaps.size { start <= values[i] <= start + gaps.sum() }
+  claim value_before(start, values, gaps.size) == start + gaps.sum()
+
+  prove every i in 0..gaps.size { values[i] == start + gaps[..i + 1].sum() }
+}
+
+// Values that rise are the totals of their gaps.
+pub proof fn gaps_add_up(start: u32, values: [u32]) {
+  require rises_from(start, values)
+
+  spec gaps = gaps_of(start, values)
+  claim start + gaps.sum() == value_before(start, values, values.size)
+  claim totals_of(start, gaps) == values
+
+  prove every i in 0..=values.size { start + gaps[..i].sum() == value_before(start, values, i) }
+}
+
+// The gaps after a position carry on from the value before it.
+pub proof fn totals_split(start: u32, gaps: [u32], position: Int) {
+  require fit(start, gaps), 0 <= position <= gaps.size
+
+  spec values = totals_of(start, gaps)
+  spec middle = value_before(start, values, position)
+  claim middle == start + gaps[..position].sum()
+  claim middle + gaps[position..].sum() == start + gaps.sum()
+  claim totals_of(start, gaps[..position]) == values[..position]
+  claim totals_of(middle, gaps[position..]) == values[position..]
+
+  prove middle == start + gaps[..position].sum()
+  prove every i in 0..gaps.size - position {
+    gaps[..position].sum() + gaps[position..][..i + 1].sum() == gaps[..position + i + 1].sum()
+  }
+}
+
+// What adding values after a list's gaps comes to.
+pub proof fn values_follow(gaps: [u32], last: u32, more: [u32]) {
+  require last == gaps.sum()
+
+  spec all = totals_of(0, gaps) + more
+  spec joined = gaps + gaps_of(last, more)
+  claim rises_from(0, all) == rises_from(last, more)
+  claim if rises_from(last, more) {
+    totals_of(0, joined) == all and joined.sum() == value_before(last, more, more.size)
+  }
+
+  claim every position in 0..more.size {
+    if first_falls_at(position, last, more) { first_falls_at(gaps.size + position, 0, all) }
+  }
+
+  totals_rise(0, gaps)
+  prove every i in 0..more.size {
+    value_before(0, all, gaps.size + i) == value_before(last, more, i)
+  }
+
+  if rises_from(last, more) {
+    gaps_add_up(last, more)
+    totals_split(0, joined, gaps.size)
+  }
+}
+
+// Each value is at most any that comes later.
+pub proof fn in_order(values: [u32]) {
+  require every i in 1..values.size { values[i - 1] <= values[i] }
+  claim every j in 0..values.size {
+    every i in 0..j { values[i] <= values[j] }
+  }
+}
+
+// Values that come later can't mend a fall, or come before it.
+pub proof fn fall_stays_first(front: [u32], all: [u32]) {
+  require front.is_prefix_of(all)
+  claim if rises_from(0, all) { rises_from(0, front) }
+  claim every position in 0..front.size {
+    if first_falls_at(position, 0, front) { first_falls_at(position, 0, all) }
+  }
+}

@@ -1,0 +1,83 @@
+part of sorted
+
+// A view's values rise, and are its gaps added up.
+proof fn View.rises(self) {
+  claim rises_from(@base, @items()) and gaps_of(@base, @items()) == @gaps.items()
+  claim value_before(@base, @items(), @size) == @total
+
+  totals_rise(@base, @gaps.items())
+}
+
+// A range of a view's gaps gives the same range of its values.
+proof fn View.cuts(self, start: Int, end: Int) {
+  require 0 <= start < end <= @size
+
+  spec base = value_before(@base, @items(), start)
+  claim @items()[start] == base + @gaps.items()[start]
+  claim @items()[end - 1] == base + @gaps.items()[start..end].sum()
+  claim totals_of(base, @gaps.items()[start..end]) == @items()[start..end]
+
+  totals_rise(@base, @gaps.items())
+  totals_split(@base, @gaps.items(), end)
+  totals_split(@base, @gaps.items()[..end], start)
+}
+
+// What's ahead of a cursor is in order.
+proof fn Cursor.rises(self) {
+  claim every j in 0..@ahead().size {
+    every i in 0..j { @ahead()[i] <= @ahead()[j] }
+  }
+
+  claim every j in 0..blocks.value_count {
+    every i in 0..j { @block[i] <= @block[j] }
+  }
+
+  totals_rise(@block[last_lane], @gaps.ahead())
+  in_order(@block)
+  in_order(@ahead())
+}
+
+// The next `count` gaps can be added up by themselves.
+proof fn Cursor.splits(self, count: Int) {
+  require 0 <= count <= @gaps.remaining()
+
+  spec start = @block[last_lane]
+  spec front = totals_of(start, @gaps.ahead()[..count])
+  spec middle = value_before(start, front, count)
+  claim middle == start + @gaps.ahead()[..count].sum() and fit(middle, @gaps.ahead()[count..])
+  claim rises_from(start, front)
+  claim totals_of(start, @gaps.ahead()) == front + totals_of(middle, @gaps.ahead()[count..])
+
+  totals_split(start, @gaps.ahead(), count)
+  totals_rise(start, @gaps.ahead()[..count])
+}
+
+// How many times a value is in the list that has fewer of it.
+spec fn in_both(value: u32, first: [u32], second: [u32]) -> Int {
+  min(first.count_of(value), second.count_of(value))
+}
+
+// Values that are below all of the other list's can't be in both.
+proof fn passing_loses_none(values: [u32], passed: Int, lowest: u32, other: [u32]) {
+  require 0 <= passed <= values.size, every i in 0..passed { values[i] < lowest }
+  require every i in 0..other.size { lowest <= other[i] }
+  claim every value: u32 {
+    in_both(value, values[passed..], other) == in_both(value, values, other)
+  } by {
+    prove values.count_of(value)
+      == values[..passed].count_of(value) + values[passed..].count_of(value)
+    prove if value < lowest {
+      other.count_of(value) == 0
+    } else {
+      values[..passed].count_of(value) == 0
+    }
+  }
+}
+
+proof fn pairs_off(first: [u32], second: [u32]) {
+  require first.size > 0, second.size > 0, first[0] == second[0]
+  claim every value: u32 {
+    in_both(value, first, second)
+      == Int(value == first[0]) + in_both(value, first[1..], second[1..])
+  }
+}
