@@ -1,7 +1,9 @@
 // The rules of NOTES.md, said through the calls that a user makes. None of them names format.stet,
 // so they'd catch a mistake there too. This file has no "pub module" line, so users can't import
 // it.
+import ./gaps
 import ./groupvarint { Packed, View }
+import ./sorted
 
 // I get back exactly the values that I stored, in order.
 pub fn values_come_back(values: [u32]) -> Bool {
@@ -155,4 +157,108 @@ pub fn join_equals_encoding(front: View, back: View) -> Bool {
   values = front.values() + back.values()
   joined = groupvarint.join([front, back])
   joined == Packed.of(values) and joined.view().to_bytes() == groupvarint.encode(values)
+}
+
+// Sorted lists. Only the steps of these proofs name gaps.stet.
+
+// A sorted list gives back exactly the values that I stored, and only values in order are taken.
+pub fn sorted_values_come_back(values: [u32]) -> Bool {
+  claim succeeds and result
+
+  bytes = sorted.encode(values) catch _ { return not values.is_sorted() }
+  proof gaps.gaps_add_up(0, values)
+  values.is_sorted()
+    and sorted.View.open(View.parse(bytes)).values() == values
+    and sorted.Packed.of(values).view().values() == values
+}
+
+// That's so in a frame too, and a frame that's refused leaves the message alone.
+pub fn sorted_frame_comes_back(before: [u8], values: [u32], after: [u8]) -> Bool {
+  claim succeeds and result
+
+  var message = copy before
+  sorted.encode_frame_into(values, edit message) catch _ {
+    return not values.is_sorted() and message == before
+  }
+
+  message.extend(after)
+  proof gaps.gaps_add_up(0, values)
+  (list, rest) = View.parse_frame(message[before.size..])
+  message[..before.size] == before and sorted.View.open(list).values() == values and rest == after
+}
+
+// However I got a sorted list, its values never go down.
+pub fn sorted_values_never_go_down(view: sorted.View, earlier: Size, later: Size) -> Bool {
+  require earlier <= later < view.size
+  claim result
+
+  proof gaps.in_order(view.values())
+  (view.get(earlier) else return false) <= (view.get(later) else return false)
+}
+
+// Whatever gaps I open, each value is the true sum of those up to it, and hasn't wrapped around.
+pub fn opened_values_never_wrap(list: View, position: Size) -> u32? {
+  require position < list.size
+  claim (result is not none) == (list.items().sum() <= 4_294_967_295)
+  claim if result is some(value) { value == list.items()[..position + 1].sum() }
+
+  view = sorted.View.open(list) catch _ { return none }
+  view.get(position)
+}
+
+// Skipping lands on the same value as reading one at a time.
+pub fn sorted_skipping_equals_stepping(cursor: sorted.Cursor, count: Size) -> Bool {
+  claim result
+
+  var skipper = copy cursor, stepper = copy cursor
+  skipper.skip(count)
+  for done in 0..count {
+    invariant stepper.ahead() == cursor.ahead()[min(done, cursor.remaining())..]
+
+    _ = stepper.next()
+  }
+
+  skipper.next() == stepper.next()
+}
+
+// So does seeking, at the same position, and the value is then still to be read.
+pub fn seeking_equals_stepping(cursor: sorted.Cursor, target: u32) -> Bool {
+  claim result
+
+  var seeker = copy cursor, stepper = copy cursor
+  found = seeker.seek(target)
+  loop {
+    invariant stepper.has_only_passed_below(target, cursor)
+
+    position = stepper.position
+    value = stepper.next()
+    if value is some(low) and low < target { continue }
+    return found == value and seeker.position == position and seeker.next() == value
+  }
+}
+
+// A sorted slice has the same bytes and the same frame as its values, written afresh.
+pub fn sorted_slice_equals_encoding(view: sorted.View, start: Size, end: Size) -> Bool {
+  require start <= end <= view.size
+  claim succeeds and result
+
+  slice = view.slice(start, end) else return false
+  values = view.values()[start..end]
+  var written = List<u8>(), encoded = List<u8>()
+  slice.write_frame(edit written)
+  sorted.encode_frame_into(values, edit encoded)
+  written == encoded and slice.to_bytes() == sorted.encode(values)
+}
+
+// So does a join, which fails just when and where writing its values would.
+pub fn sorted_join_equals_encoding(front: sorted.View, back: sorted.View) -> Bool {
+  claim succeeds and result
+
+  values = front.values() + back.values()
+  joined = sorted.join([front, back]) catch refusal {
+    _ = sorted.encode(values) catch fault { return fault.position == refusal.position }
+    return false
+  }
+
+  joined.view().to_bytes() == sorted.encode(values)
 }
