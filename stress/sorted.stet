@@ -1,0 +1,130 @@
+// Checks sorted lists as they're really built, against the same work done on their values. The
+// argument is the size of the longest list to try.
+import groupvarint
+import random
+import groupvarint/sorted { OutOfOrder, Overflow, Packed, View }
+
+data Mismatch { what: Text }
+
+fn ensure(holds: Bool, what: Str) {
+  if not holds { fail Mismatch { what } }
+}
+
+// Most gaps are below `widest`, and a few have any length. One that wouldn't fit is left out.
+fn any_values(size: Size, widest: Int, edit rng: random.Rng) -> List<u32> {
+  var value = 0
+  List.filled_by(size, _ => {
+    gap = rng.below(if rng.below(size) < 4 { 1 << rng.between(1, 30) } else { widest })
+    if value + gap <= u32.max_value() { value += gap }
+    u32(value)
+  })
+}
+
+fn gaps_of(values: [u32]) -> List<u32> {
+  List.filled_by(values.size, i => values[i] - (values.get(i - 1) else 0))
+}
+
+fn check_list(size: Size, widest: Int, edit rng: random.Rng) {
+  values = any_values(size, widest, edit rng)
+  bytes = sorted.encode(values)
+  ensure(bytes == groupvarint.encode(gaps_of(values)), "encoding {size} values")
+
+  view = View.open(groupvarint.View.parse(bytes))
+  ensure(view.values() == values and view.last() == values.last(), "reading {size} values")
+
+  cut = rng.below(size + 1)
+  front = view.slice(0, cut) else fail Mismatch { what: "slicing to {cut} of {size}" }
+  back = view.slice(cut, size) else fail Mismatch { what: "slicing from {cut} of {size}" }
+  ensure(view.get(cut) == values.get(cut), "getting {cut} of {size}")
+  ensure(back.to_bytes() == sorted.encode(values[cut..]), "writing from {cut} of {size}")
+  ensure(sorted.join([front, back]) == Packed.of(values), "joining at {cut} of {size}")
+  ensure(sorted.intersect(view, back) == values[cut..], "intersecting from {cut} of {size}")
+
+  var written = List<u8>(), encoded = List<u8>()
+  back.write_frame(edit written)
+  sorted.encode_frame_into(values[cut..], edit encoded)
+  ensure(written == encoded, "framing from {cut} of {size}")
+  check_moves(back, values[cut..], edit rng)
+}
+
+fn check_moves(view: View, values: [u32], edit rng: random.Rng) {
+  var cursor = view.cursor(), buffer = [u32(0); 130]
+  while cursor.remaining() > 0 {
+    ahead = values[cursor.position..]
+    distance = rng.below(min(ahead.size, 1 << rng.below(11)))
+    passed = match rng.below(4) {
+      0 => cursor.skip(distance)
+      1 => {
+        count = cursor.read(edit buffer.first_items(distance))
+        ensure(buffer[..count] == ahead[..min(distance, buffer.size)], "reading a batch")
+        count
+      }
+      else => {
+        target = ahead[distance].saturating_add(u32(rng.below(2)))
+        count = ahead.partition_point(value => value < target)
+        ensure(cursor.seek(target) == ahead.get(count), "seeking {target}")
+        count
+      }
+    }
+
+    ensure(cursor.remaining() == ahead.size - passed, "a cursor's position")
+    ensure(cursor.next() == ahead.get(passed), "moving a cursor")
+  }
+}
+
+fn overflow_position(gaps: groupvarint.View) -> Size? {
+  _ = View.open(gaps) catch Overflow(fault) { return fault.position }
+  none
+}
+
+fn check_largest_total() {
+  var gaps = groupvarint.Packed.of(List.filled(16_843_009, u32(255)))
+  ensure(View.open(gaps.view()).last() == 4_294_967_295, "the largest total")
+  gaps.push(255)
+  ensure(overflow_position(gaps.view()) == 16_843_009, "one gap too many")
+}
+
+fn check_far_seek() {
+  multiples = Packed.of(List.filled_by(10_000_000, i => u32(400 * i)))
+  var cursor = multiples.view().cursor()
+  found = cursor.seek(3_999_999_201)
+  ensure(found == 3_999_999_600 and cursor.position == 9_999_999, "a far seek")
+
+  few = Packed.of([0, 399, 2_000_000_000, 4_294_967_295])
+  ensure(sorted.intersect(multiples.view(), few.view()) == [0, 2_000_000_000], "long with short")
+  ensure(sorted.intersect(few.view(), multiples.view()) == [0, 2_000_000_000], "short with long")
+}
+
+// Each of these steps is small, so this would take hours if one went over the whole list.
+fn check_small_steps(steps: Size) {
+  var packed = Packed.new(), refused = 0
+  for step in 0..steps {
+    value = u32(3 * step + 1)
+    packed.push(value)
+    packed.extend([value, value + 1])
+    packed.append(Packed.of([value + 1, value + 2]).view())
+    packed.extend([value + 2, value]) catch OutOfOrder(_) { refused += 1 }
+    ensure(packed.view().first() == 1 and packed.view().last() == value + 2, "a list's ends")
+  }
+
+  ensure(packed.size == 5 * steps and refused == steps, "building a list in small steps")
+}
+
+fn main() -> u8 {
+  largest = Env.args().first()?.to_int() else {
+    Log.line("usage: sorted SIZE")
+    return 2
+  }
+
+  var rng = random.new(1)
+  for size in 0..2000 {
+    for widest in [2, 256, 260, 1000, 1 << 20] { check_list(size, widest, edit rng) }
+  }
+
+  check_list(largest, 260, edit rng)
+  check_largest_total()
+  check_far_seek()
+  check_small_steps(1_000_000)
+  Console.print("ok")
+  0
+}
