@@ -83,7 +83,10 @@ fn add_up(start: u32, edit numbers: [u32]) -> u32 {
   claim result == start + (old numbers).sum()
 
   var total = start
-  for edit number in numbers {
+  for at, edit number in numbers {
+    invariant total == start + (old numbers)[..at].sum() and numbers[at..] == (old numbers)[at..]
+    invariant total + (old numbers)[at..].sum() <= u32.max_value()
+
     total += number
     number = total
   }
@@ -450,10 +453,20 @@ pub Cursor is Iterator {
     claim result == (old self).ahead().first()
     claim @ahead() == (old self).ahead()[min(1, (old self).remaining())..]
 
-    value = try @peek()
-    @position += 1
-    value
+    if @ready() == 0 and not @refill() { return none }
+    @next_ready()
   }
+}
+
+// As in a plain cursor, this isn't inline so that an importer needn't prove its guard again.
+fn Cursor.next_ready(edit self) -> u32 {
+  require @ready() > 0
+  claim @position == old @position + 1 and @remaining() == (old self).remaining() - 1
+  claim result == (old self).ahead()[0] and @ahead() == (old self).ahead()[1..]
+
+  value = @block[@lane()]
+  @position += 1
+  value
 }
 
 // Has the same effect as calling next that many times. Returns how many values it passed, which is

@@ -14,6 +14,7 @@ stet add "$package" local/groupvarint
 rm -f src/main.tests
 cat > src/main.stet <<'END'
 import local/groupvarint { BadFrame, Packed, View }
+import local/groupvarint/sorted
 
 fn rebuild(bytes: [u8]) -> List<u8> {
   claim never panics
@@ -55,6 +56,32 @@ fn forward(message: [u8]) -> List<u8> {
   out
 }
 
+// Returns the first sorted frame's values that are also in the second, after a round of every call.
+fn common(message: [u8]) -> List<u32> {
+  claim never panics
+
+  (first, rest) = View.parse_frame(message)
+  view = sorted.View.open(first)
+  var packed = sorted.Packed.new(), cursor = view.cursor(), buffer = [u32(0); 2]
+  if cursor.seek(view.first() else 0) is some(value) { packed.push(value) }
+  cursor.skip(1)
+  count = cursor.read(edit buffer)
+  packed.extend(buffer[..count])
+  for value in copy cursor { packed.push(value) }
+  for target in view.values() {
+    if cursor.seek(target) is none { break }
+  }
+
+  empty = view.slice(0, 0) else view
+  packed.append(empty)
+  var out = List<u8>()
+  sorted.join([empty, packed.view()]).view().write_frame(edit out)
+  sorted.intersect(
+    sorted.View.open(View.parse_frame(out).0),
+    sorted.View.open(View.parse_frame(rest).0),
+  )
+}
+
 fn main() {
   var bytes = List<u8>()
   groupvarint.encode_into([7, 300, 70_000, 9, 20_000_000, 0], edit bytes)
@@ -62,10 +89,16 @@ fn main() {
   groupvarint.encode_frame_into(groupvarint.decode(rebuild(bytes)), edit message)
   message.extend([9, 4])
   Console.print("{groupvarint.decode(View.parse_frame(forward(message)).0.to_bytes())}")
+
+  var index = List<u8>()
+  sorted.encode_frame_into([5, 9, 9, 300, 70_000], edit index)
+  sorted.encode_frame_into([9, 10, 70_000], edit index)
+  Console.print("{common(index)}")
 }
 END
 
 stet check -v 2>&1 | tee check.txt
 if grep -q warning check.txt; then exit 1; fi
 stet release
-test "$(out/main)" = "[7, 300, 70000, 9, 20000000, 0]"
+test "$(out/main)" = "[7, 300, 70000, 9, 20000000, 0]
+[9, 70000]"
