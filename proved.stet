@@ -203,6 +203,7 @@ pub fn opened_values_never_wrap(list: View, position: Size) -> u32? {
   claim if result is some(value) { value == list.items()[..position + 1].sum() }
 
   view = sorted.View.open(list) catch _ { return none }
+  proof gaps.gaps_add_up(0, view.items())
   view.get(position)
 }
 
