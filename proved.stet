@@ -192,7 +192,6 @@ pub fn sorted_values_never_go_down(view: sorted.View, earlier: Size, later: Size
   require earlier <= later < view.size
   claim result
 
-  proof gaps.in_order(view.values())
   (view.get(earlier) else return false) <= (view.get(later) else return false)
 }
 

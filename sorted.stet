@@ -15,7 +15,7 @@ import ./blocks
 import ./format { encoding, frame_of }
 import ./gaps {
   first_falls_at, first_overflows_at, fit, gaps_of, rises_from, totals_of, totals_rise,
-  totals_split, value_before, values_follow, fall_stays_first, in_order,
+  totals_split, value_before, values_follow, fall_stays_first,
 }
 import ./groupvarint
 
@@ -66,6 +66,8 @@ fn find_gaps(count: Size, start: u32, values: [u32]) -> List<u32> fails OutOfOrd
   var found = List.filled(values.size, u32(0)), previous = start
   for at, value in values {
     invariant previous == value_before(start, values, at) and rises_from(start, values[..at])
+
+    // The gaps so far have been found.
     invariant found[..at] == gaps_of(start, values)[..at]
 
     if value < previous { fail OutOfOrder { position: count + at } }
@@ -85,6 +87,8 @@ fn add_up(start: u32, edit numbers: [u32]) -> u32 {
   var total = start
   for at, edit number in numbers {
     invariant total == start + (old numbers)[..at].sum() and numbers[at..] == (old numbers)[at..]
+
+    // The gaps that are left still fit. An importer's proof that it can't panic needs this.
     invariant total + (old numbers)[at..].sum() <= u32.max_value()
 
     total += number
@@ -339,11 +343,11 @@ pub fn intersect(first: View, second: View) -> List<u32> {
   var left = first.cursor(), right = second.cursor(), common = List<u32>()
   while left.peek() is some(value) {
     decreases left.remaining()
-    invariant common.is_sorted()
     invariant if common.last() is some(last) {
       every each in left.ahead() { last <= each }
     }
 
+    // Each pair of equal values has either been found, or is still ahead of both cursors.
     invariant every each: u32 {
       common.count_of(each) + in_both(each, left.ahead(), right.ahead())
         == in_both(each, first.items(), second.items())
@@ -417,7 +421,6 @@ fn Cursor.pass_blocks(edit self, count: Size, highest: u32) {
   spec before = @gaps
   @block[last_lane] = start + @gaps.add_up_blocks(count, highest - start)
   proof totals_split(start, before.ahead(), @gaps.position - @position)
-  proof totals_rise(start, before.ahead()[..@gaps.position - @position])
   @position = @gaps.position
 }
 

@@ -26,6 +26,8 @@ pub simd fn leading_blocks(control: [u8], data: [u8], count: Size, limit: u32) -
     spec offset = size_at(control, 0, 4 * byte)
 
     invariant 4 * byte <= count and offset <= data.size and rest == data[offset..]
+
+    // The blocks so far have been taken off the limit.
     invariant left == limit - values_at(control, 0, 4 * byte, data).sum()
 
     codes = control[byte..][..blocks.group_count]

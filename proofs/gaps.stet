@@ -9,8 +9,6 @@ pub proof fn totals_rise(start: u32, gaps: [u32]) {
   claim rises_from(start, values) and gaps_of(start, values) == gaps
   claim every i in 0..gaps.size { start <= values[i] <= start + gaps.sum() }
   claim value_before(start, values, gaps.size) == start + gaps.sum()
-
-  prove every i in 0..gaps.size { values[i] == start + gaps[..i + 1].sum() }
 }
 
 // Values that rise are the totals of their gaps.
@@ -34,11 +32,6 @@ pub proof fn totals_split(start: u32, gaps: [u32], position: Int) {
   claim middle + gaps[position..].sum() == start + gaps.sum()
   claim totals_of(start, gaps[..position]) == values[..position]
   claim totals_of(middle, gaps[position..]) == values[position..]
-
-  prove middle == start + gaps[..position].sum()
-  prove every i in 0..gaps.size - position {
-    gaps[..position].sum() + gaps[position..][..i + 1].sum() == gaps[..position + i + 1].sum()
-  }
 }
 
 // What adding values after a list's gaps comes to.
@@ -56,23 +49,7 @@ pub proof fn values_follow(gaps: [u32], last: u32, more: [u32]) {
     if first_falls_at(position, last, more) { first_falls_at(gaps.size + position, 0, all) }
   }
 
-  totals_rise(0, gaps)
-  prove every i in 0..more.size {
-    value_before(0, all, gaps.size + i) == value_before(last, more, i)
-  }
-
-  if rises_from(last, more) {
-    gaps_add_up(last, more)
-    totals_split(0, joined, gaps.size)
-  }
-}
-
-// Each value is at most any that comes later.
-pub proof fn in_order(values: [u32]) {
-  require every i in 1..values.size { values[i - 1] <= values[i] }
-  claim every j in 0..values.size {
-    every i in 0..j { values[i] <= values[j] }
-  }
+  if rises_from(last, more) { gaps_add_up(last, more) }
 }
 
 // Values that come later can't mend a fall, or come before it.

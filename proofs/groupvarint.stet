@@ -90,12 +90,8 @@ proof fn View.goes_after(self, front: u32, bytes: [u8]) {
   claim data_of(all) == format.bytes_of(front) + @data[..@data_size]
 
   format.agreed_are_written(@lengths(), @data)
-  format.lengths_join([front], @items())
   format.data_joins([front], @items())
-  format.data_of_one(front)
   format.control_after_bytes(bytes, lengths_of(all))
   prove lengths_at(started, 0, 4 * bytes.size + 1)
     == lengths_at(bytes, 0, 4 * bytes.size) + [format.length_of(front)]
-  prove lengths_at(started, 0, 4 * bytes.size + 1) + @lengths()
-    == lengths_at(bytes, 0, 4 * bytes.size) + lengths_of(all)
 }

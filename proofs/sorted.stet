@@ -19,7 +19,6 @@ proof fn View.cuts(self, start: Int, end: Int) {
 
   totals_rise(@base, @gaps.items())
   totals_split(@base, @gaps.items(), end)
-  totals_split(@base, @gaps.items()[..end], start)
 }
 
 // What's ahead of a cursor is in order.
@@ -31,10 +30,6 @@ proof fn Cursor.rises(self) {
   claim every j in 0..blocks.value_count {
     every i in 0..j { @block[i] <= @block[j] }
   }
-
-  totals_rise(@block[last_lane], @gaps.ahead())
-  in_order(@block)
-  in_order(@ahead())
 }
 
 // The next `count` gaps can be added up by themselves.
@@ -47,9 +42,6 @@ proof fn Cursor.splits(self, count: Int) {
   claim middle == start + @gaps.ahead()[..count].sum() and fit(middle, @gaps.ahead()[count..])
   claim rises_from(start, front)
   claim totals_of(start, @gaps.ahead()) == front + totals_of(middle, @gaps.ahead()[count..])
-
-  totals_split(start, @gaps.ahead(), count)
-  totals_rise(start, @gaps.ahead()[..count])
 }
 
 // How many times a value is in the list that has fewer of it.
@@ -63,14 +55,6 @@ proof fn passing_loses_none(values: [u32], passed: Int, lowest: u32, other: [u32
   require every i in 0..other.size { lowest <= other[i] }
   claim every value: u32 {
     in_both(value, values[passed..], other) == in_both(value, values, other)
-  } by {
-    prove values.count_of(value)
-      == values[..passed].count_of(value) + values[passed..].count_of(value)
-    prove if value < lowest {
-      other.count_of(value) == 0
-    } else {
-      values[..passed].count_of(value) == 0
-    }
   }
 }
 

@@ -14,12 +14,8 @@ proof fn one_byte_each(control: [u8], data: [u8]) {
   claim size_at(control, 0, 32) == 32
   claim values_at(control, 0, 32, data).sum() == data[..32].sum()
 
-  blocks.load_has_lengths(control, 0)
   prove every lane in 0..32 { format.length_at(control, lane) == 1 }
-  prove every i in 0..=32 { size_at(control, 0, i) == i }
+
   format.each_nth_value(control, 32, data)
   prove every i in 0..32 { values_at(control, 0, 32, data)[i] == data[i] }
-  prove every i in 0..=32 {
-    values_at(control, 0, 32, data)[..i].sum() == data[..i].sum()
-  }
 }
