@@ -27,7 +27,7 @@ Add this folder to your program with `stet add DIR local/groupvarint`, and then:
       Console.print("{first.values()} {second.values()}")  // [7, 8] [300, 70000]
     }
 
-demo/main.stet is a longer example.
+demo/main.stet is a longer example. For values that never go down, such as an index's document numbers, see [Sorted lists](#sorted-lists).
 
 ## Calls
 A `Packed` owns a list and can grow. A `View` borrows one that has been checked, so reading it can't fail. A `Cursor` moves forward through a View.
@@ -95,8 +95,84 @@ bench/load.stet times a message writer and an index writer, whose values are mos
 - **A list reads fastest with bytes after it,** as when `View.parse_frame` or `parse_prefix` finds it in a larger buffer.
 - **Lists keep some spare room.** A `List` that you write into needs up to 150 bytes beyond what it's given. A Packed makes room for 1.5 data bytes for each value of a batch, and 128 more even if the batch is empty. It starts with 64 if you `push`, and grows as a `List` does. `values()` and `decode` allocate at least 128 bytes. `encode` and `to_bytes` give theirs back, so use them to keep many short lists. A million lists of one value take 39 MB that way, and 229 MB from `Packed.of`. A View is 64 bytes.
 
+## Sorted lists
+A sorted list's values never go down, though they may repeat. It's stored as exactly the plain list of its gaps: its first value, and then each value less the one before. The module `sorted` takes and gives true values, never gaps.
+
+    import local/groupvarint { View }
+    import local/groupvarint/sorted
+
+    fn main() {
+      // Write each word's document numbers into an index, as a frame.
+      var index = List<u8>()
+      sorted.encode_frame_into([1000, 1003, 1003, 1300, 70_000], edit index)
+
+      var growing = sorted.Packed.of([3, 1003])
+      growing.push(70_000)                        // Fails if it's below 1003.
+      growing.view().write_frame(edit index)
+
+      // Check each list's bytes, and open them as gaps.
+      (first, rest) = View.parse_frame(index)
+      (second, _) = View.parse_frame(rest)
+      otters = sorted.View.open(first)            // Fails if a value would be too large.
+      herons = sorted.View.open(second)
+
+      var cursor = otters.cursor()
+      if cursor.seek(1004) is some(document) {
+        Console.print("{document} is at {cursor.position}")  // 1300 is at 3
+      }
+
+      Console.print("{sorted.intersect(otters, herons)}")    // [1003, 70000]
+    }
+
+`sorted` has its own `Packed`, `View` and `Cursor`.
+
+| To | Call |
+|-|-|
+| Write values | `encode(values)`, `encode_frame_into(values, edit out)` |
+| Build a list | `Packed.new()` or `Packed.of(values)`, then `push(value)`, `extend(values)` and `append(view)`. It has a `size`, and `view()` reads it |
+| Open any plain View as gaps | `View.open(gaps)` |
+| Read a View | `size`, `values()`, `get(position)`, `first()`, `last()` |
+| Write one | `view.to_bytes()`, `view.write_frame(edit out)` |
+| Move through one | `view.cursor()`, then `next()` or `for`, `seek(target)`, `skip(count)`, `read(edit buffer)`, `position`, `remaining()` |
+| Slice and join | `view.slice(start, end)`, which copies nothing, and `join(views)` |
+| Find the values that are in both of two | `intersect(first, second)` |
+
+- `seek` moves to the first value still ahead that's at or above the target, and returns it without passing it. It never moves back. If there's none, it goes to the end and returns none.
+- `intersect` returns a `List<u32>`, in order. A value comes as many times as it does in the list that has fewer of it.
+- `get`, `slice`, `skip` and `read` have the same edges as a plain list's. But `get` and `slice` add up the gaps from the start of the list, so use a cursor to visit many places. `first` and `last` come at once.
+- Nothing in the bytes says that a list is sorted. A plain slice of gaps opens as a list of its own, which starts from zero, so slice the sorted View to keep the values. As in any list, a changed data byte usually isn't noticed, and here it shifts every later value too.
+
+| Failure | From | Its `position` |
+|-|-|-|
+| `sorted.OutOfOrder` | Writing, building or joining. Your message or list is then as it was | Where the first value that's less than the one before it would have been in the whole list |
+| `sorted.Overflow` | `View.open` | The first value that would pass 4,294,967,295 |
+
+These are milliseconds for a list of two million values, on the same machine as above. bench/sorted.stet measures them. "By hand" decodes a plain list of the gaps in batches, and adds them up.
+
+| Gaps, at random | 1 to 100 (2.5 MB) | 1 to 261 (2.5 MB) | 1 to 1,000 (4 MB) |
+|-|-:|-:|-:|
+| `encode` | 3.7 | 3.2 | 3.7 |
+| `push` each value | 8.9 | 8.6 | 9.0 |
+| `join` two halves | 0.47 | 0.42 | 0.64 |
+| Check the bytes, with `View.parse` | 0.11 | 0.28 | 0.26 |
+| `View.open` | 0.23 | 0.64 | 0.45 |
+| `values` | 2.2 | 1.9 | 2.1 |
+| `seek` to the last value | 0.23 | 0.69 | 0.47 |
+| `intersect` with 100 values, in either order | 0.24 | 0.67 | 0.47 |
+| Either of those two by hand | 2.3 | 2.2 | 2.2 |
+| `next`, through the list | 3.6 | 3.3 | 3.4 |
+| `seek` to every value | 6.9 | 6.5 | 6.6 |
+| `seek` to one value in 2, at random | 8.0 | 7.8 | 8.1 |
+| `seek` to one in 4, at random | 5.5 | 5.7 | 5.6 |
+| `seek` to one in 16, at random | 3.6 | 3.7 | 3.8 |
+| `seek` to one in 100, at random | 1.4 | 1.8 | 1.7 |
+
+- **A far seek adds up 32 gaps at a time,** and is quickest where they all take one byte. The middle column is the worst mix, with a longer gap in about half of those blocks. With only AVX2, seeks take at most a fifth longer.
+- **Opening a list costs as much as seeking to its end,** so keep the View if you'll search it again.
+- **Writing values takes four more bytes for each,** for their gaps, until the call returns. That goes for `encode`, `encode_frame_into`, `Packed.of` and `extend`.
+
 ## What's proved, and what's tested
-These are proved for every input, of the code that's built, including its vector code:
+These are proved for every input, of the code that's built, including its vector code. For plain lists:
 - **Values come back as they were stored,** in order, whether you add them by `encode`, `encode_into`, `push`, `extend`, `append` or `join`, and whether you read them by `decode`, `values`, `decode_into`, `get` or a cursor. Writing into a message leaves what was there.
 - **Every value takes the fewest whole bytes that hold it,** and at least one. Every way of writing a list gives the same bytes.
 - **Skipping lands on the same value as decoding one at a time.** So do `read` and `next_slice`, which return the values that they pass. A cursor moves as far as it's asked to, or to the end of the list. `get` and `slice` return none exactly when they're asked for something outside it.
@@ -104,15 +180,25 @@ These are proved for every input, of the code that's built, including its vector
 - **The encoding of any values is accepted, and nothing else is.** That goes for `decode`, `parse`, `parse_prefix` and `from_streams`, so no View has lengths that disagree with its data, a stray length or an overlong value. `parse_prefix` accepts whatever starts with an encoding, and returns exactly the bytes that follow it. All four name the first fault, in the order that NOTES.md gives. `decode` returns at most four values for every five bytes that it's given.
 - **Frames read back in order with the values that were stored, and nothing else is accepted as a frame.** `encode_frame_into` and `write_frame` give the same bytes, and leave what was there. `parse_frame` returns exactly the bytes after the frame, and names the first fault in the order above. However a frame's list is changed, it's rejected unless it's still a whole list of that size, whatever follows it.
 - **Slices and joins have the same bytes as their values encoded afresh.**
-- **No bytes and no values make the package panic or hang.** It can still run out of memory, and a negative count for a cursor, or a buffer of the wrong size for `decode_into`, panics in your call.
-- **Checking bytes allocates nothing,** whatever count or size they start with. Nor do `slice`, `get`, `decode_into` or a cursor's moves. That isn't promised in JavaScript.
 
-format.stet describes the format for the claims, and calls none of the package. proved.stet says the main rules again without it, through the calls that you'd make. The lemmas are in proofs/. Your own claims can name a list's values as `items()`, and those that a cursor has yet to pass as `ahead()`.
+For sorted lists:
+- **Values come back as they were stored, and never go down or wrap around,** whether you read them by `values`, `get`, `first`, `last` or a cursor. Their bytes and frames are those of the plain list of their gaps.
+- **Writing, building and joining fail exactly when a value would go down.** They name the first, and leave your message or list as it was.
+- **`open` fails exactly when the gaps add up to more than 4,294,967,295,** and names the first value that would. Otherwise each value is the true sum of the gaps up to it.
+- **Seeking and skipping land on the same value as reading one at a time,** and at the same position. So does `read`. A seek passes only values below its target, and returns none only at the end.
+- **Slices and joins have the same bytes as their values written afresh,** so each gap takes the fewest bytes. `get` and `slice` return none exactly when they're asked for something outside the list.
+- **An intersection is in order, and has each value as many times as the list that has fewer of it.**
+
+For both:
+- **No bytes and no values make the package panic or hang.** It can still run out of memory, and a negative count for a cursor, or a buffer of the wrong size for `decode_into`, panics in your call.
+- **Checking bytes allocates nothing,** whatever count or size they start with. Nor do `open`, `slice`, `get`, `first`, `last`, `decode_into` or a cursor's moves. That isn't promised in JavaScript.
+
+format.stet and gaps.stet describe the format for the claims, and call none of the package. proved.stet says the main rules again without them, through the calls that you'd make. The lemmas are in proofs/. Your own claims can name a list's values as `items()`, and those that a cursor has yet to pass as `ahead()`.
 
 The proofs stop here:
-- **They trust the compiler, and what Stet's library says of itself,** which includes LEB128 and each vector instruction. test/stress.sh runs the real instructions on every u32, on lists and frames inside a message, and on a list of 20 million values, with and without AVX-512. The other tests compare the package with a slow, plain version (plain.tests).
-- **They don't say how long a call takes, or how much it allocates when it does.** The spare room of a message and of a batch is only tested, and the other figures were measured.
+- **They trust the compiler, and what Stet's library says of itself,** which includes LEB128 and each vector instruction. test/stress.sh runs the real instructions on every u32, on lists and frames inside a message, and on plain and sorted lists of 20 million values, with and without AVX-512. The other tests compare the package with a slow, plain version (plain.tests).
+- **They don't say how long a call takes, or how much it allocates when it does.** The spare room of a message and of a batch is only tested, as is that a sorted list's `first` and `last` don't go over it, and the other figures were measured.
 - **The wording of each fault's message is only tested.**
-- **Your `must not panic` line can't use them,** so it stops the release of a program that parses or decodes a list. Write `must only panic explicitly` instead, with `claim never panics` on your function, which does use them. Or copy the package's source into your own, and import it by path. slow/importer.sh checks that such a claim is proved, and that a program gets no warnings from the package. It takes about a minute, so run it by hand after changing an `inline` function.
+- **Your `must not panic` line can't use them,** so it stops the release of a program that parses or decodes a list. Write `must only panic explicitly` instead, with `claim never panics` on your function, which does use them. Or copy the package's source into your own, and import it by path. slow/importer.sh checks that such a claim is proved, and that a program gets no warnings from the package. It takes a few minutes, so run it by hand after changing an `inline` function.
 
 The guards that need the claims to show that they can't fail are still tested at run time too.

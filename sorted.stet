@@ -14,8 +14,8 @@ import cpu/simd512
 import ./blocks
 import ./format { encoding, frame_of }
 import ./gaps {
-  first_falls_at, first_overflows_at, fit, gaps_of, rises_from, totals_of, totals_rise,
-  totals_split, value_before, values_follow, fall_stays_first,
+  fall_stays_first, first_falls_at, first_overflows_at, fit, gaps_of, rises_from, totals_of,
+  totals_rise, totals_split, value_before, values_follow,
 }
 import ./groupvarint
 
