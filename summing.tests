@@ -1,3 +1,4 @@
+import ./groupvarint { View }
 import ./plain
 
 // It has to take every block that it may, or a far seek would be right but slow.
@@ -9,9 +10,11 @@ fn expect_blocks(values: [u32], count: Size, limit: u32, after: [u8]) {
     taken += 32
   }
 
-  run = leading_blocks(plain.control(values), plain.data(values) + after.list(), count, limit)
-  expect run.count == taken and run.size == plain.data(values[..taken]).size
-  expect run.sum == values[..taken].sum(value => Int(value))
+  // `leading_blocks` may only be given streams that have been checked, as a cursor's have.
+  bytes = plain.encode(values) + after.list()
+  var cursor = View.parse_prefix(bytes).0.cursor()
+  expect cursor.add_up_blocks(count, limit) == values[..taken].sum(value => Int(value))
+  expect cursor.position == taken and (copy cursor).list() == values[taken..]
 }
 
 test "whole blocks are added up, whatever follows them" (seed: Int, count: u8, limit: u32) {
