@@ -14,8 +14,8 @@ import cpu/simd512
 import ./blocks
 import ./format { encoding, frame_of }
 import ./gaps {
-  fall_stays_first, first_falls_at, first_overflows_at, fit, gaps_of, rises_from, totals_of,
-  totals_rise, totals_split, value_before, values_follow,
+  fall_stays_first, first_falls_at, first_overflows_at, fit, gaps_of, rises_from, sum_carries_on,
+  totals_of, totals_rise, totals_split, value_before, values_follow,
 }
 import ./groupvarint
 
@@ -229,7 +229,13 @@ pub fn View.open(gaps: groupvarint.View) -> View fails Overflow {
     invariant cursor.position <= gaps.size and cursor.ahead() == gaps.items()[cursor.position..]
     invariant total == gaps.items()[..cursor.position].sum()
 
+    spec before = cursor.position
     total += cursor.add_up_blocks(cursor.remaining(), u32.max_value() - total)
+    proof sum_carries_on(gaps.items(), before, cursor.position)
+    proof if cursor.position < gaps.size {
+      sum_carries_on(gaps.items(), cursor.position, cursor.position + 1)
+    }
+
     gap = cursor.next() else break
     total = total.checked_add(gap) else fail Overflow { position: cursor.position - 1 }
   }

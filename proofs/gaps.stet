@@ -60,3 +60,9 @@ pub proof fn fall_stays_first(front: [u32], all: [u32]) {
     if first_falls_at(position, 0, front) { first_falls_at(position, 0, all) }
   }
 }
+
+pub proof fn sum_carries_on(gaps: [u32], done: Int, end: Int) {
+  require 0 <= done <= end <= gaps.size
+  claim gaps[..done].sum() + gaps[done..][..end - done].sum() == gaps[..end].sum()
+  claim gaps[..end].sum() <= gaps.sum()
+}
