@@ -184,7 +184,6 @@ pub fn sorted_frame_comes_back(before: [u8], values: [u32], after: [u8]) -> Bool
   message.extend(after)
   proof gaps.gaps_add_up(0, values)
   (list, rest) = View.parse_frame(message[before.size..])
-  prove list.items() == gaps.gaps_of(0, values)
   view = sorted.View.open(list)
   proof gaps.gaps_add_up(0, view.items())
   message[..before.size] == before and view.values() == values and rest == after

@@ -16,9 +16,6 @@ proof fn View.cuts(self, start: Int, end: Int) {
   claim @items()[start] == base + @gaps.items()[start]
   claim @items()[end - 1] == base + @gaps.items()[start..end].sum()
   claim totals_of(base, @gaps.items()[start..end]) == @items()[start..end]
-
-  totals_rise(@base, @gaps.items())
-  totals_split(@base, @gaps.items(), end)
 }
 
 // What's ahead of a cursor is in order.

@@ -14,8 +14,6 @@ proof fn one_byte_each(control: [u8], data: [u8]) {
   claim size_at(control, 0, 32) == 32
   claim values_at(control, 0, 32, data).sum() == data[..32].sum()
 
-  prove every lane in 0..32 { format.length_at(control, lane) == 1 }
-
   format.each_nth_value(control, 32, data)
   prove every i in 0..32 { values_at(control, 0, 32, data)[i] == data[i] }
 }
