@@ -1,7 +1,7 @@
 # Notes
 
 ## Open questions
-None.
+- What should a shift do if it would take a value below 0 or above 4,294,967,295? Its ticket allows any offset, but rule 8 says that values never wrap around. So for now the shift fails.
 
 ## Rules that must always hold
 1. I get back exactly the values that I stored, in order.
@@ -13,7 +13,9 @@ None.
 7. Frames read back in order with exactly the values that I stored. Nothing else is accepted as a frame, and no bytes crash or hang the reader.
 8. A sorted list gives back exactly the values that I stored. However I got it, they never go down or wrap around.
 9. Seeking and skipping in a sorted list land on the same value as reading one at a time.
-10. Slices and joins of sorted lists have the same bytes as their values written afresh, with each gap in the fewest bytes.
+10. Slices, joins and shifts of sorted lists have the same bytes as their values written afresh, with each gap in the fewest bytes.
+11. A shift leaves the list that I shifted as it was.
+12. A shift allocates nothing, and doesn't go over the list's values.
 
 ## Other rules
 - Values are unsigned and have 32 bits. A caller with signed numbers applies zigzag first.
@@ -25,3 +27,4 @@ None.
 - A write or a join that would go down fails with the position, in the whole list, of the first value that's less than the one before it. It changes nothing.
 - A seek never moves back, and doesn't pass the value that it returns. If there's none, the cursor goes to the end.
 - An intersection has each value as many times as the list that has fewer of it.
+- A shift adds its offset to every value, and keeps their positions. It fails if the list's own first value would be below 0, or its last above 4,294,967,295, and says which. The empty list shifts by any offset.
