@@ -1,6 +1,6 @@
 // How a sorted list's values stand to its gaps, in the words that the claims use. None of this is
 // built, and it calls none of the package. `start` is what the first gap is added to, which is zero
-// for a whole list. proofs/gaps.stet has the lemmas.
+// for a list as it's stored. proofs/gaps.stet has the lemmas.
 
 part proofs/gaps
 
@@ -41,12 +41,14 @@ pub spec fn first_overflows_at(position: Int, gaps: [u32]) -> Bool {
   0 <= position < gaps.size and fit(0, gaps[..position]) and not fit(0, gaps[..position + 1])
 }
 
-// Each gap added to all of those before it. This only means something for gaps that fit.
-pub spec fn totals_of(start: u32, gaps: [u32]) -> List<u32> {
+// Each gap added to all of those before it. This only means something if every total is a u32.
+pub spec fn totals_of(start: Int, gaps: [u32]) -> List<u32> {
   opaque
 
   claim result.size == gaps.size
-  claim every i in 0..gaps.size { result[i] == min(start + gaps[..i + 1].sum(), 0xffff_ffff) }
+  claim every i in 0..gaps.size {
+    result[i] == (start + gaps[..i + 1].sum()).clamp(0, 0xffff_ffff)
+  }
 
-  range_list(0, gaps.size).map(i => u32(min(start + gaps[..i + 1].sum(), 0xffff_ffff)))
+  range_list(0, gaps.size).map(i => u32((start + gaps[..i + 1].sum()).clamp(0, 0xffff_ffff)))
 }

@@ -119,3 +119,10 @@ pub fn intersect(first: [u32], second: [u32]) -> List<u32> {
 
   common
 }
+
+// The offset added to each value, or none if one of them would then not be a u32.
+pub fn shift(values: [u32], offset: Int) -> List<u32>? {
+  var shifted = List<u32>()
+  for value in values { shifted.push(try u32.of(try offset.checked_add(value))) }
+  shifted
+}

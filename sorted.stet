@@ -18,6 +18,8 @@ import ./gaps {
   totals_of, totals_rise, totals_split, value_before, values_follow,
 }
 import ./groupvarint
+import ./reading
+import ./summing
 
 // A value is less than the one before it. This is the position that the first such value would
 // have had in the whole list.
@@ -36,6 +38,18 @@ pub data Overflow { position: Size }
 Overflow is Shown {
   fn text(self) -> Text {
     "the value at position {@position} would be above 4,294,967,295"
+  }
+}
+
+// A shift would take a list's first value below zero, or its last above the largest u32.
+pub type OutOfRange = too_low | too_high
+
+OutOfRange is Shown {
+  fn text(self) -> Text {
+    match self {
+      :too_low => "the shift would take the first value below 0"
+      :too_high => "the shift would take the last value above 4,294,967,295"
+    }
   }
 }
 
@@ -166,7 +180,7 @@ pub fn Packed.append(edit self, view: View) fails OutOfOrder {
   claim if fails fault { first_falls_at(fault.position, 0, all) }
 
   proof values_follow(@gaps.items(), @total, view.items())
-  proof view.rises()
+  proof if view.size > 0 { view.rises() }
   @push(view.first() else return)
   @gaps.append(view.later_gaps())
   @size = @gaps.size
@@ -199,16 +213,20 @@ pub fn Packed.view(self) -> View {
   View { size: @size, gaps: @gaps.view(), base: 0, total: @total }
 }
 
+type Base = Int where -0xffff_ffff <= it <= 0xffff_ffff
+
 // A sorted list that borrows its gaps. They're known to fit, so reading it can't fail.
 pub type View {
   pub readonly size: Size,
   gaps: groupvarint.View,
-  // What the first gap is added to. It's zero, except in a slice.
-  base: u32,
+  // What the first gap is added to. It's zero, except in a slice or a shift. A shift down can make
+  // it negative, as long as the first gap makes up for that.
+  base: Base,
   // The base with every gap added.
   total: u32,
 } where size == gaps.size
   claim @total == @base + @gaps.items().sum()
+  claim if @size > 0 { @base + @gaps.items()[0] >= 0 }
 
 // The list's values, for claims.
 pub spec fn View.items(self) -> List<u32> { totals_of(@base, @gaps.items()) }
@@ -248,7 +266,9 @@ pub fn View.values(self) -> List<u32> {
   claim result == @items() and result.is_sorted()
 
   var values = @gaps.values()
-  _ = add_up(@base, edit values)
+  if @size == 0 { return values }
+  values[0] = u32(@base + values[0])
+  _ = add_up(0, edit values)
   values
 }
 
@@ -257,7 +277,7 @@ pub fn View.first(self) -> u32? {
   claim never allocates
   claim result == @items().first()
 
-  @base + try @gaps.get(0)
+  u32(@base + try @gaps.get(0))
 }
 
 pub fn View.last(self) -> u32? {
@@ -295,7 +315,27 @@ pub fn View.slice(self, start: Int, end: Int) -> View? {
   first = cursor.peek() else never
   cursor.skip(gaps.size - 1)
   last = cursor.peek() else never
-  View { size: gaps.size, gaps, base: first - first_gap, total: last }
+  View { size: gaps.size, gaps, base: Int(first) - first_gap, total: last }
+}
+
+// Returns the list with the offset added to each value. It copies nothing, and takes the same time
+// however long the list is, since only the first gap would change.
+pub fn View.shift(self, offset: Int) -> View fails OutOfRange {
+  claim never uses reading.decode
+  claim never uses summing.leading_blocks
+  claim reading.decode_one.calls.size <= 1
+  claim never allocates
+  claim succeeds == every value in @items() { 0 <= value + offset <= 0xffff_ffff }
+  claim if fails fault { (fault is :too_low) == (offset < 0) }
+  claim if succeeds { result.size == @size }
+  claim if succeeds {
+    every i in 0..@size { result.items()[i] == @items()[i] + offset }
+  }
+
+  first = @first() else return self
+  if offset < -Int(first) { fail :too_low }
+  if offset > u32.max_value() - @total { fail :too_high }
+  View { ..self, base: @base + offset, total: u32(@total + offset) }
 }
 
 // Returns what `encode` would for these values, without decoding them.
@@ -334,7 +374,10 @@ pub fn View.cursor(self) -> Cursor {
   claim result.position == 0 and result.remaining() == @size
   claim result.ahead() == @items()
 
-  Cursor { position: 0, gaps: @gaps.cursor(), block: [@base; blocks.value_count] }
+  // A block can't hold a negative base, so then the cursor starts with its first value ready.
+  var gaps = @gaps.cursor()
+  start = if @base < 0 { @base + (gaps.next() else never) } else { @base }
+  Cursor { position: 0, gaps, block: [u32(start); blocks.value_count] }
 }
 
 // Returns the values that are in both lists, in order. A value comes as many times as it does in

@@ -435,3 +435,143 @@ test "short seeks go through a whole list, with or without longer ones between t
     expect cursor.position == values.size - rest.size
   }
 }
+
+test "a shift up, worked by hand" {
+  view = open_bytes(example_bytes)
+  raised = view.shift(500)
+  expect_holds(raised, [1500, 1503, 1503, 1800, 70_500])
+  expect raised.first() == 1500 and raised.get(3) == 1800 and raised.last() == 70_500
+  expect raised.to_bytes() == [5, 0x41, 2, 0xdc, 5, 3, 0, 0x29, 1, 0x5c, 0x0c, 1]
+  expect_holds(view, example)
+}
+
+test "a shift down and back, worked by hand" {
+  view = open_bytes(example_bytes)
+  lowered = view.shift(-700)
+  expect_holds(lowered, [300, 303, 303, 600, 69_300])
+  expect lowered.to_bytes() == [5, 0x41, 2, 0x2c, 1, 3, 0, 0x29, 1, 0x5c, 0x0c, 1]
+  expect lowered.shift(700).to_bytes() == example_bytes
+  expect view.shift(0).to_bytes() == example_bytes
+}
+
+test "the empty list shifts by any offset" {
+  offset = each(9, -9, Int.min_value(), Int.max_value())
+  for empty in [open_bytes([0]), try open_bytes(example_bytes).shift(-700).slice(3, 3)] {
+    expect empty.shift(offset).to_bytes() == [0] and empty.shift(offset).cursor().list() == []
+  }
+}
+
+test "seeks in a shifted list, worked by hand" {
+  var cursor = open_bytes(example_bytes).shift(500).cursor()
+  expect cursor.seek(1000) == 1500 and cursor.position == 0
+  expect cursor.seek(1504) == 1800 and cursor.position == 3
+  expect cursor.seek(70_001) == 70_500 and cursor.position == 4
+  expect cursor.seek(70_501) is none and cursor.position == 5
+}
+
+test "a shifted slice is the slice of the shifted list, worked by hand" {
+  view = open_bytes(example_bytes)
+  for middle in [(try view.slice(1, 4)).shift(-500), try view.shift(-500).slice(1, 4)] {
+    var message = List<u8>()
+    middle.write_frame(edit message)
+    expect middle.values() == [503, 503, 800] and message == [7, 3, 0x11, 0xf7, 1, 0, 0x29, 1]
+  }
+}
+
+test "two segments merge, worked by hand" {
+  (front, back) = (Packed.of([2, 7, 99]), Packed.of([0, 5, 40]))
+  merged = join([front.view(), back.view().shift(100)])
+  expect merged.view().values() == [2, 7, 99, 100, 105, 140]
+  expect merged.view().to_bytes() == [6, 0, 0, 2, 5, 0x5c, 1, 5, 0x23]
+  expect join([front.view(), back.view().shift(50)]) fails OutOfOrder { position: 3 }
+}
+
+test "a list intersects its own shift, worked by hand" {
+  view = open_bytes(example_bytes)
+  expect intersect(view, view.shift(3)) == [1003] and intersect(view.shift(3), view) == [1003]
+}
+
+test "a shift may reach either end of a u32, and no further" {
+  view = open_bytes(example_bytes)
+  expect_holds(view.shift(-1000), [0, 3, 3, 300, 69_000])
+  expect view.shift(0xffff_ffff - 70_000).last() == 0xffff_ffff
+  for offset in [-1001, -(1 << 32), Int.min_value()] { expect view.shift(offset) fails :too_low }
+  for offset in [(1 << 32) - 70_000, 1 << 32, Int.max_value()] {
+    expect view.shift(offset) fails :too_high
+  }
+
+  expect_holds(Packed.of([0xffff_ffff]).view().shift(-0xffff_ffff), [0])
+  expect_holds(Packed.of([0]).view().shift(0xffff_ffff), [0xffff_ffff])
+}
+
+test "only a slice's own values limit its shift" {
+  middle = try open_bytes(example_bytes).slice(3, 4)
+  expect_holds(middle.shift(-1300), [0])
+  expect_holds(middle.shift(0xffff_ffff - 1300), [0xffff_ffff])
+  expect middle.shift(-1301) fails :too_low
+}
+
+expect "{OutOfRange.too_low}" == "the shift would take the first value below 0"
+expect "{OutOfRange.too_high}" == "the shift would take the last value above 4,294,967,295"
+
+// `to_bottom` and `to_top` take the list to that end of a u32, or one short of it or past it.
+type Reshape = shift(Int) | to_bottom(Nudge) | to_top(Nudge) | trim(u8, u8)
+
+fn expect_like_any_other(view: View, values: [u32], moves: [Move]) {
+  expect_holds(view, values)
+  for at in [0, 1, values.size / 2, values.size] { expect view.get(at) == values.get(at) }
+  expect_cursor_follows(view, values, moves)
+  expect_intersection(view, values[values.size / 2..], values[values.size / 2..])
+
+  var message = List<u8>(), packed = Packed.of([0])
+  view.write_frame(edit message)
+  expect message == plain.frame(plain.gaps(values))
+  packed.append(view)
+  expect_holds(packed.view(), [u32(0)] + values.list())
+}
+
+test "a list that's shifted and sliced is a sorted list like any other" (
+  seed: Int,
+  count: u16,
+  steps: List<Reshape>,
+  moves: List<Move>,
+) {
+  var values = plain.sorted_sample(seed, count % 400)
+  packed = Packed.of(values)
+  var view = packed.view()
+  for step in steps {
+    offset = match step {
+      :shift(offset) => offset
+      :to_bottom(nudge) => nudge - (values.first() else 0)
+      :to_top(nudge) => nudge + 0xffff_ffff - (values.last() else 0)
+      :trim(front, back) => {
+        (start, end) = (min(front % 40, values.size), values.size - back % 4)
+        view = try view.slice(start, max(start, end))
+        values = values[start..max(start, end)].list()
+        0
+      }
+    }
+
+    if plain.shift(values, offset) is some(shifted) {
+      (view, values) = (view.shift(offset), shifted)
+      expect_like_any_other(view, values, moves)
+    } else if offset < 0 {
+      expect view.shift(offset) fails :too_low
+    } else {
+      expect view.shift(offset) fails :too_high
+    }
+  }
+}
+
+test "every value is found in a list that's shifted below its first gap" {
+  values = plain.sorted_sample(each(0..4), each(1, 2, 32, 33, 140))
+  start = each(0..4)
+  packed = Packed.of(List.filled(start, u32(0)) + values.map(value => value / 2 + 70_000))
+  lowered = (try packed.view().slice(start, packed.size)).shift(-70_000)
+  expected = values.map(value => value / 2)
+  for at, value in expected {
+    expect lowered.get(at) == value
+    expect_cursor_follows(lowered, expected, [:seek(value), :next])
+    expect_cursor_follows(lowered, expected, [:read(u8(at))])
+  }
+}

@@ -2,17 +2,17 @@ part of sorted
 
 // A view's values rise, and are its gaps added up.
 proof fn View.rises(self) {
-  claim rises_from(@base, @items()) and gaps_of(@base, @items()) == @gaps.items()
-  claim value_before(@base, @items(), @size) == @total
-
-  totals_rise(@base, @gaps.items())
+  require @size > 0
+  claim every i in 0..@size { @items()[i] == @base + @gaps.items()[..i + 1].sum() }
+  claim every i in 1..@size { @items()[i] == @items()[i - 1] + @gaps.items()[i] }
+  claim rises_from(0, @items()) and @items()[@size - 1] == @total
 }
 
 // A range of a view's gaps gives the same range of its values.
 proof fn View.cuts(self, start: Int, end: Int) {
   require 0 <= start < end <= @size
 
-  spec base = value_before(@base, @items(), start)
+  spec base = @base + @gaps.items()[..start].sum()
   claim @items()[start] == base + @gaps.items()[start]
   claim @items()[end - 1] == base + @gaps.items()[start..end].sum()
   claim totals_of(base, @gaps.items()[start..end]) == @items()[start..end]
