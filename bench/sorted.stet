@@ -79,6 +79,35 @@ fn time_writing(values: [u32]) {
   report("to_bytes of the second half", () => back.to_bytes().size)
 }
 
+// Decodes a list, changes each value and encodes it again.
+fn shift_by_hand(view: sorted.View, offset: u32) -> sorted.Packed {
+  var values = view.values()
+  for edit value in values { value += offset }
+  sorted.Packed.of(values)
+}
+
+// The two segments are the halves of the list, each numbered from zero.
+fn time_shifting(values: [u32]) {
+  packed = sorted.Packed.of(values)
+  offset = values[size / 2]
+  first = sorted.Packed.of(values[..size / 2])
+  second = sorted.Packed.of(values[size / 2..].map(value => value - offset))
+  report("merge two segments", () => sorted.join([first.view(), second.view().shift(offset)]).size)
+  report("merge two segments, by hand", () => {
+    sorted.join([first.view(), shift_by_hand(second.view(), offset).view()]).size
+  })
+
+  report("shift a million times", () => {
+    var view = packed.view()
+    for turn in 0..1_000_000 { view = view.shift(turn % 3 - turn % 2) }
+    view.last() else 0
+  })
+
+  lowered = packed.view().shift(-Int(values[0]))
+  report("next, through a lowered list", () => sum_by_next(lowered))
+  report("seek to the last of a lowered list", () => sum_by_seeks(lowered, [lowered.last() else 0]))
+}
+
 fn time_reading(values: [u32], edit rng: random.Rng) {
   bytes = sorted.encode(values)
   gaps = groupvarint.View.parse(bytes)
@@ -128,5 +157,6 @@ fn main() {
     time_writing(values)
     time_reading(values, edit rng)
     time_matching(values, edit rng)
+    time_shifting(values)
   }
 }
