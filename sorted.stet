@@ -180,7 +180,11 @@ pub fn Packed.append(edit self, view: View) fails OutOfOrder {
   claim if fails fault { first_falls_at(fault.position, 0, all) }
 
   proof values_follow(@gaps.items(), @total, view.items())
-  proof if view.size > 0 { view.rises() }
+  proof if view.size > 0 {
+    view.rises()
+    view.splits()
+  }
+
   @push(view.first() else return)
   @gaps.append(view.later_gaps())
   @size = @gaps.size
@@ -333,6 +337,7 @@ pub fn View.shift(self, offset: Int) -> View fails OutOfRange {
   }
 
   first = @first() else return self
+  proof @rises()
   if offset < -Int(first) { fail :too_low }
   if offset > u32.max_value() - @total { fail :too_high }
   View { ..self, base: @base + offset, total: u32(@total + offset) }
@@ -366,6 +371,7 @@ fn View.later_gaps(self) -> groupvarint.View {
     }
   }
 
+  proof @rises()
   @gaps.slice(1, @size) else never
 }
 
@@ -375,6 +381,7 @@ pub fn View.cursor(self) -> Cursor {
   claim result.ahead() == @items()
 
   // A block can't hold a negative base, so then the cursor starts with its first value ready.
+  proof if @size > 0 { @splits() }
   var gaps = @gaps.cursor()
   start = if @base < 0 { @base + (gaps.next() else never) } else { @base }
   Cursor { position: 0, gaps, block: [u32(start); blocks.value_count] }

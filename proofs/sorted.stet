@@ -1,11 +1,23 @@
 part of sorted
 
-// A view's values rise, and are its gaps added up.
+// Whatever its base, a view is its first value, and then its later gaps added to that.
+proof fn View.splits(self) {
+  require @size > 0
+
+  spec first = @items()[0]
+  spec later = @gaps.items()[1..]
+  claim first == @base + @gaps.items()[0] and @total == first + later.sum()
+  claim @items() == [first] + totals_of(first, later)
+}
+
+// A view's values rise to its total, by its gaps.
 proof fn View.rises(self) {
   require @size > 0
-  claim every i in 0..@size { @items()[i] == @base + @gaps.items()[..i + 1].sum() }
-  claim every i in 1..@size { @items()[i] == @items()[i - 1] + @gaps.items()[i] }
   claim rises_from(0, @items()) and @items()[@size - 1] == @total
+  claim every i in 1..@size { @items()[i] == @items()[i - 1] + @gaps.items()[i] }
+
+  @splits()
+  totals_rise(@items()[0], @gaps.items()[1..])
 }
 
 // A range of a view's gaps gives the same range of its values.
