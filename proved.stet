@@ -264,3 +264,27 @@ pub fn sorted_join_equals_encoding(front: sorted.View, back: sorted.View) -> Boo
 
   joined.view().to_bytes() == sorted.encode(values)
 }
+
+// Whatever the offset, a shifted value is the true sum, and hasn't wrapped around. A shift is
+// refused only if an end of the list wouldn't fit.
+pub fn shifted_values_never_wrap(view: sorted.View, offset: Int, position: Size) -> u32? {
+  require position < view.size
+  claim (result is not none)
+    == (view.items()[0] + offset >= 0 and view.items()[view.size - 1] + offset <= 4_294_967_295)
+  claim if result is some(value) { value == view.items()[position] + offset }
+
+  shifted = view.shift(offset) catch _ { return none }
+  shifted.get(position)
+}
+
+// A shift has the same bytes as its values written afresh, and shifting it back gives the old
+// bytes.
+pub fn shift_equals_encoding(view: sorted.View, offset: Int) -> Bool {
+  require offset > Int.min_value()
+  claim succeeds and result
+
+  before = view.to_bytes()
+  shifted = view.shift(offset) catch _ { return true }
+  shifted.to_bytes() == sorted.encode(shifted.values())
+    and shifted.shift(-offset).to_bytes() == before
+}
