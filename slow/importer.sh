@@ -73,9 +73,9 @@ fn common(message: [u8]) -> List<u32> {
   }
 
   empty = view.slice(0, 0) else view
-  packed.append(empty)
+  packed.append(empty.shift(-9))
   var out = List<u8>()
-  sorted.join([empty, packed.view()]).view().write_frame(edit out)
+  sorted.join([empty, packed.view().shift(-5).shift(5)]).view().write_frame(edit out)
   sorted.intersect(
     sorted.View.open(View.parse_frame(out).0),
     sorted.View.open(View.parse_frame(rest).0),

@@ -2,7 +2,7 @@
 // argument is the size of the longest list to try.
 import groupvarint
 import random
-import groupvarint/sorted { OutOfOrder, Overflow, Packed, View }
+import groupvarint/sorted { OutOfOrder, OutOfRange, Overflow, Packed, View }
 
 data Mismatch { what: Text }
 
@@ -45,6 +45,16 @@ fn check_list(size: Size, widest: Int, edit rng: random.Rng) {
   sorted.encode_frame_into(values[cut..], edit encoded)
   ensure(written == encoded, "framing from {cut} of {size}")
   check_moves(back, values[cut..], edit rng)
+
+  // Split off the later part as a segment of its own, and merge it again.
+  offset = values.get(cut) else 0
+  segment = back.shift(-Int(offset))
+  lowered = values[cut..].map(value => value - offset)
+  ensure(segment.values() == lowered, "lowering from {cut} of {size}")
+  ensure(segment.to_bytes() == sorted.encode(lowered), "writing a segment from {cut} of {size}")
+  merged = sorted.join([front, Packed.of(lowered).view().shift(offset)])
+  ensure(merged == Packed.of(values), "merging at {cut} of {size}")
+  check_moves(segment, lowered, edit rng)
 }
 
 fn check_moves(view: View, values: [u32], edit rng: random.Rng) {
@@ -95,6 +105,24 @@ fn check_far_seek() {
   ensure(sorted.intersect(few.view(), multiples.view()) == [0, 2_000_000_000], "short with long")
 }
 
+fn check_long_shifts() {
+  multiples = Packed.of(List.filled_by(10_000_000, i => u32(400 * i)))
+  var view = multiples.view().shift(7), cursor = view.cursor()
+  ensure(view.last() == 3_999_999_607, "the last of a long shifted list")
+  found = cursor.seek(2_000_000_000)
+  ensure(found == 2_000_000_007 and cursor.position == 5_000_000, "a far seek in a shifted list")
+
+  // This would take hours if a shift went over the list, whether it's refused or not.
+  var refused = 0
+  for _ in 0..10_000_000 {
+    view = view.shift(1)
+    _ = view.shift(300_000_000) catch OutOfRange.too_high { refused += 1 }
+  }
+
+  ensure(view.first() == 10_000_007 and refused == 10_000_000, "shifting a long list many times")
+  ensure(multiples.view().last() == 3_999_999_600, "the list that was shifted")
+}
+
 // Each of these steps is small, so this would take hours if one went over the whole list.
 fn check_small_steps(steps: Size) {
   var packed = Packed.new(), refused = 0
@@ -124,6 +152,7 @@ fn main() -> u8 {
   check_list(largest, 260, edit rng)
   check_largest_total()
   check_far_seek()
+  check_long_shifts()
   check_small_steps(1_000_000)
   Console.print("ok")
   0
