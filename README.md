@@ -135,17 +135,19 @@ A sorted list's values never go down, though they may repeat. It's stored as exa
 | Write one | `view.to_bytes()`, `view.write_frame(edit out)` |
 | Move through one | `view.cursor()`, then `next()` or `for`, `seek(target)`, `skip(count)`, `read(edit buffer)`, `position`, `remaining()` |
 | Slice and join | `view.slice(start, end)`, which copies nothing, and `join(views)` |
+| Add an offset to every value | `view.shift(offset)`, which copies nothing |
 | Find the values that are in both of two | `intersect(first, second)` |
 
 - `seek` moves to the first value still ahead that's at or above the target, and returns it without passing it. It never moves back. If there's none, it goes to the end and returns none.
 - `intersect` returns a `List<u32>`, in order. A value comes as many times as it does in the list that has fewer of it.
 - `get`, `slice`, `skip` and `read` have the same edges as a plain list's. But `get` and `slice` add up the gaps from the start of the list, so use a cursor to visit many places. `first` and `last` come at once.
-- Nothing in the bytes says that a list is sorted. A plain slice of gaps opens as a list of its own, which starts from zero, so slice the sorted View to keep the values. As in any list, a changed data byte usually isn't noticed, and here it shifts every later value too.
+- Nothing in the bytes says that a list is sorted. A plain slice of gaps opens as a list of its own, which starts from zero, so slice the sorted View to keep the values. As in any list, a changed data byte usually isn't noticed, and here it changes every later value too.
 
 | Failure | From | Its `position` |
 |-|-|-|
 | `sorted.OutOfOrder` | Writing, building or joining. Your message or list is then as it was | Where the first value that's less than the one before it would have been in the whole list |
 | `sorted.Overflow` | `View.open` | The first value that would pass 4,294,967,295 |
+| `sorted.OutOfRange` | `shift` | It has none. It's `too_low` if the first value would be below 0, and `too_high` if the last would pass 4,294,967,295 |
 
 These are milliseconds for a list of two million values, on the same machine as above. bench/sorted.stet measures them. "By hand" decodes a plain list of the gaps in batches, and adds them up.
 
@@ -171,6 +173,25 @@ These are milliseconds for a list of two million values, on the same machine as 
 - **Opening a list costs as much as seeking to its end,** so keep the View if you'll search it again.
 - **Writing values takes four more bytes for each,** for their gaps, until the call returns. That goes for `encode`, `encode_frame_into`, `Packed.of` and `extend`.
 
+### Merging and splitting segments
+`shift` returns a View with an offset added to each value, and leaves the one that you shifted as it was. The offset is any Int that keeps the list's values in a u32. The result is a sorted list like any other, with the same positions.
+
+    import local/groupvarint/sorted
+
+    fn main() {
+      // Each segment numbers its documents from 0, and the first has 100 of them.
+      first = sorted.Packed.of([2, 7, 99])
+      second = sorted.Packed.of([0, 5, 40])
+      merged = sorted.join([first.view(), second.view().shift(100)])
+      Console.print("{merged.view().values()}")      // [2, 7, 99, 100, 105, 140]
+
+      // To split them again, slice the list and lower the later part.
+      later = merged.view().slice(3, 6) else panic("there are six")
+      Console.print("{later.shift(-100).values()}")  // [0, 5, 40]
+    }
+
+A shift takes about 9 ns, however long the list is. So merging two segments of a million values each takes as long as joining them: 0.3 ms with gaps of up to 261, and 0.55 ms with gaps of up to 1,000. Decoding the second, changing each value and encoding it again makes that 2.2 to 2.5 ms. bench/sorted.stet measures these too.
+
 ## What's proved, and what's tested
 These are proved for every input, of the code that's built, including its vector code. For plain lists:
 - **Values come back as they were stored,** in order, whether you add them by `encode`, `encode_into`, `push`, `extend`, `append` or `join`, and whether you read them by `decode`, `values`, `decode_into`, `get` or a cursor. Writing into a message leaves what was there.
@@ -187,11 +208,13 @@ For sorted lists:
 - **`open` fails exactly when the gaps add up to more than 4,294,967,295,** and names the first value that would. Otherwise each value is the true sum of the gaps up to it.
 - **Seeking and skipping land on the same value as reading one at a time,** and at the same position. So does `read`. A seek passes only values below its target, and returns none only at the end.
 - **Slices and joins have the same bytes as their values written afresh,** so each gap takes the fewest bytes. `get` and `slice` return none exactly when they're asked for something outside the list.
+- **A shift adds exactly its offset to each value, at the same position.** It fails exactly when a value would be below 0 or above 4,294,967,295, and says which. All that's said here of sorted lists holds for its result, which has the same bytes as its values written afresh. The list that you shifted stays as it was.
+- **A shift decodes at most one gap, and never calls the code that adds up blocks of them.** Its constant time is only tested, by shifting a list of 10 million values 10 million times.
 - **An intersection is in order, and has each value as many times as the list that has fewer of it.**
 
 For both:
 - **No bytes and no values make the package panic or hang.** It can still run out of memory, and a negative count for a cursor, or a buffer of the wrong size for `decode_into`, panics in your call.
-- **Checking bytes allocates nothing,** whatever count or size they start with. Nor do `open`, `slice`, `get`, `first`, `last`, `decode_into` or a cursor's moves. That isn't promised in JavaScript.
+- **Checking bytes allocates nothing,** whatever count or size they start with. Nor do `open`, `slice`, `shift`, `get`, `first`, `last`, `decode_into` or a cursor's moves. That isn't promised in JavaScript.
 
 format.stet and gaps.stet describe the format for the claims, and call none of the package. proved.stet says the main rules again without them, through the calls that you'd make. The lemmas are in proofs/. Your own claims can name a list's values as `items()`, and those that a cursor has yet to pass as `ahead()`.
 
