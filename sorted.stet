@@ -180,11 +180,7 @@ pub fn Packed.append(edit self, view: View) fails OutOfOrder {
   claim if fails fault { first_falls_at(fault.position, 0, all) }
 
   proof values_follow(@gaps.items(), @total, view.items())
-  proof if view.size > 0 {
-    view.rises()
-    view.splits()
-  }
-
+  proof if view.size > 0 { view.splits() }
   @push(view.first() else return)
   @gaps.append(view.later_gaps())
   @size = @gaps.size
