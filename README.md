@@ -44,7 +44,7 @@ A `Packed` owns a list and can grow. A `View` borrows one that has been checked,
 | Move through one | `view.cursor()`, then `next()` or `for`, `skip(count)`, `read(edit buffer)`, `next_slice(count)`, `position`, `remaining()` |
 | Slice and join, without decoding | `view.slice(start, end)`, which copies nothing, and `join(views)` |
 
-`get` and `slice` return none outside the list. They add up lengths from the nearer end, or from one of three places that were noted when a long list was checked, so use a cursor to visit many places in order. `skip`, `read` and `next_slice` stop at the end of the list, and their result says how far they got. A negative count, or a buffer of the wrong size for `decode_into`, is the caller's bug, and panics.
+`get` and `slice` return none outside the list. They add up lengths from the nearer end, or from one of three places that were noted when a long list was checked, so use a cursor to visit many places in order. `skip`, `read` and `next_slice` stop at the end of the list, and their result says how far they got. A count that's negative or above 2^56, such as `Int.max_value()`, is the caller's bug, and panics, so pass `remaining()` for all the rest. A buffer of the wrong size for `decode_into` panics too.
 
 ## The format
 A list is its count in LEB128, the control stream, and then the data stream. The two streams are laid out as in Stream VByte.
@@ -197,8 +197,8 @@ These are proved for every input, of the code that's built, including its vector
 - **Values come back as they were stored,** in order, whether you add them by `encode`, `encode_into`, `push`, `extend`, `append` or `join`, and whether you read them by `decode`, `values`, `decode_into`, `get` or a cursor. Writing into a message leaves what was there.
 - **Every value takes the fewest whole bytes that hold it,** and at least one. Every way of writing a list gives the same bytes.
 - **Skipping lands on the same value as decoding one at a time.** So do `read` and `next_slice`, which return the values that they pass. A cursor moves as far as it's asked to, or to the end of the list. `get` and `slice` return none exactly when they're asked for something outside it.
-- **Skipping never calls the decoder.** That goes for `skip`, `next_slice` and `slice`, and `get` decodes at most one value. That `skip` doesn't need the data in some other way is only tested, on a list whose data is taken away.
-- **The encoding of any values is accepted, and nothing else is.** That goes for `decode`, `parse`, `parse_prefix` and `from_streams`, so no View has lengths that disagree with its data, a stray length or an overlong value. `parse_prefix` accepts whatever starts with an encoding, and returns exactly the bytes that follow it. All four name the first fault, in the order that NOTES.md gives. `decode` returns at most four values for every five bytes that it's given.
+- **Skipping never calls the decoder.** That goes for `skip`, `next_slice` and `slice`, and `get` decodes at most one value. It's only tested that `skip` needs nothing but the lengths.
+- **The encoding of any values is accepted, and nothing else is.** That goes for `decode`, `parse` and `from_streams`, so they reject lengths that disagree with the data, a length for a value past the end, and a value with a needless byte. `parse_prefix` accepts whatever starts with an encoding, and returns exactly the bytes that follow it. All four name the first fault, in the order that NOTES.md gives. `decode` returns at most four values for every five bytes that it's given.
 - **Frames read back in order with the values that were stored, and nothing else is accepted as a frame.** `encode_frame_into` and `write_frame` give the same bytes, and leave what was there. `parse_frame` returns exactly the bytes after the frame, and names the first fault in the order above. However a frame's list is changed, it's rejected unless it's still a whole list of that size, whatever follows it.
 - **Slices and joins have the same bytes as their values encoded afresh.**
 
@@ -209,19 +209,20 @@ For sorted lists:
 - **Seeking and skipping land on the same value as reading one at a time,** and at the same position. So does `read`. A seek passes only values below its target, and returns none only at the end.
 - **Slices and joins have the same bytes as their values written afresh,** so each gap takes the fewest bytes. `get` and `slice` return none exactly when they're asked for something outside the list.
 - **A shift adds exactly its offset to each value, at the same position.** It fails exactly when a value would be below 0 or above 4,294,967,295, and says which. All that's said here of sorted lists holds for its result, which has the same bytes as its values written afresh. The list that you shifted stays as it was.
-- **A shift decodes at most one gap, and never calls the code that adds up blocks of them.** Its constant time is only tested, by shifting a list of 10 million values 10 million times.
+- **A shift decodes at most one gap.** It's only tested that it takes the same time however long the list is.
 - **An intersection is in order, and has each value as many times as the list that has fewer of it.**
 
 For both:
-- **No bytes and no values make the package panic or hang.** It can still run out of memory, and a negative count for a cursor, or a buffer of the wrong size for `decode_into`, panics in your call.
+- **No bytes and no values make the package panic or hang.** It can still run out of memory. Your call panics if it gives a cursor a count that's negative or above 2^56, or gives `decode_into` a buffer of the wrong size.
 - **Checking bytes allocates nothing,** whatever count or size they start with. Nor do `open`, `slice`, `shift`, `get`, `first`, `last`, `decode_into` or a cursor's moves. That isn't promised in JavaScript.
 
 format.stet and gaps.stet describe the format for the claims, and call none of the package. proved.stet says the main rules again without them, through the calls that you'd make. The lemmas are in proofs/. Your own claims can name a list's values as `items()`, and those that a cursor has yet to pass as `ahead()`.
 
 The proofs stop here:
+- **They don't say that all damage is noticed.** Damaged bytes that happen to be another valid list are accepted, and give wrong values. A changed data byte usually does that, even in a frame, and a changed length can with `parse_prefix`.
 - **They trust the compiler, and what Stet's library says of itself,** which includes LEB128 and each vector instruction. test/stress.sh runs the real instructions on every u32, on lists and frames inside a message, and on plain and sorted lists of 20 million values, with and without AVX-512. The other tests compare the package with a slow, plain version (plain.tests).
-- **They don't say how long a call takes, or how much it allocates when it does.** The spare room of a message and of a batch is only tested, as is that a sorted list's `first` and `last` don't go over it, and the other figures were measured.
+- **They don't say how long a call takes, or how much it allocates when it does.** Tests check the spare room that a message and a batch need, and that a sorted list's `first` and `last` come at once. The other figures were measured.
 - **The wording of each fault's message is only tested.**
-- **Your `must not panic` line can't use them,** so it stops the release of a program that parses or decodes a list. Write `must only panic explicitly` instead, with `claim never panics` on your function, which does use them. Or copy the package's source into your own, and import it by path. slow/importer.sh checks that such a claim is proved, and that a program gets no warnings from the package. It takes a few minutes, so run it by hand after changing an `inline` function.
+- **A program that says `must not panic` can't be released if it parses or decodes a list,** since that line can't use a package's proofs. Write `must only panic explicitly` instead, and put `claim never panics` on your function, which can use them. Or copy the package's source into your own, and import it by path. slow/importer.sh checks that such a claim is proved, and that a program gets no warnings from the package. It takes a few minutes, so run it by hand after changing an `inline` function.
 
-The guards that need the claims to show that they can't fail are still tested at run time too.
+Some index and overflow checks still run in the built code, though they're proved never to fail.
