@@ -221,21 +221,38 @@ test "a short frame says how many bytes it wants, whatever it holds so far" {
   })
 }
 
-test "a frame that's cut anywhere has an unfinished size, or else is short" {
+fn expect_wants(bytes: [u8], expected: Size) {
+  expect View.parse_frame(bytes) fails :short(Sizes { expected, found: 0 })
+}
+
+test "an unfinished size wants the least that it could become, worked by hand" {
+  expect_wants([], 1)
+  expect_wants([0x80], 128)
+  expect_wants([0xff], 255)
+  expect_wants([0x80, 0x80], 16_384)
+  expect_wants([0x85, 0x81], 16_517)
+  expect_wants(List.filled(7, u8(0xff)), (1 << 50) - 1)
+  expect_wants(List.filled(8, u8(0x80)), 1 << 56)
+}
+
+test "a frame that's cut anywhere is short, worked by hand" {
   // The size takes 2 bytes, and the list 452.
   bytes = framed(List.filled(200, u32(300)))
-  for size in 0..2 { expect View.parse_frame(bytes[..size]) fails :bad_size }
+  expect bytes.size == 454 and bytes[..3] == [0xc4, 3, 0xc8]
+  expect_wants(bytes[..0], 1)
+  expect_wants(bytes[..1], 196)
   for found in 0..452 {
     expect View.parse_frame(bytes[..2 + found]) fails :short(Sizes { expected: 452, found })
   }
 }
 
-test "a frame's size can't be missing, unfinished, padded or above 2^56" {
-  expect View.parse_frame([]) fails :bad_size
-  expect View.parse_frame([0x80]) fails :bad_size
+test "a frame's size can't be padded or above 2^56, or be bound to end up so" {
+  expect View.parse_frame([0x80, 0]) fails :bad_size
   expect View.parse_frame([0x81, 0, 0]) fails :bad_size
   expect View.parse_frame([0x81, 0x80, 0x80, 0x80, 0x80, 0x80, 0x80, 0x80, 1]) fails :bad_size
   expect View.parse_frame(List.filled(each(9, 10, 20), u8(0xff)) + [1]) fails :bad_size
+  expect View.parse_frame(List.filled(each(9, 10, 20), u8(0x80))) fails :bad_size
+  expect View.parse_frame([u8(0x81)] + List.filled(7, u8(0x80))) fails :bad_size
 
   // This is a whole frame, of no bytes.
   expect View.parse_frame([0]) fails :bad_count
@@ -248,7 +265,7 @@ fn frame_reason(bytes: [u8]) -> Text {
 }
 
 test frame_reason {
-  [0x80]          => "the frame's size is missing or invalid"
+  [0x80, 0]       => "the frame's size is missing or invalid"
   [9, 4, 0x24, 7] => "the frame's size calls for 9 bytes, not 3"
   [1, 9, 0, 0, 0] => "the count calls for 3 control bytes, not 0"
   [2, 1, 0, 7]    => "the lengths call for 1 data bytes, not 0"

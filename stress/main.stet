@@ -1,6 +1,6 @@
 // Checks the package as it's really built, since the other tests run its vector code a lane at a
 // time. The argument is the size of the longest list to try.
-import groupvarint { Damaged, Packed, View }
+import groupvarint { BadFrame, Damaged, Packed, View }
 import leb128
 import random
 
@@ -155,6 +155,27 @@ fn check_small_steps(steps: Size) {
   ensure(frames.size == 17 * steps and rest.is_empty(), "reading many small frames")
 }
 
+// The frames arrive in pieces, and any failure but `short` ends the program.
+fn check_arriving_frames(count: Size) {
+  lists = List.filled_by(100, n => List.filled(101 + 37 * n % 100, u32(1)))
+  var message = List<u8>(), waiting = List<u8>(), received = 0
+  for n in 0..count { groupvarint.encode_frame_into(lists[n % 100], edit message) }
+  for piece in message.chunks(1400) {
+    waiting.extend(piece)
+    var rest = waiting[..]
+    loop {
+      (view, after) = View.parse_frame(rest) catch BadFrame.short(_) { break }
+      ensure(view.values() == lists[received % 100], "receiving frame {received}")
+      received += 1
+      rest = after
+    }
+
+    waiting.remove_range(0, waiting.size - rest.size)
+  }
+
+  ensure(received == count and waiting.is_empty(), "receiving every frame")
+}
+
 fn check_long_skip() {
   packed = Packed.of(List.filled_by(10_000_000, i => u32(i)))
   var cursor = packed.view().cursor()
@@ -198,6 +219,7 @@ fn main() -> u8 {
   for longest in 1..=4 { check_message(longest, edit rng) }
   check_list(largest, 4, edit rng)
   check_small_steps(1_000_000)
+  check_arriving_frames(100_000)
   check_long_skip()
   check_every_u32()
   Console.print("ok")
