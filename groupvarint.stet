@@ -374,6 +374,7 @@ pub inline fn View.parse_frame(bytes: [u8]) -> (View, [u8]) fails BadFrame | Dam
   claim never allocates
   claim if not has_count(bytes) {
     fails BadFrame.bad_size
+      or (fails BadFrame.short(sizes) and could_become(bytes, sizes.expected) and sizes.found == 0)
   } else if after_count(bytes).size < count_in(bytes) {
     fails BadFrame.short(sizes)
       and sizes.expected == count_in(bytes)
@@ -381,6 +382,11 @@ pub inline fn View.parse_frame(bytes: [u8]) -> (View, [u8]) fails BadFrame | Dam
   } else {
     succeeds
       or (fails Damaged(damage) and is_first_fault(damage, after_count(bytes)[..count_in(bytes)]))
+  }
+
+  // An unfinished size wants the least that it could become.
+  claim every size: Int {
+    if could_become(bytes, size) { fails BadFrame.short(sizes) and sizes.expected <= size }
   }
 
   claim if succeeds { bytes == frame_of(result.0.items()) + result.1 }
@@ -420,6 +426,13 @@ spec fn after_count(bytes: [u8]) -> [u8] { bytes[leb128.end(bytes, 0)..] }
 // The bytes start with a count, in its shortest form.
 spec fn has_count(bytes: [u8]) -> Bool {
   count_in(bytes) <= 1 << 56 and bytes[..leb128.end(bytes, 0)] == leb128.encoding(count_in(bytes))
+}
+
+// More bytes could make these a valid size above zero, which is this one.
+spec fn could_become(bytes: [u8], size: Int) -> Bool {
+  0 < size <= 1 << 56
+    and bytes.size < leb128.encoding(size).size
+    and leb128.encoding(size).starts_with(bytes)
 }
 
 // The bytes have this fault, and none of those that are named before it.

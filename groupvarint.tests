@@ -1,3 +1,4 @@
+import random
 import sim
 import ./plain
 
@@ -243,6 +244,18 @@ test "a frame that's cut anywhere is short, worked by hand" {
   expect_wants(bytes[..1], 196)
   for found in 0..452 {
     expect View.parse_frame(bytes[..2 + found]) fails :short(Sizes { expected: 452, found })
+  }
+}
+
+test "a size of any length that's cut anywhere wants the least that starts so" (seed: Int) {
+  var rng = random.new(seed)
+  for width in 0..=56 {
+    size = rng.between(1 << max(width - 1, 0), 1 << width)
+    bytes = plain.number(size)
+    for cut in 0..bytes.size {
+      // The least has a single byte more, and a zero there would be padding.
+      expect_wants(bytes[..cut], size % 128.pow(cut) + 128.pow(cut))
+    }
   }
 }
 

@@ -2,7 +2,7 @@
 // so they'd catch a mistake there too. This file has no "pub module" line, so users can't import
 // it.
 import ./gaps
-import ./groupvarint { Packed, View }
+import ./groupvarint { BadFrame, Packed, View }
 import ./sorted
 
 // I get back exactly the values that I stored, in order.
@@ -38,6 +38,21 @@ pub fn frames_come_back(before: [u8], first: [u32], second: [u32], after: [u8]) 
     and front.values() == first
     and back.values() == second
     and rest == after
+}
+
+// A good frame that's cut anywhere is short. It asks for at least one more byte, and never for more
+// than it still lacks.
+pub fn cut_frame_is_short(values: [u32], cut: Size) -> Bool {
+  claim succeeds and result
+
+  var frame = List<u8>()
+  groupvarint.encode_frame_into(values, edit frame)
+  if cut >= frame.size { return true }
+  _ = View.parse_frame(frame[..cut]) catch BadFrame.short(sizes) {
+    return 0 < sizes.expected - sizes.found <= frame.size - cut
+  }
+
+  false
 }
 
 // A view has the same frame as its values.
