@@ -16,13 +16,14 @@
 10. Slices, joins and shifts of sorted lists have the same bytes as their values written afresh, with each gap in the fewest bytes.
 11. A shift leaves the list that I shifted as it was.
 12. A shift allocates nothing, and doesn't go over the list's values.
+13. A good frame that's cut anywhere is short, and never asks for more bytes than it still lacks.
 
 ## Other rules
 - Values are unsigned and have 32 bits. A caller with signed numbers applies zigzag first.
 - A value with a needless zero byte on top is rejected, since slicing and joining copy bytes and would pass it on.
 - Only a frame stores its size. So rule 4 covers the bytes that `parse_prefix` takes for a list, which may not be those that were written for it.
 - A stream with several faults is rejected for the first of these: its count, its control size, a stray length, its data size, and then its first overlong value.
-- A count that's padded with needless LEB128 bytes is rejected, as is one above 2^56.
+- A count that's padded with needless LEB128 bytes is rejected, as is one above 2^56. A list's own count that's missing or unfinished is a bad count too, though a frame's size would be short.
 - A sorted list is stored as exactly the plain list of its gaps. Nothing in the bytes says that it's sorted, so any plain list opens as one if its total fits in 32 bits.
 - A write or a join that would go down fails with the position, in the whole list, of the first value that's less than the one before it. It changes nothing.
 - A seek never moves back, and doesn't pass the value that it returns. If there's none, the cursor goes to the end.

@@ -66,11 +66,11 @@ A frame is a list's size in bytes, in the shortest LEB128, and then exactly the 
 
 | Failure | Why |
 |-|-|
-| `BadFrame.bad_size` | The size is missing, unfinished, padded or above 2^56 |
-| `BadFrame.short(sizes)` | The size calls for `sizes.expected` bytes after it, and there are only `sizes.found` |
+| `BadFrame.bad_size` | The size is padded or above 2^56, or it's unfinished and can only end up that way |
+| `BadFrame.short(sizes)` | The size calls for `sizes.expected` bytes after it, and there are only `sizes.found`. Or the bytes stop before the size ends |
 | A `Damaged` | `parse` gives this fault for the frame's list. So lengths that don't add up to its data are rejected, whatever follows the frame |
 
-A receiver can wait for more bytes on `short`, but should put its own limit on `expected`, which comes from the sender. Bytes that stop inside the size give `bad_size`. More bytes can only mend that if there are fewer than nine, and each is 0x80 or above.
+A good frame that's cut anywhere is `short`, so a receiver can wait on that and take any other failure for damage. It should put its own limit on `expected`, which comes from the sender. Until the size ends, `expected` is the smallest valid size above zero that it could become, and `found` is 0. So no bytes at all want 1, and `80` wants 128. Waiting for `expected - found` more bytes never runs into the next frame, though this one may then still be short.
 
 **A frame is no checksum.** Changed or lost data bytes, or length errors that cancel out, can still pass and give wrong values. To catch those, give the message a checksum too.
 
@@ -200,6 +200,7 @@ These are proved for every input, of the code that's built, including its vector
 - **Skipping never calls the decoder.** That goes for `skip`, `next_slice` and `slice`, and `get` decodes at most one value. It's only tested that `skip` needs nothing but the lengths.
 - **The encoding of any values is accepted, and nothing else is.** That goes for `decode`, `parse` and `from_streams`, so they reject lengths that disagree with the data, a length for a value past the end, and a value with a needless byte. `parse_prefix` accepts whatever starts with an encoding, and returns exactly the bytes that follow it. All four name the first fault, in the order that NOTES.md gives. `decode` returns at most four values for every five bytes that it's given.
 - **Frames read back in order with the values that were stored, and nothing else is accepted as a frame.** `encode_frame_into` and `write_frame` give the same bytes, and leave what was there. `parse_frame` returns exactly the bytes after the frame, and names the first fault in the order above. However a frame's list is changed, it's rejected unless it's still a whole list of that size, whatever follows it.
+- **A good frame that's cut anywhere is short,** and asks for at least one more byte, but never for more than it still lacks. An unfinished size wants the smallest valid one above zero that it could become, and is bad only if there's none.
 - **Slices and joins have the same bytes as their values encoded afresh.**
 
 For sorted lists:

@@ -40,15 +40,17 @@ pub type Sizes = checking.Sizes
 
 // Why no frame was found. A fault of the list inside a frame is a Damaged instead.
 //
-// - `bad_size`: its size is missing, unfinished, padded or above 2^56.
-// - `short`: fewer bytes follow the size than it calls for. The rest may be yet to arrive.
+// - `bad_size`: its size is padded or above 2^56, or is unfinished and can only end up so.
+// - `short`: fewer bytes follow the size than it calls for. The rest may be yet to arrive. A size
+//   that's unfinished calls for the least that it could become, above zero, and none follow it.
 pub type BadFrame = bad_size | short(Sizes)
 
 BadFrame is Shown {
   fn text(self) -> Text {
     match self {
       :bad_size => "the frame's size is missing or invalid"
-      :short(sizes) => "the frame's size calls for {sizes.expected} bytes, not {sizes.found}"
+      :short(sizes) =>
+        "the frame's size calls for at least {sizes.expected} bytes, not {sizes.found}"
     }
   }
 }
@@ -394,12 +396,45 @@ pub inline fn View.parse_frame(bytes: [u8]) -> (View, [u8]) fails BadFrame | Dam
     if bytes.starts_with(frame_of(values)) { succeeds and result.0.items() == values }
   }
 
-  (size, rest) = split_number(bytes) catch _ { fail BadFrame.bad_size }
+  prove every size: Int {
+    if could_become(bytes, size) { not has_count(bytes) }
+  } by {
+    only_last_byte_is_low(size)
+    if has_count(bytes) { ends_at_first_low_byte(bytes, 0) }
+  }
+
+  (size, rest) = split_number(bytes) catch _ {
+    expected = least_size(bytes) else fail BadFrame.bad_size
+    fail BadFrame.short(Sizes { expected, found: 0 })
+  }
+
   if rest.size < size {
     fail BadFrame.short(Sizes { expected: size, found: rest.size })
   }
 
   (parse_within(rest, size), rest[size..])
+}
+
+// If the bytes stop inside a size, returns the least valid one above zero that they could become.
+fn least_size(bytes: [u8]) -> Size? {
+  claim if result is some(least) { could_become(bytes, least) }
+  claim every size: Int {
+    if could_become(bytes, size) { result is some(least) and least <= size }
+  }
+
+  // That one ends in the next byte, with a one, since a zero there would be padding.
+  var least: Size = 1
+  for at, byte in reverse bytes {
+    invariant could_become(bytes[at..], least)
+    invariant every size: Int {
+      if could_become(bytes[at..], size) { least <= size }
+    }
+
+    if byte < 0x80 { return none }
+    least = try Size.of(128 * u64(least) + (byte - 0x80))
+  }
+
+  least
 }
 
 // Has the same answer as parsing `bytes[..size]`. A list that's let run on into what follows can be

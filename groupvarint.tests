@@ -279,7 +279,8 @@ fn frame_reason(bytes: [u8]) -> Text {
 
 test frame_reason {
   [0x80, 0]       => "the frame's size is missing or invalid"
-  [9, 4, 0x24, 7] => "the frame's size calls for 9 bytes, not 3"
+  [0x80]          => "the frame's size calls for at least 128 bytes, not 0"
+  [9, 4, 0x24, 7] => "the frame's size calls for at least 9 bytes, not 3"
   [1, 9, 0, 0, 0] => "the count calls for 3 control bytes, not 0"
   [2, 1, 0, 7]    => "the lengths call for 1 data bytes, not 0"
 }

@@ -20,6 +20,11 @@ proof fn last_group_is_not_zero(number: Int) {
   claim number == 0 or leb128.encoding(number).last() != 0
 }
 
+proof fn only_last_byte_is_low(number: Int) {
+  require number >= 0
+  claim every i in 0..leb128.encoding(number).size - 1 { leb128.encoding(number)[i] >= 128 }
+}
+
 proof fn ends_at_first_low_byte(bytes: [u8], from: Int) {
   require 0 <= from, leb128.end(bytes, from) > 0
 
