@@ -123,6 +123,53 @@ fn check_long_shifts() {
   ensure(multiples.view().last() == 3_999_999_600, "the list that was shifted")
 }
 
+// The best of a few timings, since the machine may be busy.
+inline fn time_of<E>(work: fn() fails E) -> Duration fails E {
+  var best = 1h
+  for _ in 0..5 {
+    start = Clock.monotonic()
+    work()
+    best = min(best, Clock.monotonic() - start)
+  }
+
+  best
+}
+
+// Passes up to `count` values, and returns them as a list.
+fn cut(view: View, edit cursor: sorted.Cursor, count: Size) -> View {
+  start = cursor.position
+  cursor.skip(count)
+  view.slice(start, cursor.position) else panic("it's inside the list")
+}
+
+fn check_cutting_into_blocks() {
+  values = List.filled_by(4_000_000, i => u32(300 * i))
+  multiples = Packed.of(values)
+  var written = List<u8>(), encoded = List<u8>(), pieces = List<View>()
+  cutting = time_of(() => {
+    written.clear()
+    pieces.clear()
+    var cursor = multiples.view().cursor()
+    while cursor.remaining() > 0 {
+      piece = cut(multiples.view(), edit cursor, 128)
+      piece.write_frame(edit written)
+      pieces.push(piece)
+    }
+  })
+
+  encoding = time_of(() => {
+    encoded.clear()
+    for block in values.chunks(128) { sorted.encode_frame_into(block, edit encoded) }
+  })
+
+  ensure(pieces.size == 31_250 and pieces.all(piece => piece.size == 128), "the blocks' sizes")
+  (second, last) = (pieces[1], pieces[31_249])
+  ensure(second.first() == 38_400 and second.last() == 76_500, "the second block")
+  ensure(last.first() == 1_199_961_600 and last.last() == 1_199_999_700, "the last block")
+  ensure(written.size == 9_187_060 and written == encoded, "the blocks' frames")
+  ensure(cutting < encoding * 20, "cutting blocks took {cutting}, and encoding them {encoding}")
+}
+
 // Each of these steps is small, so this would take hours if one went over the whole list.
 fn check_small_steps(steps: Size) {
   var packed = Packed.new(), refused = 0
@@ -153,6 +200,7 @@ fn main() -> u8 {
   check_largest_total()
   check_far_seek()
   check_long_shifts()
+  check_cutting_into_blocks()
   check_small_steps(1_000_000)
   Console.print("ok")
   0
