@@ -170,6 +170,49 @@ fn check_cutting_into_blocks() {
   ensure(cutting < encoding * 20, "cutting blocks took {cutting}, and encoding them {encoding}")
 }
 
+type Move = next | skip | read | seek | cut
+
+// Times going through 20,000 values from `start`, by moves of about `count` each.
+fn time_moves(view: View, values: [u32], start: Size, move: Move, count: Size) -> Duration {
+  var placed = view.cursor(), buffer = List.filled(count, u32(0))
+  placed.skip(start)
+  time_of(() => {
+    var cursor = copy placed
+    while cursor.position < start + 20_000 {
+      match move {
+        :next => for _ in 0..count { _ = cursor.next() }
+        :skip => cursor.skip(count)
+        :read => _ = cursor.read(edit buffer)
+        :seek => _ = cursor.seek(values[cursor.position + count] + 1)
+        :cut => {
+          piece = cut(view, edit cursor, count)
+          ensure(piece.last() == values[cursor.position - 1], "a piece's last value")
+        }
+      }
+    }
+
+    ensure(cursor.next() == values[cursor.position - 1], "the value after many moves")
+  })
+}
+
+// No move of a cursor takes longer for being far into the list. One that went back over the list
+// would take about 200 times as long there.
+fn check_far_moves(widest: Int, edit rng: random.Rng) {
+  packed = Packed.of(any_values(2_100_000, widest, edit rng))
+  later = packed.view().slice(rng.below(100), packed.size) else panic("it's inside the list")
+  for view in [packed.view(), later.shift(-Int(later.first() else 0))] {
+    values = view.values()
+    for move in Move.all {
+      for width in reverse 1..=10 {
+        count = rng.between(1 << (width - 1), (1 << width) - 1)
+        near = time_moves(view, values, rng.below(100), move, count)
+        far = time_moves(view, values, 2_000_000 + rng.below(100), move, count)
+        ensure(far < near * 10 + 100us, "{move} by {count} took {far} far in, and {near} at first")
+      }
+    }
+  }
+}
+
 // Each of these steps is small, so this would take hours if one went over the whole list.
 fn check_small_steps(steps: Size) {
   var packed = Packed.new(), refused = 0
@@ -200,6 +243,7 @@ fn main() -> u8 {
   check_largest_total()
   check_far_seek()
   check_long_shifts()
+  for widest in [2, 260, 1000] { check_far_moves(widest, edit rng) }
   check_cutting_into_blocks()
   check_small_steps(1_000_000)
   Console.print("ok")
