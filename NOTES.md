@@ -17,6 +17,8 @@
 11. A shift leaves the list that I shifted as it was.
 12. A shift allocates nothing, and doesn't go over the list's values.
 13. A good frame that's cut anywhere is short, and never asks for more bytes than it still lacks.
+14. A piece that a sorted cursor cuts has the same values and bytes as the slice at those positions, and the cursor goes on from its end.
+15. Cutting a piece allocates nothing, and takes no longer for being far into the list.
 
 ## Other rules
 - Values are unsigned and have 32 bits. A caller with signed numbers applies zigzag first.

@@ -133,14 +133,15 @@ A sorted list's values never go down, though they may repeat. It's stored as exa
 | Open any plain View as gaps | `View.open(gaps)` |
 | Read a View | `size`, `values()`, `get(position)`, `first()`, `last()` |
 | Write one | `view.to_bytes()`, `view.write_frame(edit out)` |
-| Move through one | `view.cursor()`, then `next()` or `for`, `seek(target)`, `skip(count)`, `read(edit buffer)`, `position`, `remaining()` |
+| Move through one | `view.cursor()`, then `next()` or `for`, `seek(target)`, `skip(count)`, `read(edit buffer)`, `next_slice(count)`, `position`, `remaining()` |
 | Slice and join | `view.slice(start, end)`, which copies nothing, and `join(views)` |
 | Add an offset to every value | `view.shift(offset)`, which copies nothing |
 | Find the values that are in both of two | `intersect(first, second)` |
 
 - `seek` moves to the first value still ahead that's at or above the target, and returns it without passing it. It never moves back. If there's none, it goes to the end and returns none.
 - `intersect` returns a `List<u32>`, in order. A value comes as many times as it does in the list that has fewer of it.
-- `get`, `slice`, `skip` and `read` have the same edges as a plain list's. But `get` and `slice` add up the gaps from the start of the list, so use a cursor to visit many places. `first` and `last` come at once.
+- `next_slice` passes a count of values and returns them as a sorted View, which is just the slice at those positions. It copies nothing, and takes no longer for being far into the list.
+- `get`, `slice`, `skip`, `read` and `next_slice` have the same edges as a plain list's. But `get` and `slice` add up the gaps from the start of the list, so use a cursor to visit many places or cut many pieces. `first` and `last` come at once.
 - Nothing in the bytes says that a list is sorted. A plain slice of gaps opens as a list of its own, which starts from zero, so slice the sorted View to keep the values. As in any list, a changed data byte usually isn't noticed, and here it changes every later value too.
 
 | Failure | From | Its `position` |

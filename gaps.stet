@@ -14,6 +14,11 @@ pub spec fn rises_from(start: u32, values: [u32]) -> Bool {
   every i in 0..values.size { value_before(start, values, i) <= values[i] }
 }
 
+// Each value after the first is the one before it plus its own gap.
+pub spec fn rises_by(values: [u32], gaps: [u32]) -> Bool {
+  values.size == gaps.size and every i in 1..values.size { values[i] == values[i - 1] + gaps[i] }
+}
+
 // The value at this position is the first that's less than the one before it.
 pub spec fn first_falls_at(position: Int, start: u32, values: [u32]) -> Bool {
   0 <= position < values.size

@@ -744,6 +744,9 @@ pub type Cursor {
 // The values that a cursor has yet to pass, for claims.
 pub spec fn Cursor.ahead(self) -> List<u32> { @view.items()[@position..] }
 
+// All of its list's values, including those that it has passed.
+internal spec fn Cursor.items(self) -> List<u32> { @view.items() }
+
 pub fn Cursor.remaining(self) -> Size {
   claim result == @ahead().size
 
@@ -838,6 +841,16 @@ pub fn Cursor.read(edit self, edit out: [u32]) -> Size {
   start = @position + @view.first
   @advance(count, reading.decode(@view.control, start, @view.data[@offset..], edit out[..count]))
   count
+}
+
+// Returns a cursor that's `count` values further back. It reads only their lengths.
+internal inline fn Cursor.back_by(self, count: Size) -> Cursor {
+  require count <= @position
+  claim result.ahead() == @items()[@position - count..]
+
+  position = @position - count
+  offset = @offset - @view.total(position, @position)
+  Cursor { view: @view, position, offset, ready_end: position }
 }
 
 // Returns how many values to read so as to take up to a block, and stop at a whole control byte.

@@ -14,8 +14,8 @@ import cpu/simd512
 import ./blocks
 import ./format { encoding, frame_of }
 import ./gaps {
-  fall_stays_first, first_falls_at, first_overflows_at, fit, gaps_of, rises_from, sum_carries_on,
-  totals_of, totals_rise, totals_split, value_before, values_follow,
+  fall_stays_first, first_falls_at, first_overflows_at, fit, gaps_of, rises_by, rises_from,
+  steps_add_up, sum_carries_on, totals_of, totals_rise, totals_split, value_before, values_follow,
 }
 import ./groupvarint
 import ./reading
@@ -300,7 +300,7 @@ pub fn View.get(self, position: Int) -> u32? {
 }
 
 // Returns the values at start..end, or none if that range isn't in the list. It copies nothing, but
-// adds up the gaps before `end`.
+// adds up the gaps before `end`, so use a cursor's `next_slice` to cut many pieces.
 pub fn View.slice(self, start: Int, end: Int) -> View? {
   claim never allocates
   claim (result is not none) == (0 <= start <= end <= @size)
@@ -308,14 +308,11 @@ pub fn View.slice(self, start: Int, end: Int) -> View? {
   claim if result is some(slice) { slice.items() == @items()[start..end] }
 
   gaps = try @gaps.slice(start, end)
-  first_gap = gaps.get(0) else return View { size: 0, gaps, base: 0, total: 0 }
-  proof @cuts(start, end)
+  if gaps.size == 0 { return View { size: 0, gaps, base: 0, total: 0 } }
+  proof @rises()
   var cursor = @cursor()
   cursor.skip(start)
-  first = cursor.peek() else never
-  cursor.skip(gaps.size - 1)
-  last = cursor.peek() else never
-  View { size: gaps.size, gaps, base: Int(first) - first_gap, total: last }
+  cursor.cut(gaps)
 }
 
 // Returns the list with the offset added to each value. It copies nothing, and takes the same time
@@ -441,6 +438,11 @@ pub type Cursor {
   claim @ready() <= blocks.value_count
   claim @block.is_sorted() and fit(@block[last_lane], @gaps.ahead())
 
+  // The values that are ready rise by the gaps that were read last.
+  claim every lane in blocks.value_count - @ready()..last_lane {
+    @block[lane + 1] == @block[lane] + @gaps.items()[@gaps.position - last_lane + lane]
+  }
+
 const last_lane = blocks.value_count - 1
 
 // The values that a cursor has yet to pass, for claims.
@@ -546,6 +548,34 @@ pub fn Cursor.skip(edit self, count: Size) -> ignorable Size {
 
   @position = end
   skipped
+}
+
+// Skips, and returns the values that it passed, as a sorted list. It copies nothing, and takes no
+// longer for being far into the list.
+pub fn Cursor.next_slice(edit self, count: Size) -> View {
+  claim never allocates
+  claim result.size == min(count, (old self).remaining())
+  claim @position == old @position + result.size
+  claim @remaining() == (old self).remaining() - result.size
+  claim result.items() + @ahead() == (old self).ahead()
+
+  proof @rises_by_gaps()
+  var gaps = @gaps.back_by(@ready())
+  @cut(gaps.next_slice(count))
+}
+
+// Passes the values that have these gaps, and returns them as a list.
+fn Cursor.cut(edit self, gaps: groupvarint.View) -> View {
+  proved require gaps.size <= @remaining() and rises_by(@ahead()[..gaps.size], gaps.items())
+  claim result.size == gaps.size and result.items() == (old self).ahead()[..gaps.size]
+  claim @position == old @position + gaps.size and @ahead() == (old self).ahead()[gaps.size..]
+
+  first_gap = gaps.get(0) else return View { size: 0, gaps, base: 0, total: 0 }
+  proof steps_add_up(@ahead()[..gaps.size], gaps.items())
+  first = @peek() else never
+  @skip(gaps.size - 1)
+  last = @next() else never
+  View { size: gaps.size, gaps, base: Int(first) - first_gap, total: last }
 }
 
 // Moves to the first value still ahead that's at or above the target, and returns it without

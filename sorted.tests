@@ -133,6 +133,10 @@ test "a cursor stops at the end, however far it's sent" {
   expect cursor.skip(1 << 56) == 5
   expect cursor.next() is none and cursor.skip(1) == 0 and cursor.position == 5
   expect cursor.read(edit buffer) == 0 and buffer == [42, 42]
+
+  cursor = open_bytes(example_bytes).cursor()
+  expect_holds(cursor.next_slice(1 << 56), example)
+  expect_holds(cursor.next_slice(1 << 56), [])
 }
 
 test "skipping lands on the same value as reading one at a time" {
@@ -152,7 +156,7 @@ test "skipping lands on the same value as reading one at a time" {
 }
 
 // `seek_near` aims at the value that many places ahead, or at one less or more.
-type Move = next | skip(u8) | read(u8) | seek(u32) | seek_near(u8, Nudge)
+type Move = next | skip(u8) | read(u8) | next_slice(u8) | seek(u32) | seek_near(u8, Nudge)
 type Nudge = Int where -1 <= it <= 1
 
 // Returns how many values the cursor should have passed.
@@ -180,6 +184,11 @@ fn expect_cursor_follows(view: View, values: [u32], moves: [Move]) {
         var buffer = List.filled(count, u32(42))
         expect cursor.read(edit buffer) == passed.size
         expect buffer == passed.list() + List.filled(count - passed.size, u32(42))
+        rest = rest[passed.size..]
+      }
+      :next_slice(count) => {
+        passed = rest.first_items(count)
+        expect_holds(cursor.next_slice(count), passed)
         rest = rest[passed.size..]
       }
       :seek(target) => rest = rest[expect_seeks(edit cursor, rest, target)..]
@@ -515,7 +524,7 @@ expect "{OutOfRange.too_low}" == "the shift would take the first value below 0"
 expect "{OutOfRange.too_high}" == "the shift would take the last value above 4,294,967,295"
 
 // `to_bottom` and `to_top` take the list to that end of a u32, or one short of it or past it.
-type Reshape = shift(Int) | to_bottom(Nudge) | to_top(Nudge) | trim(u8, u8)
+type Reshape = shift(Int) | to_bottom(Nudge) | to_top(Nudge) | trim(u8, u8) | cut(u8, u8)
 
 fn expect_like_any_other(view: View, values: [u32], moves: [Move]) {
   expect_holds(view, values)
@@ -550,6 +559,13 @@ test "a list that's shifted and sliced is a sorted list like any other" (
         values = values[start..max(start, end)].list()
         0
       }
+      :cut(front, most) => {
+        var cursor = view.cursor()
+        start = cursor.skip(front % 40)
+        view = cursor.next_slice(most)
+        values = values[start..].first_items(most).list()
+        0
+      }
     }
 
     if plain.shift(values, offset) is some(shifted) {
@@ -573,5 +589,50 @@ test "every value is found in a list that's shifted below its first gap" {
     expect lowered.get(at) == value
     expect_cursor_follows(lowered, expected, [:seek(value), :next])
     expect_cursor_follows(lowered, expected, [:read(u8(at))])
+  }
+}
+
+test "cuts on one cursor, worked by hand" {
+  var cursor = open_bytes(example_bytes).cursor(), pieces = List<View>()
+  for count in [2, 0, 2, 9] { pieces.push(cursor.next_slice(count)) }
+  expect cursor.position == 5
+  pieces.push(cursor.next_slice(1))
+  expect pieces.map(piece => piece.values()) == [[1000, 1003], [], [1003, 1300], [70_000], []]
+  expect pieces[0].to_bytes() == [2, 1, 0xe8, 3, 3]
+  expect pieces[2].to_bytes() == [2, 5, 0xeb, 3, 0x29, 1]
+  expect pieces[3].to_bytes() == [1, 2, 0x70, 0x11, 1]
+  expect_holds(join(pieces).view(), example)
+}
+
+test "a cut after a seek starts with the value that was found, worked by hand" {
+  var cursor = open_bytes(example_bytes).cursor()
+  expect cursor.seek(1001) == 1003 and cursor.position == 1
+  piece = cursor.next_slice(2)
+  expect piece.values() == [1003, 1003] and piece.to_bytes() == [2, 1, 0xeb, 3, 0]
+  expect cursor.next() == 1300
+}
+
+test "a cut of a lowered slice, worked by hand" {
+  lowered = (try open_bytes(example_bytes).slice(1, 5)).shift(-1003)
+  var cursor = lowered.cursor(), message = List<u8>()
+  expect lowered.values() == [0, 0, 297, 68_997] and cursor.next() == 0
+  piece = cursor.next_slice(2)
+  piece.write_frame(edit message)
+  expect piece.values() == [0, 297] and message == [5, 2, 4, 0, 0x29, 1]
+  expect cursor.seek(0) == 68_997 and cursor.position == 3
+}
+
+test "a cut is right wherever in a block each kind of move left the cursor" {
+  values = plain.sorted_sample(each(0..4), 140)
+  start = each(0..4)
+  packed = Packed.of(List.filled(start, u32(0)) + values.map(value => value / 2 + 70_000))
+  lowering = each(u32(0), 70_000)
+  view = (try packed.view().slice(start, packed.size)).shift(-Int(lowering))
+  expected = values.map(value => value / 2 + 70_000 - lowering)
+  for at in u8(0)..=66 {
+    moves: List<Move> = [:skip(at), :read(at), :seek_near(at, 0), :next_slice(at)]
+    for move in moves {
+      expect_cursor_follows(view, expected, [move, :next_slice(34), :next])
+    }
   }
 }

@@ -22,6 +22,16 @@ pub proof fn gaps_add_up(start: u32, values: [u32]) {
   prove every i in 0..=values.size { start + gaps[..i].sum() == value_before(start, values, i) }
 }
 
+// Values that rise by some gaps are their totals, from a start that makes up for the first gap.
+pub proof fn steps_add_up(values: [u32], gaps: [u32]) {
+  require values.size > 0, rises_by(values, gaps)
+
+  spec start = values[0] - gaps[0]
+  claim totals_of(start, gaps) == values and start + gaps.sum() == values[values.size - 1]
+
+  prove every i in 0..values.size { start + gaps[..i + 1].sum() == values[i] }
+}
+
 // The gaps after a position carry on from the value before it.
 pub proof fn totals_split(start: u32, gaps: [u32], position: Int) {
   require fit(start, gaps), 0 <= position <= gaps.size

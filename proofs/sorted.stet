@@ -20,16 +20,6 @@ proof fn View.rises(self) {
   totals_rise(@items()[0], @gaps.items()[1..])
 }
 
-// A range of a view's gaps gives the same range of its values.
-proof fn View.cuts(self, start: Int, end: Int) {
-  require 0 <= start < end <= @size
-
-  spec base = @base + @gaps.items()[..start].sum()
-  claim @items()[start] == base + @gaps.items()[start]
-  claim @items()[end - 1] == base + @gaps.items()[start..end].sum()
-  claim totals_of(base, @gaps.items()[start..end]) == @items()[start..end]
-}
-
 // What's ahead of a cursor is in order.
 proof fn Cursor.rises(self) {
   claim every j in 0..@ahead().size {
@@ -39,6 +29,13 @@ proof fn Cursor.rises(self) {
   claim every j in 0..blocks.value_count {
     every i in 0..j { @block[i] <= @block[j] }
   }
+}
+
+// It rises by the gaps from the cursor's own position, whether or not they've been read.
+proof fn Cursor.rises_by_gaps(self) {
+  claim rises_by(@ahead(), @gaps.items()[@position..])
+
+  totals_rise(@block[last_lane], @gaps.ahead())
 }
 
 // The next `count` gaps can be added up by themselves.

@@ -62,12 +62,17 @@ fn check_moves(view: View, values: [u32], edit rng: random.Rng) {
   while cursor.remaining() > 0 {
     ahead = values[cursor.position..]
     distance = rng.below(min(ahead.size, 1 << rng.below(11)))
-    passed = match rng.below(4) {
+    passed = match rng.below(5) {
       0 => cursor.skip(distance)
       1 => {
         count = cursor.read(edit buffer.first_items(distance))
         ensure(buffer[..count] == ahead[..min(distance, buffer.size)], "reading a batch")
         count
+      }
+      2 => {
+        piece = cursor.next_slice(distance)
+        ensure(piece.to_bytes() == sorted.encode(ahead[..distance]), "cutting a piece")
+        piece.size
       }
       else => {
         target = ahead[distance].saturating_add(u32(rng.below(2)))
@@ -135,13 +140,6 @@ inline fn time_of<E>(work: fn() fails E) -> Duration fails E {
   best
 }
 
-// Passes up to `count` values, and returns them as a list.
-fn cut(view: View, edit cursor: sorted.Cursor, count: Size) -> View {
-  start = cursor.position
-  cursor.skip(count)
-  view.slice(start, cursor.position) else panic("it's inside the list")
-}
-
 fn check_cutting_into_blocks() {
   values = List.filled_by(4_000_000, i => u32(300 * i))
   multiples = Packed.of(values)
@@ -151,7 +149,7 @@ fn check_cutting_into_blocks() {
     pieces.clear()
     var cursor = multiples.view().cursor()
     while cursor.remaining() > 0 {
-      piece = cut(multiples.view(), edit cursor, 128)
+      piece = cursor.next_slice(128)
       piece.write_frame(edit written)
       pieces.push(piece)
     }
@@ -185,7 +183,7 @@ fn time_moves(view: View, values: [u32], start: Size, move: Move, count: Size) -
         :read => _ = cursor.read(edit buffer)
         :seek => _ = cursor.seek(values[cursor.position + count] + 1)
         :cut => {
-          piece = cut(view, edit cursor, count)
+          piece = cursor.next_slice(count)
           ensure(piece.last() == values[cursor.position - 1], "a piece's last value")
         }
       }
