@@ -565,7 +565,7 @@ pub fn Cursor.next_slice(edit self, count: Size) -> View {
 }
 
 // Passes the values that have these gaps, and returns them as a list.
-fn Cursor.cut(edit self, gaps: groupvarint.View) -> View {
+inline fn Cursor.cut(edit self, gaps: groupvarint.View) -> View {
   proved require gaps.size <= @remaining() and rises_by(@ahead()[..gaps.size], gaps.items())
   claim result.size == gaps.size and result.items() == (old self).ahead()[..gaps.size]
   claim @position == old @position + gaps.size and @ahead() == (old self).ahead()[gaps.size..]
