@@ -171,6 +171,7 @@ These are milliseconds for a list of two million values, on the same machine as 
 | `seek` to one in 100, at random | 1.4 | 1.8 | 1.7 |
 
 - **A far seek adds up 32 gaps at a time,** and is quickest where they all take one byte. The middle column is the worst mix, with a longer gap in about half of those blocks. With only AVX2, seeks take at most a fifth longer.
+- **Cut a list into blocks with a cursor's `next_slice`,** which takes time in line with the list's length. Cutting 4 million multiples of 300 into blocks of 128, and writing each as a frame, takes 4 ms. With a `slice` for each block, it takes 16 s.
 - **Opening a list costs as much as seeking to its end,** so keep the View if you'll search it again.
 - **Writing values takes four more bytes for each,** for their gaps, until the call returns. That goes for `encode`, `encode_frame_into`, `Packed.of` and `extend`.
 
