@@ -211,6 +211,7 @@ For sorted lists:
 - **`open` fails exactly when the gaps add up to more than 4,294,967,295,** and names the first value that would. Otherwise each value is the true sum of the gaps up to it.
 - **Seeking and skipping land on the same value as reading one at a time,** and at the same position. So does `read`. A seek passes only values below its target, and returns none only at the end.
 - **Slices and joins have the same bytes as their values written afresh,** so each gap takes the fewest bytes. `get` and `slice` return none exactly when they're asked for something outside the list.
+- **A piece that a cursor cuts has the same values and bytes as the slice at those positions,** wherever the cursor is, and the cursor goes on from its end. It's only tested that a cut takes no longer for being far into the list.
 - **A shift adds exactly its offset to each value, at the same position.** It fails exactly when a value would be below 0 or above 4,294,967,295, and says which. All that's said here of sorted lists holds for its result, which has the same bytes as its values written afresh. The list that you shifted stays as it was.
 - **A shift decodes at most one gap.** It's only tested that it takes the same time however long the list is.
 - **An intersection is in order, and has each value as many times as the list that has fewer of it.**
@@ -224,7 +225,7 @@ format.stet and gaps.stet describe the format for the claims, and call none of t
 The proofs stop here:
 - **They don't say that all damage is noticed.** Damaged bytes that happen to be another valid list are accepted, and give wrong values. A changed data byte usually does that, even in a frame, and a changed length can with `parse_prefix`.
 - **They trust the compiler, and what Stet's library says of itself,** which includes LEB128 and each vector instruction. test/stress.sh runs the real instructions on every u32, on lists and frames inside a message, and on plain and sorted lists of 20 million values, with and without AVX-512. The other tests compare the package with a slow, plain version (plain.tests).
-- **They don't say how long a call takes, or how much it allocates when it does.** Tests check the spare room that a message and a batch need, and that a sorted list's `first` and `last` come at once. The other figures were measured.
+- **They don't say how long a call takes, or how much it allocates when it does.** Tests check the spare room that a message and a batch need, that a sorted list's `first` and `last` come at once, and that its cursor's moves are no slower far into it. The other figures were measured.
 - **The wording of each fault's message is only tested.**
 - **A program that says `must not panic` can't be released if it parses or decodes a list,** since that line can't use a package's proofs. Write `must only panic explicitly` instead, and put `claim never panics` on your function, which can use them. Or copy the package's source into your own, and import it by path. slow/importer.sh checks that such a claim is proved, and that a program gets no warnings from the package. It takes a few minutes, so run it by hand after changing an `inline` function.
 

@@ -267,7 +267,26 @@ pub fn sorted_slice_equals_encoding(view: sorted.View, start: Size, end: Size) -
   written == encoded and slice.to_bytes() == sorted.encode(values)
 }
 
-// So does a join, which fails just when and where writing its values would.
+// A cursor's piece has the same values and bytes as the slice at those positions, wherever a skip
+// and a seek have left the cursor. It then goes on from the piece's end.
+pub fn piece_equals_slice(view: sorted.View, skipped: Size, target: u32, count: Size) -> Bool {
+  claim result
+
+  var cursor = view.cursor()
+  cursor.skip(skipped)
+  _ = cursor.seek(target)
+  start = cursor.position
+  end = min(start + count, view.size)
+  piece = cursor.next_slice(count)
+  slice = view.slice(start, end) else return false
+  piece.values() == slice.values()
+    and piece.to_bytes() == slice.to_bytes()
+    and cursor.position == end
+    and cursor.next() == view.get(end)
+}
+
+// A join has the same bytes as its values written afresh, and fails just when and where writing
+// those would.
 pub fn sorted_join_equals_encoding(front: sorted.View, back: sorted.View) -> Bool {
   claim succeeds and result
 

@@ -65,6 +65,7 @@ fn common(message: [u8]) -> List<u32> {
   var packed = sorted.Packed.new(), cursor = view.cursor(), buffer = [u32(0); 2]
   if cursor.seek(view.first() else 0) is some(value) { packed.push(value) }
   cursor.skip(1)
+  packed.append(cursor.next_slice(1))
   count = cursor.read(edit buffer)
   packed.extend(buffer[..count])
   for value in copy cursor { packed.push(value) }
