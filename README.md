@@ -36,7 +36,7 @@ A `Packed` owns a list and can grow. A `View` borrows one that has been checked,
 |-|-|
 | Turn values into bytes, and back | `encode(values)`, `decode(bytes)` |
 | Put a list inside a message, as a frame | `encode_frame_into(values, edit out)` or `view.write_frame(edit out)`. `View.parse_frame(bytes)` returns the list and what follows it |
-| Do that with no frame (see the warning below) | `encode_into(values, edit out)` or `view.write(edit out)`, and `View.parse_prefix(bytes)` |
+| Do that with no frame (see the warnings below) | `encode_into(values, edit out)` or `view.write(edit out)`, and `View.parse_prefix(bytes)` |
 | Build a list | `Packed.new()` or `Packed.of(values)`, then `push(value)`, `extend(values)` and `append(view)`. `view()` reads it |
 | Store the two streams apart | A Packed's `size`, `control` and `data`, and `View.from_streams(count, control, data)` |
 | Check bytes without decoding them | `View.parse(bytes)` |
@@ -55,6 +55,8 @@ A list is its count in LEB128, the control stream, and then the data stream. The
 Each control byte has four lengths, less one, starting from its lowest bits. Values are little-endian. A list has only one encoding, and anything else fails with a `Damaged` that says why: a bad count, a stream of the wrong size, a length for a value past the end, or a value that takes more bytes than it needs. There's no checksum, so a changed data byte usually just gives another value.
 
 **`parse_prefix` can miss a damaged length, or lost bytes.** It has only the lengths to tell it where a list ends, so it may take too few bytes, or some of those that follow, and return wrong values. `parse`, `decode` and `from_streams` reject lengths that don't add up to the bytes that they're given. So if a message could be damaged, use frames.
+
+**Use frames for lists that arrive in pieces, too.** Each retry of `parse_prefix` starts again, and goes over all that has come so far, so a list that's twice as long takes four times as long. With a try after every 1,400 bytes, 5 million values of 300 take 2.2 s. As a frame they take under 1 ms, since `parse_frame` reads only the size until the whole list is there.
 
 ## Frames
 A frame is a list's size in bytes, in the shortest LEB128, and then exactly the bytes that `encode` gives. The size takes one byte for a list of up to 127 bytes, and two up to 16,383.
