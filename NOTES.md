@@ -1,7 +1,7 @@
 # Notes
 
 ## Open questions
-- What should a shift do if it would take a value below 0 or above 4,294,967,295? Its ticket allows any offset, but rule 8 says that values never wrap around. So for now the shift fails.
+None.
 
 ## Rules that must always hold
 1. I get back exactly the values that I stored, in order.
@@ -30,4 +30,4 @@
 - A write or a join that would go down fails with the position, in the whole list, of the first value that's less than the one before it. It changes nothing.
 - A seek never moves back, and doesn't pass the value that it returns. If there's none, the cursor goes to the end.
 - An intersection has each value as many times as the list that has fewer of it.
-- A shift adds its offset to every value, and keeps their positions. It fails if the list's own first value would be below 0, or its last above 4,294,967,295, and says which. The empty list shifts by any offset.
+- A shift adds its offset to every value, and keeps their positions. It fails if the list's own first value would be below 0, or its last above 4,294,967,295, and says which, but names no position. The empty list shifts by any offset.
