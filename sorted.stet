@@ -559,7 +559,7 @@ pub fn Cursor.next_slice(edit self, count: Size) -> View {
   claim @remaining() == (old self).remaining() - result.size
   claim result.items() + @ahead() == (old self).ahead()
 
-  proof @rises_by_gaps()
+  // The gaps of the values that are ready have been passed, but they're at most a block back.
   var gaps = @gaps.back_by(@ready())
   @cut(gaps.next_slice(count))
 }

@@ -31,13 +31,6 @@ proof fn Cursor.rises(self) {
   }
 }
 
-// It rises by the gaps from the cursor's own position, whether or not they've been read.
-proof fn Cursor.rises_by_gaps(self) {
-  claim rises_by(@ahead(), @gaps.items()[@position..])
-
-  totals_rise(@block[last_lane], @gaps.ahead())
-}
-
 // The next `count` gaps can be added up by themselves.
 proof fn Cursor.splits(self, count: Int) {
   require 0 <= count <= @gaps.remaining()
