@@ -203,9 +203,15 @@ fn check_far_moves(widest: Int, edit rng: random.Rng) {
     for move in Move.all {
       for width in reverse 1..=10 {
         count = rng.between(1 << (width - 1), (1 << width) - 1)
-        near = time_moves(view, values, rng.below(100), move, count)
-        far = time_moves(view, values, 2_000_000 + rng.below(100), move, count)
-        ensure(far < near * 10 + 100us, "{move} by {count} took {far} far in, and {near} at first")
+        start = rng.below(100)
+
+        // A busy machine can slow down between the two timings, but hardly ever three times over.
+        for attempt in 1..=3 {
+          near = time_moves(view, values, start, move, count)
+          far = time_moves(view, values, 2_000_000 + start, move, count)
+          if far < near * 10 + 100us { break }
+          ensure(attempt < 3, "{move} by {count} took {far} far in, and {near} at first")
+        }
       }
     }
   }
