@@ -1,5 +1,5 @@
 # groupvarint
-Stores each u32 in the fewest whole bytes that hold it, from one to four. It suits messages and indexes whose numbers are mostly small but sometimes large. The lengths are kept apart from the data, four to a control byte, so one 16-byte shuffle decodes four values, and a cursor can skip ahead without touching the data.
+Stores each u32 in the fewest whole bytes that hold it, from one to four. A caller with signed numbers applies zigzag first. It suits messages and indexes whose numbers are mostly small but sometimes large. The lengths are kept apart from the data, four to a control byte, so one 16-byte shuffle decodes four values, and a cursor can skip ahead without touching the data.
 
 Add this folder to your program with `stet add DIR local/groupvarint`, and then:
 
