@@ -557,3 +557,53 @@ test "a list that's cut into pieces joins back up" (seed: Int, count: u8, sizes:
   expect join(pieces) == packed
   expect join([]) == Packed.new()
 }
+
+test "a frame's size takes a third byte from 16,384 on" {
+  (shorter, longer) = (List.filled(13_103, u32(1)) + [300], List.filled(13_105, u32(1)))
+  expect framed(shorter).size == 16_385 and framed(shorter)[..4] == [0xff, 0x7f, 0xb0, 0x66]
+  expect framed(longer).size == 16_387 and framed(longer)[..5] == [0x80, 0x80, 1, 0xb1, 0x66]
+  expect_frames(framed(shorter) + framed(longer), [shorter, longer])
+}
+
+test "a receiver that takes just what a short frame lacks ends with the whole frame" {
+  values = List.filled(13_105, u32(1))
+  frame = framed(values)
+  var received = 0, taken = List<Int>()
+  loop {
+    _ = View.parse_frame(frame[..received]) catch BadFrame.short(sizes) {
+      taken.push(sizes.expected - sizes.found)
+      received += sizes.expected - sizes.found
+      continue
+    }
+
+    break
+  }
+
+  expect taken == [1, 128, 16_258]
+  expect_frames(frame[..received], [values])
+}
+
+fn expect_first_fault(list: [u8], damage: Damaged) {
+  expect decode(list) fails damage
+  expect View.parse_frame(concat([plain.number(list.size), list, [1, 0]])) fails Damaged(damage)
+}
+
+test "a list with several faults names the first, alone or in a frame" {
+  expect_first_fault([2, 0x55, 0], :stray_length)
+  expect_first_fault([2, 5, 7, 0, 8], :data_size(Sizes { expected: 4, found: 3 }))
+  expect_first_fault([2, 5, 7, 0, 8, 0], :overlong(0))
+  expect_first_fault([2, 5, 7, 1, 8, 0], :overlong(1))
+}
+
+test "a whole frame whose list is unfinished is damaged, and not short" {
+  expect View.parse_frame([1, 0x80, 3, 1, 0, 9]) fails :bad_count
+  expect View.parse_frame([2, 0x81, 1]) fails :control_size(Sizes { expected: 33, found: 0 })
+}
+
+test "each move of one cursor, worked by hand" {
+  packed = Packed.of([255, 256, 65_535, 65_536, 16_777_215, 16_777_216, 4_294_967_295, 0])
+  var cursor = packed.view().cursor(), buffer = [u32(77); 4]
+  expect cursor.next() == 255 and cursor.skip(2) == 2
+  expect cursor.next_slice(3).to_bytes() == [3, 0x3a, 0, 0, 1, 0xff, 0xff, 0xff, 0, 0, 0, 1]
+  expect cursor.read(edit buffer) == 2 and buffer == [4_294_967_295, 0, 77, 77]
+}

@@ -6,6 +6,8 @@ const example_bytes: List<u8> = [5, 0x41, 2, 0xe8, 3, 3, 0, 0x29, 1, 0x5c, 0x0c,
 
 fn plain_bytes(values: [u32]) -> List<u8> { plain.encode(plain.gaps(values)) }
 
+fn multiples(step: Int, count: Size) -> List<u32> { List.filled_by(count, i => u32(step * i)) }
+
 test "a sorted list is the plain list of its gaps, worked by hand" {
   expect encode(example) == example_bytes and encode([]) == [0]
   expect groupvarint.decode(example_bytes) == [1000, 3, 0, 297, 68_700]
@@ -304,6 +306,15 @@ test "a slice's first value may need more bytes than its gap, and lengthen its f
   expect message == plain.frame(plain.gaps(values))
 }
 
+test "a slice's count takes a second byte from 128 on, worked by hand" {
+  packed = Packed.of(multiples(256, 200))
+  var shorter = List<u8>(), longer = List<u8>()
+  (try packed.view().slice(1, 128)).write_frame(edit shorter)
+  (try packed.view().slice(1, 129)).write_frame(edit longer)
+  expect shorter.size == 289 and shorter[..3] == [0x9f, 2, 0x7f]
+  expect longer.size == 292 and longer[..4] == [0xa2, 2, 0x80, 1]
+}
+
 test "the example has the same bytes however it's built" {
   var pushed = Packed.new(), batched = Packed.new()
   for value in example { pushed.push(value) }
@@ -336,6 +347,14 @@ test "joins, worked by hand" {
   view = open_bytes(example_bytes)
   expect join([try view.slice(0, 2), try view.slice(2, 5)]).view().to_bytes() == example_bytes
   expect join([]) == empty
+}
+
+test "slices join out of their order only if no value goes down, worked by hand" {
+  view = open_bytes(example_bytes)
+  joined = join([try view.slice(2, 3), try view.slice(1, 2), try view.slice(3, 5)])
+  expect joined.view().values() == [1003, 1003, 1300, 70_000]
+  expect joined.view().to_bytes() == [4, 0x91, 0xeb, 3, 0, 0x29, 1, 0x5c, 0x0c, 1]
+  expect join([try view.slice(2, 4), try view.slice(0, 2)]) fails OutOfOrder { position: 2 }
 }
 
 test "slices join as their values would, in any order" (seed: Int, ranges: List<(u8, u8)>) {
@@ -415,6 +434,12 @@ test "intersections, worked by hand" {
 
   ends: List<u32> = [0, 0, 0xffff_ffff, 0xffff_ffff]
   expect_intersection(Packed.of(ends).view(), ends[1..], ends[1..])
+}
+
+test "two long lists of multiples intersect in their common multiples" {
+  common = multiples(30, 20_000)
+  expect common.last() == 599_970
+  expect_intersection(Packed.of(multiples(6, 100_000)).view(), multiples(10, 100_000), common)
 }
 
 test "an intersection pairs off equal values" (seed: Int, count: u16, start: u8, rarity: u8) {
