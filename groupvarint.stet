@@ -18,6 +18,7 @@ pub module
 must not panic
 must terminate
 
+part parts/frames
 part proofs/groupvarint, proofs/parsing
 
 import lanes { Lanes }
@@ -38,23 +39,6 @@ import ./writing
 pub type Damaged = checking.Damaged
 pub type Sizes = checking.Sizes
 
-// Why no frame was found. A fault of the list inside a frame is a Damaged instead.
-//
-// - `bad_size`: its size is padded or above 2^56, or is unfinished and can only end up so.
-// - `short`: fewer bytes follow the size than it calls for. The rest may be yet to arrive. A size
-//   that's unfinished calls for the least that it could become, above zero, and none follow it.
-pub type BadFrame = bad_size | short(Sizes)
-
-BadFrame is Shown {
-  fn text(self) -> Text {
-    match self {
-      :bad_size => "the frame's size is missing or invalid"
-      :short(sizes) =>
-        "the frame's size calls for at least {sizes.expected} bytes, not {sizes.found}"
-    }
-  }
-}
-
 pub fn encode(values: [u32]) -> List<u8> {
   claim result == encoding(values)
 
@@ -71,22 +55,6 @@ pub fn encode_into(values: [u32], edit out: List<u8>) {
   claim out == old out + encoding(values)
 
   writing.append_list(values, edit out)
-}
-
-// Adds a frame to the end of a message: the list's size in bytes, and then the encoded list.
-// View.parse_frame reads it.
-pub fn encode_frame_into(values: [u32], edit out: List<u8>) {
-  claim out == old out + frame_of(values)
-
-  put_frame_size(values.size, writing.data_size(values), edit out)
-  encode_into(values, edit out)
-}
-
-// Adds the size of a list that has this many values and data bytes.
-inline fn put_frame_size(count: Size, data_size: Size, edit out: List<u8>) {
-  claim out == old out + leb128.encoding(leb128.encoding(count).size + (count + 3) / 4 + data_size)
-
-  leb128.put(edit out, u64(count_size(count) + lengths.control_size(count) + data_size))
 }
 
 // Returns how many bytes a count takes.
@@ -371,88 +339,6 @@ pub inline fn View.parse_prefix(bytes: [u8]) -> (View, [u8]) fails Damaged {
   (view, data[found.data_size..])
 }
 
-// Checks the frame that the bytes start with, and returns its list and the bytes that follow it.
-pub inline fn View.parse_frame(bytes: [u8]) -> (View, [u8]) fails BadFrame | Damaged {
-  claim never allocates
-  claim if not has_count(bytes) {
-    fails BadFrame.bad_size
-      or (fails BadFrame.short(sizes) and could_become(bytes, sizes.expected) and sizes.found == 0)
-  } else if after_count(bytes).size < count_in(bytes) {
-    fails BadFrame.short(sizes)
-      and sizes.expected == count_in(bytes)
-      and sizes.found == after_count(bytes).size
-  } else {
-    succeeds
-      or (fails Damaged(damage) and is_first_fault(damage, after_count(bytes)[..count_in(bytes)]))
-  }
-
-  // An unfinished size wants the least that it could become.
-  claim every size: Int {
-    if could_become(bytes, size) { fails BadFrame.short(sizes) and sizes.expected <= size }
-  }
-
-  claim if succeeds { bytes == frame_of(result.0.items()) + result.1 }
-  claim every values: List<u32> {
-    if bytes.starts_with(frame_of(values)) { succeeds and result.0.items() == values }
-  }
-
-  prove every size: Int {
-    if could_become(bytes, size) { not has_count(bytes) }
-  } by {
-    only_last_byte_is_low(size)
-    if has_count(bytes) { ends_at_first_low_byte(bytes, 0) }
-  }
-
-  (size, rest) = split_number(bytes) catch _ {
-    expected = least_size(bytes) else fail BadFrame.bad_size
-    fail BadFrame.short(Sizes { expected, found: 0 })
-  }
-
-  if rest.size < size {
-    fail BadFrame.short(Sizes { expected: size, found: rest.size })
-  }
-
-  (parse_within(rest, size), rest[size..])
-}
-
-// If the bytes stop inside a size, returns the least valid one above zero that they could become.
-fn least_size(bytes: [u8]) -> Size? {
-  claim if result is some(least) { could_become(bytes, least) }
-  claim every size: Int {
-    if could_become(bytes, size) { result is some(least) and least <= size }
-  }
-
-  // That one ends in the next byte, with a one, since a zero there would be padding.
-  var least: Size = 1
-  for at, byte in reverse bytes {
-    invariant could_become(bytes[at..], least)
-    invariant every size: Int {
-      if could_become(bytes[at..], size) { least <= size }
-    }
-
-    if byte < 0x80 { return none }
-    least = try Size.of(128 * u64(least) + (byte - 0x80))
-  }
-
-  least
-}
-
-// Has the same answer as parsing `bytes[..size]`. A list that's let run on into what follows can be
-// read with whole loads, which halves the time of a short one.
-inline fn parse_within(bytes: [u8], size: Size) -> View fails Damaged {
-  require size <= bytes.size
-  claim if fails damage { is_first_fault(damage, bytes[..size]) }
-  claim if succeeds { bytes[..size] == encoding(result.items()) }
-  claim every values: List<u32> {
-    if bytes[..size] == encoding(values) { succeeds and result.items() == values }
-  }
-
-  // With no more than a block after it, a damaged count can't send this through the whole message.
-  padded = bytes.first_items(size + blocks.max_size)
-  (view, after) = View.parse_prefix(padded) catch _ { return View.parse(bytes[..size]) }
-  if padded.size - after.size == size { view } else { View.parse(bytes[..size]) }
-}
-
 // A frame's size is written just as a count is, so these three describe it too.
 spec fn count_in(bytes: [u8]) -> Int { leb128.first(bytes) }
 
@@ -461,13 +347,6 @@ spec fn after_count(bytes: [u8]) -> [u8] { bytes[leb128.end(bytes, 0)..] }
 // The bytes start with a count, in its shortest form.
 spec fn has_count(bytes: [u8]) -> Bool {
   count_in(bytes) <= 1 << 56 and bytes[..leb128.end(bytes, 0)] == leb128.encoding(count_in(bytes))
-}
-
-// More bytes could make these a valid size above zero, which is this one.
-spec fn could_become(bytes: [u8], size: Int) -> Bool {
-  0 < size <= 1 << 56
-    and bytes.size < leb128.encoding(size).size
-    and leb128.encoding(size).starts_with(bytes)
 }
 
 // The bytes have this fault, and none of those that are named before it.
@@ -658,15 +537,6 @@ pub simd fn View.write(self, edit out: List<u8>) {
   proof format.control_after_bytes(out, @lengths())
   lengths.extend(edit out, 4 * out.size, @control, @first, @size)
   @append_data(edit out)
-}
-
-// Adds what `encode_frame_into` would for these values, without decoding them.
-pub fn View.write_frame(self, edit out: List<u8>) {
-  claim out == old out + frame_of(@items())
-
-  proof format.agreed_are_written(@lengths(), @data)
-  put_frame_size(@size, @data_size, edit out)
-  @write(edit out)
 }
 
 // Adds the list that has one more value in front of these, without decoding them.
