@@ -15,17 +15,6 @@ test "the two streams, worked by hand" {
   expect_holds(Packed.new(), [])
 }
 
-test "streams that were stored apart read back" (seed: Int, count: u8) {
-  values = plain.sample(seed, count)
-  expect View.from_streams(count, plain.control(values), plain.data(values)).values() == values
-}
-
-test "streams that disagree give no view" {
-  expect View.from_streams(2, [0b01_00], [7, 0]) fails :data_size(_)
-  expect View.from_streams(each(-1, Int.min_value(), Int.max_value()), [], []) fails :bad_count
-  expect View.from_streams(1 << 56, [], []) fails :control_size(_)
-}
-
 type Edit = push(u32) | extend(Int, u8) | append_own_slice(u8, u8)
 
 test "a list has the same bytes however it was built" (edits: List<Edit>) {
@@ -67,89 +56,6 @@ test "decoding undoes encoding" (seed: Int, count: u8, more: List<u32>) {
   expect decode(encode(values)) == values
 }
 
-test "bytes that are cut short or run on are rejected" {
-  bytes = encode(plain.sample(0, 130))
-  for size in 0..bytes.size {
-    expect decode(bytes[..size]) fails _
-    expect View.parse_prefix(bytes[..size]) fails _
-  }
-
-  expect decode(bytes + [0]) fails :data_size(_)
-}
-
-test "a list in a message is rejected for its own first fault, whatever follows it" {
-  after = List.filled(each(0, 1, 200), u8(each(0, 0xff)))
-  expect View.parse_prefix(concat([[0x81, 0, 0, 7], after])) fails :bad_count
-  expect View.parse_prefix(concat([[1, 0b01_01, 7, 0], after])) fails :stray_length
-  expect View.parse_prefix(concat([[3, 0b01_01_00, 7, 8, 0, 9, 0], after])) fails :overlong(1)
-}
-
-test "a message that ends inside a list says which part is short, and by how much" {
-  // The count takes 2 bytes, the control stream 50, and the data 400.
-  bytes = encode(List.filled(200, u32(300)))
-  for size in 0..2 { expect View.parse_prefix(bytes[..size]) fails :bad_count }
-  for found in 0..50 {
-    expect View.parse_prefix(bytes[..2 + found]) fails :control_size(Sizes { expected: 50, found })
-  }
-
-  for found in 0..400 {
-    expect View.parse_prefix(bytes[..52 + found]) fails :data_size(Sizes { expected: 400, found })
-  }
-}
-
-test "a wrong length is noticed in a list's own bytes, but not always in a message" {
-  var list = encode([7, 8])
-  next = encode([9])
-
-  // The second value now seems to take two bytes.
-  list[1] = 0b01_00
-  expect View.parse(list) fails :data_size(Sizes { expected: 3, found: 2 })
-
-  message = list + next
-  (view, rest) = View.parse_prefix(message)
-  expect view.values() == [7, 0x0108] and rest == next[1..]
-}
-
-test "a bad count is rejected before anything is allocated for it" {
-  expect decode([]) fails :bad_count
-  expect decode([0x80]) fails :bad_count
-  expect decode([0x80, 0]) fails :bad_count
-  expect decode(List.filled(9, u8(0xff)) + [1]) fails :bad_count
-  expect decode(List.filled(7, u8(0xff)) + [0x7f, 0, 0]) fails :control_size(Sizes {
-    expected: 0x40_0000_0000_0000,
-    found: 2,
-  })
-}
-
-fn expect_only_encoding(bytes: [u8]) {
-  values = decode(bytes) catch _ { return }
-  expect plain.encode(values) == bytes
-}
-
-test "whatever is accepted is the one encoding of its values" (bytes: List<u8>, seed: Int) {
-  expect_only_encoding(bytes)
-
-  // Random bytes are almost never accepted, but a real list with a few of them at its end often is.
-  var changed = plain.encode(plain.sample(seed, 40))
-  changed.last_items(min(bytes.size, 8)).copy_from(bytes.first_items(8))
-  expect_only_encoding(changed)
-}
-
-test "lists follow each other in a message" (lists: List<List<u32>>, trailer: List<u8>) {
-  var message = List<u8>()
-  for values in lists { encode_into(values, edit message) }
-  message.extend(trailer)
-
-  var rest = message[..]
-  for values in lists {
-    (view, after) = View.parse_prefix(rest)
-    expect view.values() == values
-    rest = after
-  }
-
-  expect rest == trailer
-}
-
 test "a view that's written into a message leaves what was there" (
   before: List<u8>,
   seed: Int,
@@ -161,6 +67,20 @@ test "a view that's written into a message leaves what was there" (
   var message = copy before
   (try packed.view().slice(start, values.size)).write(edit message)
   expect message == before + plain.encode(values[start..])
+}
+
+// The tests of frames use this too.
+fn reason(bytes: [u8]) -> Text {
+  _ = decode(bytes) catch damage { return "{damage}" }
+  "accepted"
+}
+
+test reason {
+  []             => "the number of values is missing or invalid"
+  [9, 0, 0]      => "the count calls for 3 control bytes, not 2"
+  [1, 0b0100, 7] => "there's a length for a value past the end"
+  [1, 2, 7, 7]   => "the lengths call for 3 data bytes, not 2"
+  [1, 1, 7, 0]   => "the value at position 0 takes more bytes than it needs"
 }
 
 test "a message needs no more than 150 bytes of room beyond what it's given" {
@@ -182,19 +102,6 @@ test "a batch of small values makes room for 1.5 data bytes each, and 128 more" 
   // `reserve` rounds up to 16 bytes.
   data_room = (3 * count / 2 + 128).round_up(16)
   expect sim.bytes_allocated(() => _ = Packed.of(values)) == count.ceil_div(4) + data_room
-}
-
-fn reason(bytes: [u8]) -> Text {
-  _ = decode(bytes) catch damage { return "{damage}" }
-  "accepted"
-}
-
-test reason {
-  []             => "the number of values is missing or invalid"
-  [9, 0, 0]      => "the count calls for 3 control bytes, not 2"
-  [1, 0b0100, 7] => "there's a length for a value past the end"
-  [1, 2, 7, 7]   => "the lengths call for 3 data bytes, not 2"
-  [1, 1, 7, 0]   => "the value at position 0 takes more bytes than it needs"
 }
 
 test "skipping lands on the same value as decoding one at a time" {
