@@ -18,7 +18,7 @@ pub module
 must not panic
 must terminate
 
-part parts/parsing, parts/frames
+part parts/parsing, parts/frames, parts/for_sorted
 part proofs/groupvarint, proofs/parsing
 
 import lanes { Lanes }
@@ -374,32 +374,6 @@ pub simd fn View.write(self, edit out: List<u8>) {
   @append_data(edit out)
 }
 
-// Adds the list that has one more value in front of these, without decoding them.
-internal fn View.write_after(self, front: u32, edit out: List<u8>) {
-  claim out == old out + encoding([front] + @items())
-
-  length = lengths.needed_for(front)
-  out.reserve(@room_to_write() + 1 + length)
-  leb128.put(edit out, u64(@size + 1))
-
-  // As in `write`, the bytes that are there already stand in for whole control bytes.
-  before = 4 * out.size
-  proof @goes_after(front, out)
-  out.push(u8(length - 1))
-  lengths.extend(edit out, before + 1, @control, @first, @size)
-  out.extend(front.le_bytes()[..length])
-  @append_data(edit out)
-}
-
-// Adds the same list as a frame.
-internal fn View.write_frame_after(self, front: u32, edit out: List<u8>) {
-  claim out == old out + frame_of([front] + @items())
-
-  proof @goes_after(front, out)
-  put_frame_size(@size + 1, lengths.needed_for(front) + @data_size, edit out)
-  @write_after(front, edit out)
-}
-
 inline fn View.room_to_write(self) -> Int {
   leb128.max_size + lengths.control_size(@size) + @data_size + data_slack
 }
@@ -448,9 +422,6 @@ pub type Cursor {
 
 // The values that a cursor has yet to pass, for claims.
 pub spec fn Cursor.ahead(self) -> List<u32> { @view.items()[@position..] }
-
-// All of its list's values, including those that it has passed.
-internal spec fn Cursor.items(self) -> List<u32> { @view.items() }
 
 pub fn Cursor.remaining(self) -> Size {
   claim result == @ahead().size
@@ -546,39 +517,4 @@ pub fn Cursor.read(edit self, edit out: [u32]) -> Size {
   start = @position + @view.first
   @advance(count, reading.decode(@view.control, start, @view.data[@offset..], edit out[..count]))
   count
-}
-
-// Returns a cursor that's `count` values further back. It reads only their lengths.
-internal inline fn Cursor.back_by(self, count: Size) -> Cursor {
-  require count <= @position
-  claim result.ahead() == @items()[@position - count..]
-
-  position = @position - count
-  offset = @offset - @view.total(position, @position)
-  Cursor { view: @view, position, offset, ready_end: position }
-}
-
-// Returns how many values to read so as to take up to a block, and stop at a whole control byte.
-internal inline fn Cursor.rest_of_block(self) -> blocks.Count {
-  claim result <= @remaining() and (result == 0) == (@remaining() == 0)
-
-  min(@remaining(), blocks.value_count - (@position + @view.first) % 4)
-}
-
-// Passes up to `count` values whose sum is at most `limit`, and returns that sum. It only takes
-// whole blocks that are quick to add up, so it may stop early, or not move at all.
-internal fn Cursor.add_up_blocks(edit self, count: Size, limit: u32) -> u32 {
-  require count <= @remaining()
-  claim old @position <= @position <= old @position + count
-  claim @ahead() == (old self).ahead()[@position - old @position..]
-  claim result <= limit and result == (old self).ahead()[..@position - old @position].sum()
-
-  start = @position + @view.first
-  if start % 4 != 0 or count < blocks.value_count { return 0 }
-  proof @view.cuts(@position, @position + count)
-  run = summing.leading_blocks(@view.control[start / 4..], @view.data[@offset..], count, limit)
-  proof @view.cuts(@position, @position + run.count)
-  proof format.control_dropped(@view.control, start / 4, 0, run.count)
-  @advance(run.count, run.size)
-  run.sum
 }
