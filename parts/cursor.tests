@@ -1,0 +1,107 @@
+import ../plain
+
+test "each move of one cursor, worked by hand" {
+  packed = Packed.of([255, 256, 65_535, 65_536, 16_777_215, 16_777_216, 4_294_967_295, 0])
+  var cursor = packed.view().cursor(), buffer = [u32(77); 4]
+  expect cursor.next() == 255 and cursor.skip(2) == 2
+  expect cursor.next_slice(3).to_bytes() == [3, 0x3a, 0, 0, 1, 0xff, 0xff, 0xff, 0, 0, 0, 1]
+  expect cursor.read(edit buffer) == 2 and buffer == [4_294_967_295, 0, 77, 77]
+}
+
+test "skipping lands on the same value as decoding one at a time" {
+  values = plain.sample(each(0..4), 75)
+  packed = Packed.of(values)
+  var start = packed.view().cursor()
+  for position in 0..=values.size {
+    var stepper = copy start
+    for count in 0..=values.size - position + 1 {
+      var skipper = copy start
+      expect skipper.skip(count) == min(count, values.size - position)
+      expect skipper.position == stepper.position
+      value = stepper.next()
+      expect value == values.get(position + count) and skipper.next() == value
+    }
+
+    _ = start.next()
+  }
+}
+
+test "skipping finds its place with no data to read" (seed: Int, count: u16, skips: List<u16>) {
+  values = plain.sample(seed, count % 2000)
+  control = plain.control(values)
+
+  // No caller can make this view. A skip that needed its data would panic, or lose its place.
+  var cursor = View { size: values.size, control, first: 0, data: [], data_size: 0 }.cursor()
+  for distance in skips + [2000] {
+    cursor.skip(distance)
+    expect cursor.offset == plain.data(values[..cursor.position]).size
+  }
+
+  expect cursor.position == values.size
+}
+
+test "a cursor stops at the end, however far it's sent" {
+  packed = Packed.of([1, 2, 3])
+  var cursor = packed.view().cursor()
+  expect cursor.skip(1 << 56) == 3
+  expect cursor.next() is none and cursor.skip(1) == 0 and cursor.position == 3
+}
+
+test "get and for see the same values as a plain list" (seed: Int, count: u8, position: Int) {
+  values = plain.sample(seed, count)
+  packed = Packed.of(values)
+  expect packed.view().get(position) == values.get(position)
+
+  var seen = List<u32>()
+  for value in packed.view().cursor() { seen.push(value) }
+  expect seen == values
+}
+
+type Move = next | skip(u8) | read(u8) | next_slice(u8)
+
+fn expect_cursor_follows(view: View, values: [u32], moves: [Move]) {
+  var cursor = view.cursor(), rest = values
+  for move in moves {
+    match move {
+      :next => {
+        expect cursor.next() == rest.first()
+        rest = rest[min(1, rest.size)..]
+      }
+      :skip(count) => {
+        passed = rest.first_items(count)
+        expect cursor.skip(count) == passed.size
+        rest = rest[passed.size..]
+      }
+      :next_slice(count) => {
+        passed = rest.first_items(count)
+        expect cursor.next_slice(count).to_bytes() == plain.encode(passed)
+        rest = rest[passed.size..]
+      }
+      :read(count) => {
+        passed = rest.first_items(count)
+        var buffer = List.filled(count, u32(42))
+        expect cursor.read(edit buffer) == passed.size
+        expect buffer == passed.list() + List.filled(count - passed.size, u32(42))
+        rest = rest[passed.size..]
+      }
+    }
+
+    expect cursor.remaining() == rest.size and cursor.position == values.size - rest.size
+  }
+}
+
+test "a cursor agrees with a plain list" (seed: Int, count: u16, moves: List<Move>) {
+  values = plain.sample(seed, count % 1000)
+  expect_cursor_follows(Packed.of(values).view(), values, moves)
+}
+
+test "a slice of a slice never shows its neighbors" (seed: Int, cuts: [u8; 4], moves: List<Move>) {
+  values = plain.sample(seed, 600)
+  packed = Packed.of(values)
+  outer = try packed.view().slice(cuts[0], values.size - cuts[1] % 8)
+  inner = try outer.slice(cuts[2], outer.size - cuts[3] % 8)
+  expected = values[Int(cuts[0]) + cuts[2]..values.size - cuts[1] % 8 - cuts[3] % 8]
+  expect inner.get(inner.size) is none and inner.get(-1) is none
+  expect inner.values() == expected
+  expect_cursor_follows(inner, expected, moves)
+}
