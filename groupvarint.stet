@@ -9,7 +9,8 @@
 // As a single run of bytes, it's the number of values in LEB128, then control, and then data. A
 // frame puts the size of that run in front of it, also in LEB128.
 //
-// A Packed owns a list and can grow. A View reads one without copying it.
+// A Packed owns a list and can grow. A View reads one without copying it, and a Cursor moves
+// through a View. Each of those has a file in parts/, as do parsing and frames.
 
 pub module
 
@@ -18,7 +19,7 @@ pub module
 must not panic
 must terminate
 
-part parts/packed, parts/cursor, parts/parsing, parts/frames, parts/for_sorted
+part parts/packed, parts/view, parts/cursor, parts/parsing, parts/frames, parts/for_sorted
 part proofs/groupvarint, proofs/parsing
 
 import lanes { Lanes }
@@ -83,196 +84,4 @@ pub fn decode(bytes: [u8]) -> List<u32> fails Damaged {
   }
 
   View.parse(bytes).values()
-}
-
-type InByte = u8 where it < 4
-
-// An encoded list that borrows its streams. They're known to agree, so reading it can't fail.
-//
-// Both streams may run on past the list. Those bytes never affect a result, but they let the end of
-// the list be read with whole loads.
-pub type View {
-  pub readonly size: Size,
-  control: [u8],
-  // The position in `control` of the first value's code.
-  first: InByte,
-  // It starts at the first value.
-  data: [u8],
-  // How many of those bytes are the list's.
-  data_size: Size,
-  marks: Marks = marks.unknown,
-} where size + first <= 4 * control.size and data_size <= data.size
-  claim agree(@lengths(), @data) and @data_size == @lengths().sum()
-  claim marks.are_right(@marks, @lengths())
-
-// The list's values, for claims.
-pub spec fn View.items(self) -> List<u32> { values_in(@lengths(), @data) }
-
-spec fn View.lengths(self) -> List<Length> { lengths_at(@control, @first, @first + @size) }
-
-// How many data bytes come before a position.
-spec fn View.size_before(self, position: Int) -> Int {
-  size_at(@control, @first, @first + position)
-}
-
-// How far past its end a list grows for a moment, while a view's data is added to it.
-const data_slack = 64
-
-inline fn View.append_data(self, edit out: List<u8>) {
-  claim out == old out + @data[..@data_size]
-
-  if @data_size > data_slack { return out.extend(@data[..@data_size]) }
-
-  // Copying a fixed amount takes no call, and no branch on the size.
-  start = out.size
-  out.extend(Lanes<data_slack>.load_partial(@data, 0, @data_size))
-  out.truncate(start + @data_size)
-}
-
-pub inline fn View.values(self) -> List<u32> {
-  claim result.size == @size
-  claim result == @items()
-
-  // Making room for a whole block takes no branch on a short list's size.
-  var values = List<u32>()
-  if @size <= blocks.value_count {
-    values.grow_by(blocks.value_count, 0)
-    values.truncate(@size)
-  } else {
-    values = List.filled(@size, u32(0))
-  }
-
-  @decode_into(edit values)
-  values
-}
-
-// Decodes all of the values into a buffer of the same size.
-pub fn View.decode_into(self, edit out: [u32]) {
-  require out.size == @size
-  claim never allocates
-  claim out == @items()
-
-  _ = reading.decode(@control, @first, @data, edit out)
-}
-
-// Returns the values at start..end, or none if that range isn't in the list. It copies nothing, and
-// reads only lengths.
-pub inline fn View.slice(self, start: Int, end: Int) -> View? {
-  claim never uses reading.decode
-  claim never uses reading.decode_one
-  claim never allocates
-  claim (result is not none) == (0 <= start <= end <= @size)
-  claim if result is some(slice) { slice.size == end - start }
-  claim if result is some(slice) { slice.items() == @items()[start..end] }
-
-  if not 0 <= start <= end <= @size { return none }
-  proof @cuts(start, end)
-  offset = @offset_of(start)
-  var known = @place_near(end)
-  if end - start < (known.position - end).abs() { known = Place { position: start, offset } }
-  @part(start, end - start, offset, @offset_from(known, end) - offset)
-}
-
-// Makes a view of `size` values from position `start`, given where their data is.
-inline fn View.part(self, start: Size, size: Size, offset: Size, data_size: Size) -> View {
-  require start + size <= @size
-  proved require offset == @size_before(start), offset + data_size == @size_before(start + size)
-  claim result.size == size
-  claim result.items() == @items()[start..start + size]
-
-  first = start + @first
-  proof @cuts(start, start + size)
-  proof format.control_dropped(@control, first / 4, first % 4, first % 4 + size)
-  View {
-    size,
-    control: @control[first / 4..],
-    first: u8(first % 4),
-    data: @data[offset..],
-    data_size,
-  }
-}
-
-// Returns how many data bytes the values at start..end take.
-inline fn View.total(self, start: Size, end: Size) -> Size {
-  require start <= end <= @size
-  claim @size_before(start) + result == @size_before(end)
-
-  lengths.total(@control, start + @first, end + @first)
-}
-
-inline fn View.offset_of(self, position: Size) -> Size {
-  require position <= @size
-  claim result == @size_before(position)
-
-  @offset_from(@place_near(position), position)
-}
-
-inline fn View.place_near(self, position: Size) -> Place {
-  require position <= @size
-  claim result.position <= @size
-  claim result.offset == @size_before(result.position)
-
-  prove every end in 0..=@size {
-    @lengths()[..end] == lengths_at(@control, @first, @first + end)
-  }
-
-  marks.nearest(@marks, Place { position: @size, offset: @data_size }, position)
-}
-
-inline fn View.offset_from(self, known: Place, position: Size) -> Size {
-  require known.position <= @size, position <= @size
-  proved require known.offset == @size_before(known.position)
-  claim result == @size_before(position)
-
-  between = @total(min(known.position, position), max(known.position, position))
-  if known.position <= position { known.offset + between } else { known.offset - between }
-}
-
-// Returns what `encode` would for these values, without decoding them.
-pub fn View.to_bytes(self) -> List<u8> {
-  claim result == encoding(@items())
-
-  var bytes = List<u8>()
-  bytes.reserve(@room_to_write())
-  @write(edit bytes)
-  bytes.shrink_to_fit()
-  bytes
-}
-
-// Adds the same bytes to the end of a message.
-pub simd fn View.write(self, edit out: List<u8>) {
-  claim out == old out + encoding(@items())
-
-  simd512.enable()
-  if @size < 128 {
-    out.push(u8(@size))
-  } else {
-    out.reserve(@room_to_write())
-    leb128.put(edit out, u64(@size))
-  }
-
-  // The bytes that are there already stand in for whole control bytes.
-  proof format.agreed_are_written(@lengths(), @data)
-  proof format.control_after_bytes(out, @lengths())
-  lengths.extend(edit out, 4 * out.size, @control, @first, @size)
-  @append_data(edit out)
-}
-
-inline fn View.room_to_write(self) -> Int {
-  leb128.max_size + lengths.control_size(@size) + @data_size + data_slack
-}
-
-// Returns the value at a position. This adds up lengths to find it, so use a cursor to visit
-// several that are near each other.
-pub fn View.get(self, position: Int) -> u32? {
-  claim never uses reading.decode
-  claim reading.decode_one.calls.size <= 1
-  claim never allocates
-  claim (result is not none) == (0 <= position < @size)
-  claim result == @items().get(position)
-
-  if not 0 <= position < @size { return none }
-  proof @has_item(position)
-  control = blocks.control_byte(blocks.codes_from(@control, position + @first), 0)
-  reading.decode_one(control, @data, @offset_of(position)).0
 }
