@@ -31,6 +31,7 @@ import ./format {
   Length, agree, control_of, data_of, encoding, frame_of, lengths_at, lengths_of, size_at,
   values_in,
 }
+import ./headers { after_header, could_become, has_header, number_in }
 import ./lengths
 import ./marks { Marks, Place }
 import ./reading
@@ -56,19 +57,6 @@ pub fn encode_into(values: [u32], edit out: List<u8>) {
   claim out == old out + encoding(values)
 
   writing.append_list(values, edit out)
-}
-
-// Returns how many bytes a count takes.
-inline fn count_size(count: Size) -> Size {
-  claim result == leb128.encoding(count).size
-
-  var size: Size = 1, rest = count
-  while rest >= 128 {
-    size += 1
-    rest /= 128
-  }
-
-  size
 }
 
 pub fn decode(bytes: [u8]) -> List<u32> fails Damaged {

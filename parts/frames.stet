@@ -42,22 +42,22 @@ pub fn View.write_frame(self, edit out: List<u8>) {
 inline fn put_frame_size(count: Size, data_size: Size, edit out: List<u8>) {
   claim out == old out + leb128.encoding(leb128.encoding(count).size + (count + 3) / 4 + data_size)
 
-  leb128.put(edit out, u64(count_size(count) + lengths.control_size(count) + data_size))
+  leb128.put(edit out, u64(headers.width(count) + lengths.control_size(count) + data_size))
 }
 
 // Checks the frame that the bytes start with, and returns its list and the bytes that follow it.
 pub inline fn View.parse_frame(bytes: [u8]) -> (View, [u8]) fails BadFrame | Damaged {
   claim never allocates
-  claim if not has_count(bytes) {
+  claim if not has_header(bytes) {
     fails BadFrame.bad_size
       or (fails BadFrame.short(sizes) and could_become(bytes, sizes.expected) and sizes.found == 0)
-  } else if after_count(bytes).size < count_in(bytes) {
+  } else if after_header(bytes).size < number_in(bytes) {
     fails BadFrame.short(sizes)
-      and sizes.expected == count_in(bytes)
-      and sizes.found == after_count(bytes).size
+      and sizes.expected == number_in(bytes)
+      and sizes.found == after_header(bytes).size
   } else {
     succeeds
-      or (fails Damaged(damage) and is_first_fault(damage, after_count(bytes)[..count_in(bytes)]))
+      or (fails Damaged(damage) and is_first_fault(damage, after_header(bytes)[..number_in(bytes)]))
   }
 
   // An unfinished size wants the least that it could become.
@@ -71,14 +71,13 @@ pub inline fn View.parse_frame(bytes: [u8]) -> (View, [u8]) fails BadFrame | Dam
   }
 
   prove every size: Int {
-    if could_become(bytes, size) { not has_count(bytes) }
+    if could_become(bytes, size) { not has_header(bytes) }
   } by {
-    only_last_byte_is_low(size)
-    if has_count(bytes) { ends_at_first_low_byte(bytes, 0) }
+    headers.unfinished_is_no_header(bytes, size)
   }
 
-  (size, rest) = split_number(bytes) catch _ {
-    expected = least_size(bytes) else fail BadFrame.bad_size
+  (size, rest) = headers.split(bytes) else {
+    expected = headers.least_completion(bytes) else fail BadFrame.bad_size
     fail BadFrame.short(Sizes { expected, found: 0 })
   }
 
@@ -103,33 +102,4 @@ inline fn parse_within(bytes: [u8], size: Size) -> View fails Damaged {
   padded = bytes.first_items(size + blocks.max_size)
   (view, after) = View.parse_prefix(padded) catch _ { return View.parse(bytes[..size]) }
   if padded.size - after.size == size { view } else { View.parse(bytes[..size]) }
-}
-
-// If the bytes stop inside a size, returns the least valid one above zero that they could become.
-fn least_size(bytes: [u8]) -> Size? {
-  claim if result is some(least) { could_become(bytes, least) }
-  claim every size: Int {
-    if could_become(bytes, size) { result is some(least) and least <= size }
-  }
-
-  // That one ends in the next byte, with a one, since a zero there would be padding.
-  var least: Size = 1
-  for at, byte in reverse bytes {
-    invariant could_become(bytes[at..], least)
-    invariant every size: Int {
-      if could_become(bytes[at..], size) { least <= size }
-    }
-
-    if byte < 0x80 { return none }
-    least = try Size.of(128 * u64(least) + (byte - 0x80))
-  }
-
-  least
-}
-
-// More bytes could make these a valid size above zero, which is this one.
-spec fn could_become(bytes: [u8], size: Int) -> Bool {
-  0 < size <= 1 << 56
-    and bytes.size < leb128.encoding(size).size
-    and leb128.encoding(size).starts_with(bytes)
 }

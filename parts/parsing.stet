@@ -33,10 +33,10 @@ pub fn View.from_streams(count: Int, control: [u8], data: [u8]) -> View fails Da
     written_streams_hold(control, data, values)
   }
 
-  size = Size.of(count) else fail :bad_count
-  found = checking.check(size, control, data)
-  proof valid_streams_are_written(size, control, data)
-  View { size, control, first: 0, data, data_size: data.size, marks: found }
+  valid_count = Size.of(count) else fail :bad_count
+  found = checking.check(valid_count, control, data)
+  proof valid_streams_are_written(valid_count, control, data)
+  View { size: valid_count, control, first: 0, data, data_size: data.size, marks: found }
 }
 
 // Checks all of the bytes, which have to be one encoded list and nothing more.
@@ -54,13 +54,13 @@ pub inline fn View.parse(bytes: [u8]) -> View fails Damaged {
     encoding_is_list(bytes, values)
   }
 
-  (size, streams) = split_count(bytes)
-  control_size = lengths.control_size(size)
+  (count, streams) = split_count(bytes)
+  control_size = lengths.control_size(count)
   data = streams[control_size..]
-  proof own_control_bytes(size, streams, data)
-  found = checking.check(size, streams[..control_size], data)
-  proof valid_streams_are_written(size, streams, data)
-  View { size, control: streams, first: 0, data, data_size: data.size, marks: found }
+  proof own_control_bytes(count, streams, data)
+  found = checking.check(count, streams[..control_size], data)
+  proof valid_streams_are_written(count, streams, data)
+  View { size: count, control: streams, first: 0, data, data_size: data.size, marks: found }
 }
 
 // Checks the list that the bytes start with, and also returns the bytes that follow it. Only its
@@ -80,13 +80,13 @@ pub inline fn View.parse_prefix(bytes: [u8]) -> (View, [u8]) fails Damaged {
     encoding_is_list(bytes, values)
   }
 
-  (size, streams) = split_count(bytes)
-  data = streams[lengths.control_size(size)..]
+  (count, streams) = split_count(bytes)
+  data = streams[lengths.control_size(count)..]
   proof first_list_has_same_fault(bytes)
-  found = checking.check_prefix(size, streams, data)
-  proof valid_streams_are_written(size, streams, data)
+  found = checking.check_prefix(count, streams, data)
+  proof valid_streams_are_written(count, streams, data)
   view = View {
-    size,
+    size: count,
     control: streams,
     first: 0,
     data,
@@ -103,14 +103,14 @@ inline fn split_count(bytes: [u8]) -> (Size, [u8]) fails Damaged {
     result.0 <= 4 * result.1.size and result.1.size <= bytes.size
   }
 
-  claim succeeds == (has_count(bytes) and count_in(bytes) <= 4 * after_count(bytes).size)
+  claim succeeds == (has_header(bytes) and number_in(bytes) <= 4 * after_header(bytes).size)
   claim if succeeds {
-    result.0 == count_in(bytes) and result.1 == after_count(bytes)
+    result.0 == number_in(bytes) and result.1 == after_header(bytes)
   }
 
   claim if fails damage { is_first_fault(damage, bytes) }
 
-  (count, rest) = split_number(bytes)
+  (count, rest) = headers.split(bytes) else fail :bad_count
   expected = lengths.control_size(count)
   if rest.size < expected { fail :control_size(Sizes { expected, found: rest.size }) }
   (count, rest)
@@ -118,52 +118,18 @@ inline fn split_count(bytes: [u8]) -> (Size, [u8]) fails Damaged {
 
 // The bytes have this fault, and none of those that are named before it.
 spec fn is_first_fault(damage: Damaged, bytes: [u8]) -> Bool {
-  if not has_count(bytes) { return damage is :bad_count }
+  if not has_header(bytes) { return damage is :bad_count }
 
-  streams = after_count(bytes)
-  split = min((count_in(bytes) + 3) / 4, streams.size)
-  checking.is_first_fault(damage, count_in(bytes), streams[..split], streams[split..])
+  streams = after_header(bytes)
+  split = min((number_in(bytes) + 3) / 4, streams.size)
+  checking.is_first_fault(damage, number_in(bytes), streams[..split], streams[split..])
 }
 
 // The bytes up to where their count and lengths say that the list ends, or all of them if they stop
 // short of that.
 spec fn first_list(bytes: [u8]) -> [u8] {
-  if not has_count(bytes) or count_in(bytes) > 4 * after_count(bytes).size { return bytes }
+  if not has_header(bytes) or number_in(bytes) > 4 * after_header(bytes).size { return bytes }
 
-  count = count_in(bytes)
-  bytes.first_items(leb128.end(bytes, 0) + (count + 3) / 4 + size_at(after_count(bytes), 0, count))
-}
-
-// A frame's size is written just as a count is, so these three describe it too.
-spec fn count_in(bytes: [u8]) -> Int { leb128.first(bytes) }
-
-spec fn after_count(bytes: [u8]) -> [u8] { bytes[leb128.end(bytes, 0)..] }
-
-// The bytes start with a count, in its shortest form.
-spec fn has_count(bytes: [u8]) -> Bool {
-  count_in(bytes) <= 1 << 56 and bytes[..leb128.end(bytes, 0)] == leb128.encoding(count_in(bytes))
-}
-
-// Returns a list's count or a frame's size, and the bytes after it.
-inline fn split_number(bytes: [u8]) -> (Size, [u8]) fails Damaged {
-  if bytes.first() is some(byte) and byte < 0x80 { return (Size(byte), bytes[1..]) }
-  split_long_number(bytes)
-}
-
-fn split_long_number(bytes: [u8]) -> (Size, [u8]) fails Damaged {
-  claim if succeeds { result.1.size <= bytes.size }
-  claim if has_count(bytes) {
-    succeeds and result.0 == count_in(bytes) and result.1 == after_count(bytes)
-  } else {
-    fails :bad_count
-  }
-
-  proof if count_in(bytes) <= 1 << 56 { unpadded_is_shortest(bytes) }
-  var end = 0
-  number = leb128.read(bytes, edit end) else fail :bad_count
-  count = Size.of(number) else fail :bad_count
-
-  // A padded count would give a list a second encoding, and callers may compare or hash the bytes.
-  if end > 1 and bytes[end - 1] == 0 { fail :bad_count }
-  (count, bytes[end..])
+  count = number_in(bytes)
+  bytes.first_items(leb128.end(bytes, 0) + (count + 3) / 4 + size_at(after_header(bytes), 0, count))
 }
