@@ -53,29 +53,8 @@ simd fn append_long_list(values: [u32], edit out: List<u8>) {
     out.grow_by(control_size, 0)
   }
 
-  spec header = old out + leb128.encoding(values.size)
-  spec data_start = header.size + control_size
-  var byte = out.size - control_size, rest = values
-  while rest.size > blocks.value_count {
-    spec done = 4 * (byte - header.size)
-
-    invariant 0 <= done <= values.size and rest == values[done..] and data_start <= out.size
-    invariant out[..byte] == header + control_of(values[..done])
-    invariant out[data_start..] == data_of(values[..done])
-
-    proof streams_grow(values, done, done + blocks.value_count)
-    codes = append_block(rest, edit out)
-    out.store_le64(byte, codes)
-    byte += blocks.group_count
-    rest = rest[blocks.value_count..]
-  }
-
-  proof streams_grow(values, values.size - rest.size, values.size)
-  (low, high) = padded_halves(rest)
-  codes = codes_of(low, high)
-  proof codes_are_control(codes, rest)
-  store_last_codes(codes, rest.size, edit out, byte)
-  append_padded(low, high, rest.size, edit out, out.size)
+  var unused = List<u8>()
+  fill_streams(values, :together, out.size - control_size, edit unused, edit out)
 }
 
 // Adds values to two streams. `control` has no partly used byte.
@@ -85,19 +64,53 @@ pub simd fn append_streams(values: [u32], edit control: List<u8>, edit data: Lis
   claim data == old data + data_of(values)
 
   simd512.enable()
-  var byte = control.size, rest = values
+  start = control.size
   control.grow_by(lengths.control_size(values.size), 0)
   data.reserve(room_for(values.size))
-  while rest.size > blocks.value_count {
-    spec done = 4 * (byte - old control.size)
+  fill_streams(values, :apart, start, edit control, edit data)
+}
 
-    invariant 0 <= done <= values.size and rest == values[done..]
-    invariant control[..byte] == old control + control_of(values[..done])
-    invariant data == old data + data_of(values[..done])
+// The two streams are either together in one list, control first, or in a list each.
+type Layout = together | apart
+
+// Fills in the values' control bytes from `start` on, and adds their data to `data`. The room for
+// those bytes is the end of `control` if the streams are apart. If they're together, it's the end
+// of `data`, and `control` isn't used. Each caller's layout is a constant, so choosing costs
+// nothing.
+inline fn fill_streams(
+  values: [u32],
+  layout: Layout,
+  start: Size,
+  edit control: List<u8>,
+  edit data: List<u8>,
+) {
+  spec with_room = if layout is :apart { old control } else { old data }
+  spec front = with_room[..start]
+
+  proved require start + lengths.control_size(values.size)
+    == if layout is :apart { control.size } else { data.size }
+  claim if layout is :apart {
+    control == front + control_of(values) and data == old data + data_of(values)
+  } else {
+    data == front + control_of(values) + data_of(values)
+  }
+
+  var byte = start, rest = values
+  while rest.size > blocks.value_count {
+    spec done = 4 * (byte - start)
+    spec filled = if layout is :apart { control } else { data }
+
+    invariant 0 <= done <= values.size and rest == values[done..] and old data.size <= data.size
+    invariant filled[..byte] == front + control_of(values[..done])
+    invariant data[old data.size..] == data_of(values[..done])
+    invariant if layout is :apart {
+      control.size == old control.size and data.starts_with(old data)
+    }
 
     proof streams_grow(values, done, done + blocks.value_count)
     codes = append_block(rest, edit data)
-    control.store_le64(byte, codes)
+    edit room = if layout is :apart { control } else { data }
+    room.store_le64(byte, codes)
     byte += blocks.group_count
     rest = rest[blocks.value_count..]
   }
@@ -106,7 +119,8 @@ pub simd fn append_streams(values: [u32], edit control: List<u8>, edit data: Lis
   (low, high) = padded_halves(rest)
   codes = codes_of(low, high)
   proof codes_are_control(codes, rest)
-  store_last_codes(codes, rest.size, edit control, byte)
+  edit room = if layout is :apart { control } else { data }
+  store_last_codes(codes, rest.size, edit room, byte)
   append_padded(low, high, rest.size, edit data, data.size)
 }
 
