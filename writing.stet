@@ -18,6 +18,11 @@ import ./lengths
 // Half of a block's values.
 type Half = [u32; 16]
 
+// How many bytes past the end of the data a writer asks for memory, so that its stores don't wait
+// for the cache. That takes about a tenth off writing bench/load.stet's messages. Asking as far
+// ahead as for the values, which take more bytes than their data, measured no quicker.
+const output_prefetch_distance = 1024
+
 // Adds a list to the end of a message.
 pub simd fn append_list(values: [u32], edit out: List<u8>) {
   claim out == old out + encoding(values)
@@ -172,7 +177,7 @@ inline fn append_block(values: [u32], edit data: List<u8>) -> u64 {
   proof codes_are_control(codes, values[..blocks.value_count])
   start = data.size
   data.grow_by(blocks.max_size, 0)
-  data.prefetch(start + 1024)
+  data.prefetch(start + output_prefetch_distance)
   edit room = data[start..]
   var offset: Size = 0
   for group in 0..blocks.group_count {
@@ -244,7 +249,7 @@ inline fn append_padded(
   claim data == (old data)[..start] + data_of((low + high)[..count])
 
   data.grow_by(blocks.max_size, 0)
-  data.prefetch(start + 1024)
+  data.prefetch(start + output_prefetch_distance)
   end = write_half(high, edit data, write_half(low, edit data, start))
 
   // Each zero that fills up the block took one byte.
