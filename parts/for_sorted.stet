@@ -9,17 +9,9 @@ part of groupvarint
 internal fn View.write_after(self, front: u32, edit out: List<u8>) {
   claim out == old out + encoding([front] + @items())
 
-  length = lengths.needed_for(front)
-  out.reserve(@room_to_write() + 1 + length)
+  out.reserve(@room_to_write() + 1 + lengths.needed_for(front))
   leb128.put(edit out, u64(@size + 1))
-
-  // As in `write`, the bytes that are there already stand in for whole control bytes.
-  before = 4 * out.size
-  proof @goes_after(front, out)
-  out.push(u8(length - 1))
-  lengths.extend(edit out, before + 1, @control, @first, @size)
-  out.extend(front.le_bytes()[..length])
-  @append_data(edit out)
+  @write_streams(front, edit out)
 }
 
 // Adds the same list as a frame, for a sorted View's `write_frame`.

@@ -170,10 +170,29 @@ pub simd fn View.write(self, edit out: List<u8>) {
     leb128.put(edit out, u64(@size))
   }
 
-  // The bytes that are there already stand in for whole control bytes.
+  @write_streams(none, edit out)
+}
+
+// Adds the control stream and then the data. If there's a `front`, as when a sorted list is
+// written, that value goes before the view's own.
+inline fn View.write_streams(self, front: u32?, edit out: List<u8>) {
+  spec all = if front is some(value) { [value] + @items() } else { @items() }
+
+  claim out == old out + control_of(all) + data_of(all)
+
   proof format.agreed_are_written(@lengths(), @data)
   proof format.control_after_bytes(out, @lengths())
-  lengths.extend(edit out, 4 * out.size, @control, @first, @size)
+  proof if front is some(value) { @goes_after(value, out) }
+
+  // The bytes that are there already stand in for whole control bytes.
+  var code_count = 4 * out.size
+  if front is some(value) {
+    out.push(u8(lengths.needed_for(value) - 1))
+    code_count += 1
+  }
+
+  lengths.extend(edit out, code_count, @control, @first, @size)
+  if front is some(value) { out.extend(value.le_bytes()[..lengths.needed_for(value)]) }
   @append_data(edit out)
 }
 
