@@ -231,6 +231,12 @@ pub type View {
 // The list's values, for claims.
 pub spec fn View.items(self) -> List<u32> { totals_of(@base, @gaps.items()) }
 
+inline fn View.empty(gaps: groupvarint.View) -> View {
+  require gaps.size == 0
+
+  View { size: 0, gaps, base: 0, total: 0 }
+}
+
 // Takes a plain list as the gaps of a sorted one. This adds them all up.
 pub fn View.open(gaps: groupvarint.View) -> View fails Overflow {
   claim never allocates
@@ -308,7 +314,9 @@ pub fn View.slice(self, start: Int, end: Int) -> View? {
   claim if result is some(slice) { slice.items() == @items()[start..end] }
 
   gaps = try @gaps.slice(start, end)
-  if gaps.size == 0 { return View { size: 0, gaps, base: 0, total: 0 } }
+
+  // An empty slice needs no sums, however far into the list it is.
+  if gaps.size == 0 { return View.empty(gaps) }
   proof @rises()
   var cursor = @cursor()
   cursor.skip(start)
@@ -570,7 +578,7 @@ inline fn Cursor.cut(edit self, gaps: groupvarint.View) -> View {
   claim result.size == gaps.size and result.items() == (old self).ahead()[..gaps.size]
   claim @position == old @position + gaps.size and @ahead() == (old self).ahead()[gaps.size..]
 
-  first_gap = gaps.get(0) else return View { size: 0, gaps, base: 0, total: 0 }
+  first_gap = gaps.get(0) else return View.empty(gaps)
   proof steps_add_up(@ahead()[..gaps.size], gaps.items())
   first = @peek() else never
   @skip(gaps.size - 1)
