@@ -128,37 +128,37 @@ inline fn survey(count: Size, control: [u8], data: [u8]) -> Survey? {
     return Survey { data_size: try measure_short(count, control, data), marks: marks.unknown }
   }
 
-  if marks.are_kept_for(count) { return survey_in_parts(count, control, data) }
+  if marks.are_kept_for(count) { return survey_in_quarters(count, control, data) }
   Survey { data_size: try measure(count, control, data), marks: marks.unknown }
 }
 
-fn survey_in_parts(count: Size, control: [u8], data: [u8]) -> Survey? {
+fn survey_in_quarters(count: Size, control: [u8], data: [u8]) -> Survey? {
   require count <= 4 * control.size, marks.are_kept_for(count)
   claim if result is some(found) { found.data_size <= data.size }
   claim (result is not none) == start_with_list(count, control, data)
   claim if result is some(found) { found.is_right(count, control) }
 
-  part = marks.part_size(count)
+  quarter = marks.quarter_size(count)
   var found = marks.unknown, offset: Size = 0
   for number in 0..3 {
-    invariant offset <= data.size and offset == size_at(control, 0, number * part)
-    invariant agree(lengths_at(control, 0, number * part), data)
-    invariant number < 1 or found[0] == size_at(control, 0, part)
-    invariant number < 2 or found[1] == size_at(control, 0, 2 * part)
-    invariant number < 3 or found[2] == size_at(control, 0, 3 * part)
+    invariant offset <= data.size and offset == size_at(control, 0, number * quarter)
+    invariant agree(lengths_at(control, 0, number * quarter), data)
+    invariant number < 1 or found[0] == size_at(control, 0, quarter)
+    invariant number < 2 or found[1] == size_at(control, 0, 2 * quarter)
+    invariant number < 3 or found[2] == size_at(control, 0, 3 * quarter)
 
-    proof format.agree_up_to(control, number * part, part, data)
-    proof format.start_agrees(control, number * part + part, count, data)
-    offset += try measure(part, control[number * (part / 4)..], data[offset..])
+    proof format.agree_up_to(control, number * quarter, quarter, data)
+    proof format.start_agrees(control, number * quarter + quarter, count, data)
+    offset += try measure(quarter, control[number * (quarter / 4)..], data[offset..])
     found[number] = u32(offset)
   }
 
-  proof last_part(count, control, 3 * part, data)
+  proof rest_stands_alone(count, control, 3 * quarter, data)
   prove every end in 0..=count {
     lengths_at(control, 0, count)[..end] == lengths_at(control, 0, end)
   }
 
-  offset += try measure(count - 3 * part, control[3 * (part / 4)..], data[offset..])
+  offset += try measure(count - 3 * quarter, control[3 * (quarter / 4)..], data[offset..])
   Survey { data_size: offset, marks: found }
 }
 
@@ -214,7 +214,7 @@ simd fn measure(count: Size, control: [u8], data: [u8]) -> Size? {
   }
 
   codes = blocks.first_codes(blocks.codes_at(control, byte), (left + 3) & ~3)
-  proof last_part(count, control, 4 * byte, data)
+  proof rest_stands_alone(count, control, 4 * byte, data)
   proof last_codes(control[byte..], left, codes)
   if blocks.first_codes(codes, left) != codes { return none }
   data.size - rest.size + try measure_block(codes, left, rest)

@@ -110,7 +110,7 @@ test "a lone zero is noticed anywhere, whatever follows the streams" {
   }
 }
 
-test "a list that's checked in parts is rejected for a fault in any of them" {
+test "a list that's checked in quarters is rejected for a fault in any of them" {
   values = List.filled(4099, u32(0x0101))
   control = plain.control(values)
   var data = plain.data(values)

@@ -1,8 +1,8 @@
-// A long list is checked in four parts, and remembers where their data starts. Finding a position
+// A long list is checked in quarters, and remembers where their data starts. Finding a position
 // then adds up the lengths from the nearest mark, and not from an end of the list.
 import ./format { Length }
 
-// Where the data of the second, third and fourth parts starts. They're zero if that isn't known.
+// Where the data of the second, third and fourth quarters starts. They're zero if that isn't known.
 pub type Marks = [u32; 3]
 
 pub const unknown: Marks = [0; 3]
@@ -13,23 +13,24 @@ pub data Place { position: Size, offset: Size }
 // A shorter list is quick to add up anyway, and a longer one's marks might not fit.
 pub inline fn are_kept_for(count: Size) -> Bool { 4096 <= count <= 1 << 30 }
 
-// How many values each part has, which is a whole number of control bytes. The last has the rest.
-pub inline fn part_size(count: Size) -> Size { 4 * (count / 16) }
+// How many values each quarter has, which is a whole number of control bytes. The last has the
+// rest.
+pub inline fn quarter_size(count: Size) -> Size { 4 * (count / 16) }
 
 // The marks are unknown, or else are right for a list with these lengths.
 pub spec fn are_right(marks: Marks, lengths: [Length]) -> Bool {
-  part = 4 * (lengths.size / 16)
+  quarter = 4 * (lengths.size / 16)
   marks[0] == 0
-    or (part > 0
-      and marks[0] == lengths[..part].sum()
-      and marks[1] == lengths[..2 * part].sum()
-      and marks[2] == lengths[..3 * part].sum())
+    or (quarter > 0
+      and marks[0] == lengths[..quarter].sum()
+      and marks[1] == lengths[..2 * quarter].sum()
+      and marks[2] == lengths[..3 * quarter].sum())
 }
 
 // Returns a known place that's near the position, in a list that ends at `end`.
 pub inline fn nearest(marks: Marks, end: Place, position: Size) -> Place {
   require position <= end.position
-  proved require marks[0] == 0 or part_size(end.position) > 0
+  proved require marks[0] == 0 or quarter_size(end.position) > 0
   claim result.position <= end.position
 
   start = Place { position: 0, offset: 0 }
@@ -37,9 +38,9 @@ pub inline fn nearest(marks: Marks, end: Place, position: Size) -> Place {
     return if 2 * position <= end.position { start } else { end }
   }
 
-  part = part_size(end.position)
-  number = (position + part / 2) / part
+  quarter = quarter_size(end.position)
+  number = (position + quarter / 2) / quarter
   if number == 0 { return start }
   if number > 3 { return end }
-  Place { position: number * part, offset: marks[number - 1] }
+  Place { position: number * quarter, offset: marks[number - 1] }
 }

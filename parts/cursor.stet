@@ -98,8 +98,8 @@ pub fn Cursor.next_slice(edit self, count: Size) -> View {
   claim result.items() + @ahead() == (old self).ahead()
 
   (start, offset) = (@position, @offset)
-  size = @skip(count)
-  @view.part(start, size, offset, @offset - offset)
+  skipped = @skip(count)
+  @view.slice_at(start, skipped, offset, @offset - offset)
 }
 
 // Decodes the next values into the start of a buffer, which is several times faster than calling

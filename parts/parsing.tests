@@ -68,7 +68,7 @@ test "a list in a message is rejected for its own first fault, whatever follows 
   expect View.parse_prefix(concat([[3, 0b01_01_00, 7, 8, 0, 9, 0], after])) fails :overlong(1)
 }
 
-test "a message that ends inside a list says which part is short, and by how much" {
+test "a message that ends inside a list says what is short, and by how much" {
   // The count takes 2 bytes, the control stream 50, and the data 400.
   bytes = encode(List.filled(200, u32(300)))
   for size in 0..2 { expect View.parse_prefix(bytes[..size]) fails :bad_count }

@@ -89,21 +89,21 @@ pub inline fn View.slice(self, start: Int, end: Int) -> View? {
   offset = @offset_of(start)
   var known = @place_near(end)
   if end - start < (known.position - end).abs() { known = Place { position: start, offset } }
-  @part(start, end - start, offset, @offset_from(known, end) - offset)
+  @slice_at(start, end - start, offset, @offset_from(known, end) - offset)
 }
 
-// Makes a view of `size` values from position `start`, given where their data is.
-inline fn View.part(self, start: Size, size: Size, offset: Size, data_size: Size) -> View {
-  require start + size <= @size
-  proved require offset == @size_before(start), offset + data_size == @size_before(start + size)
-  claim result.size == size
-  claim result.items() == @items()[start..start + size]
+// Makes the slice of `count` values from position `start`, given where their data is.
+inline fn View.slice_at(self, start: Size, count: Size, offset: Size, data_size: Size) -> View {
+  require start + count <= @size
+  proved require offset == @size_before(start), offset + data_size == @size_before(start + count)
+  claim result.size == count
+  claim result.items() == @items()[start..start + count]
 
   first = start + @first
-  proof @cuts(start, start + size)
-  proof format.control_dropped(@control, first / 4, first % 4, first % 4 + size)
+  proof @cuts(start, start + count)
+  proof format.control_dropped(@control, first / 4, first % 4, first % 4 + count)
   View {
-    size,
+    size: count,
     control: @control[first / 4..],
     first: u8(first % 4),
     data: @data[offset..],

@@ -6,7 +6,7 @@ proof fn cut_to_size(count: Size, control: [u8], data: [u8]) {
 }
 
 // What's left of a list whose first values agree can be checked as a list of its own.
-proof fn last_part(count: Int, control: [u8], done: Int, data: [u8]) {
+proof fn rest_stands_alone(count: Int, control: [u8], done: Int, data: [u8]) {
   require 0 <= done <= count <= 4 * control.size, done % 4 == 0
   require size_at(control, 0, done) <= data.size, agree(lengths_at(control, 0, done), data)
 

@@ -78,7 +78,7 @@ pub proof fn lengths_join(front: [u32], back: [u32]) {
   claim lengths_of(front + back) == lengths_of(front) + lengths_of(back)
 }
 
-// Both streams of a list are those of its two parts, if it's cut between control bytes.
+// Both streams of a list are those of its front and its back, if they meet between control bytes.
 pub proof fn streams_join(front: [u32], back: [u32]) {
   require front.size % 4 == 0
   claim control_of(front + back) == control_of(front) + control_of(back)
@@ -171,7 +171,7 @@ pub proof fn starts_in_group(control: [u8], group: Int) {
   }
 }
 
-pub proof fn agree_in_parts(front: [Length], back: [Length], data: [u8]) {
+pub proof fn agree_splits(front: [Length], back: [Length], data: [u8]) {
   claim agree(front + back, data) == (agree(front, data) and agree(back, data[front.sum()..]))
 
   if front.sum() <= data.size {
@@ -193,14 +193,14 @@ pub proof fn agree_up_to(control: [u8], done: Int, count: Int, data: [u8]) {
     == (agree(lengths_at(control, 0, done), data) and agree(next, data[offset..]))
 
   control_dropped(control, done / 4, 0, count)
-  agree_in_parts(lengths_at(control, 0, done), next, data)
+  agree_splits(lengths_at(control, 0, done), next, data)
 }
 
 pub proof fn start_agrees(control: [u8], done: Int, count: Int, data: [u8]) {
   require 0 <= done <= count
   claim if agree(lengths_at(control, 0, count), data) { agree(lengths_at(control, 0, done), data) }
 
-  agree_in_parts(lengths_at(control, 0, done), lengths_at(control, done, count), data)
+  agree_splits(lengths_at(control, 0, done), lengths_at(control, done, count), data)
 }
 
 pub proof fn agree_by_values(control: [u8], count: Int, data: [u8]) {
@@ -243,7 +243,7 @@ pub proof fn agreed_are_written(lengths: [Length], data: [u8]) {
   if lengths.last() is some(last) {
     before = lengths[..lengths.size - 1]
     value = value_at(data, before.sum(), last)
-    agree_in_parts(before, [last], data)
+    agree_splits(before, [last], data)
     agreed_are_written(before, data)
     prove values_in(lengths, data) == values_in(before, data) + [value]
   }

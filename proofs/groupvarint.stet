@@ -64,8 +64,8 @@ proof fn View.cuts(self, start: Int, end: Int) {
   after = lengths_at(@control, @first + end, @first + @size)
   format.lengths_split(@control, @first, @first + start, @first + end)
   format.lengths_split(@control, @first, @first + end, @first + @size)
-  format.agree_in_parts(through, after, @data)
-  format.agree_in_parts(before, lengths, @data)
+  format.agree_splits(through, after, @data)
+  format.agree_splits(before, lengths, @data)
   format.values_join(before, lengths, @data)
 }
 
