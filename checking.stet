@@ -113,7 +113,7 @@ pub inline fn check_prefix(count: Size, control: [u8], data: [u8]) -> Survey fai
     )
   }
 
-  proof cut_to_size(count, control, data)
+  proof agree_within_size(count, control, data)
   survey(count, control, data)
     else fail find_damage(count, control, data.first_items(lengths.total(control, 0, count)))
 }

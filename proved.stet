@@ -40,16 +40,16 @@ pub fn frames_come_back(before: [u8], first: [u32], second: [u32], after: [u8]) 
     and rest == after
 }
 
-// A good frame that's cut anywhere is short. It asks for at least one more byte, and never for more
-// than it still lacks.
-pub fn cut_frame_is_short(values: [u32], cut: Size) -> Bool {
+// A good frame that's truncated anywhere is short. It asks for at least one more byte, and never
+// for more than it still lacks.
+pub fn truncated_frame_is_short(values: [u32], kept: Size) -> Bool {
   claim succeeds and result
 
   var frame = List<u8>()
   groupvarint.encode_frame_into(values, edit frame)
-  if cut >= frame.size { return true }
-  _ = View.parse_frame(frame[..cut]) catch BadFrame.short(sizes) {
-    return 0 < sizes.expected - sizes.found <= frame.size - cut
+  if kept >= frame.size { return true }
+  _ = View.parse_frame(frame[..kept]) catch BadFrame.short(sizes) {
+    return 0 < sizes.expected - sizes.found <= frame.size - kept
   }
 
   false
@@ -143,7 +143,7 @@ pub fn damage_is_never_harmless(values: [u32], bytes: [u8]) -> Bool {
   (decoded == values) == (bytes == groupvarint.encode(values))
 }
 
-// A list that's cut short, or that runs on, is always rejected.
+// A list that's truncated, or that runs on, is always rejected.
 pub fn only_whole_lists_pass(bytes: [u8], more: [u8]) -> Bool {
   claim result
 
@@ -267,9 +267,9 @@ pub fn sorted_slice_equals_encoding(view: sorted.View, start: Size, end: Size) -
   written == encoded and slice.to_bytes() == sorted.encode(values)
 }
 
-// A cursor's piece has the same values and bytes as the slice at those positions, wherever a skip
-// and a seek have left the cursor. It then goes on from the piece's end.
-pub fn piece_equals_slice(view: sorted.View, skipped: Size, target: u32, count: Size) -> Bool {
+// A cursor's `next_slice` has the same values and bytes as the slice at those positions, wherever a
+// skip and a seek have left the cursor. It then goes on from that slice's end.
+pub fn next_slice_equals_slice(view: sorted.View, skipped: Size, target: u32, count: Size) -> Bool {
   claim result
 
   var cursor = view.cursor()
@@ -277,10 +277,10 @@ pub fn piece_equals_slice(view: sorted.View, skipped: Size, target: u32, count: 
   _ = cursor.seek(target)
   start = cursor.position
   end = min(start + count, view.size)
-  piece = cursor.next_slice(count)
+  taken = cursor.next_slice(count)
   slice = view.slice(start, end) else return false
-  piece.values() == slice.values()
-    and piece.to_bytes() == slice.to_bytes()
+  taken.values() == slice.values()
+    and taken.to_bytes() == slice.to_bytes()
     and cursor.position == end
     and cursor.next() == view.get(end)
 }

@@ -306,7 +306,7 @@ pub fn View.get(self, position: Int) -> u32? {
 }
 
 // Returns the values at start..end, or none if that range isn't in the list. It copies nothing, but
-// adds up the gaps before `end`, so use a cursor's `next_slice` to cut many pieces.
+// adds up the gaps before `end`, so use a cursor's `next_slice` to take many slices.
 pub fn View.slice(self, start: Int, end: Int) -> View? {
   claim never allocates
   claim (result is not none) == (0 <= start <= end <= @size)
@@ -320,7 +320,7 @@ pub fn View.slice(self, start: Int, end: Int) -> View? {
   proof @rises()
   var cursor = @cursor()
   cursor.skip(start)
-  cursor.cut(gaps)
+  cursor.slice_from_gaps(gaps)
 }
 
 // Returns the list with the offset added to each value. It copies nothing, and takes the same time
@@ -569,11 +569,12 @@ pub fn Cursor.next_slice(edit self, count: Size) -> View {
 
   // The gaps of the values that are ready have been passed, but they're at most a block back.
   var gaps = @gaps.back_by(@ready())
-  @cut(gaps.next_slice(count))
+  @slice_from_gaps(gaps.next_slice(count))
 }
 
-// Passes the values that have these gaps, and returns them as a list.
-inline fn Cursor.cut(edit self, gaps: groupvarint.View) -> View {
+// Given the gaps of the next values, passes those values and returns them as a sorted list. It's
+// how both `slice` and `next_slice` find the ends of a slice.
+inline fn Cursor.slice_from_gaps(edit self, gaps: groupvarint.View) -> View {
   proved require gaps.size <= @remaining() and rises_by(@ahead()[..gaps.size], gaps.items())
   claim result.size == gaps.size and result.items() == (old self).ahead()[..gaps.size]
   claim @position == old @position + gaps.size and @ahead() == (old self).ahead()[gaps.size..]

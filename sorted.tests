@@ -270,14 +270,14 @@ test "every slice has the bytes of its values, written afresh" {
 
 test "a slice of a slice is a sorted list like any other" (
   seed: Int,
-  cuts: [u8; 4],
+  margins: [u8; 4],
   moves: List<Move>,
 ) {
   values = plain.sorted_sample(seed, 600)
   bytes = plain_bytes(values)
-  outer = try open_bytes(bytes).slice(cuts[0], values.size - cuts[1] % 8)
-  inner = try outer.slice(cuts[2], outer.size - cuts[3] % 8)
-  expected = values[Int(cuts[0]) + cuts[2]..values.size - cuts[1] % 8 - cuts[3] % 8]
+  outer = try open_bytes(bytes).slice(margins[0], values.size - margins[1] % 8)
+  inner = try outer.slice(margins[2], outer.size - margins[3] % 8)
+  expected = values[Int(margins[0]) + margins[2]..values.size - margins[1] % 8 - margins[3] % 8]
   expect_holds(inner, expected)
   expect inner.get(inner.size) is none and inner.get(-1) is none
   expect_cursor_follows(inner, expected, moves)
@@ -549,7 +549,7 @@ expect "{OutOfRange.too_low}" == "the shift would take the first value below 0"
 expect "{OutOfRange.too_high}" == "the shift would take the last value above 4,294,967,295"
 
 // `to_bottom` and `to_top` take the list to that end of a u32, or one short of it or past it.
-type Reshape = shift(Int) | to_bottom(Nudge) | to_top(Nudge) | trim(u8, u8) | cut(u8, u8)
+type Reshape = shift(Int) | to_bottom(Nudge) | to_top(Nudge) | trim(u8, u8) | next_slice(u8, u8)
 
 fn expect_like_any_other(view: View, values: [u32], moves: [Move]) {
   expect_holds(view, values)
@@ -584,7 +584,7 @@ test "a list that's shifted and sliced is a sorted list like any other" (
         values = values[start..max(start, end)].list()
         0
       }
-      :cut(front, most) => {
+      :next_slice(front, most) => {
         var cursor = view.cursor()
         start = cursor.skip(front % 40)
         view = cursor.next_slice(most)
@@ -617,37 +617,37 @@ test "every value is found in a list that's shifted below its first gap" {
   }
 }
 
-test "cuts on one cursor, worked by hand" {
-  var cursor = open_bytes(example_bytes).cursor(), pieces = List<View>()
-  for count in [2, 0, 2, 9] { pieces.push(cursor.next_slice(count)) }
+test "slices from one cursor, worked by hand" {
+  var cursor = open_bytes(example_bytes).cursor(), slices = List<View>()
+  for count in [2, 0, 2, 9] { slices.push(cursor.next_slice(count)) }
   expect cursor.position == 5
-  pieces.push(cursor.next_slice(1))
-  expect pieces.map(piece => piece.values()) == [[1000, 1003], [], [1003, 1300], [70_000], []]
-  expect pieces[0].to_bytes() == [2, 1, 0xe8, 3, 3]
-  expect pieces[2].to_bytes() == [2, 5, 0xeb, 3, 0x29, 1]
-  expect pieces[3].to_bytes() == [1, 2, 0x70, 0x11, 1]
-  expect_holds(join(pieces).view(), example)
+  slices.push(cursor.next_slice(1))
+  expect slices.map(slice => slice.values()) == [[1000, 1003], [], [1003, 1300], [70_000], []]
+  expect slices[0].to_bytes() == [2, 1, 0xe8, 3, 3]
+  expect slices[2].to_bytes() == [2, 5, 0xeb, 3, 0x29, 1]
+  expect slices[3].to_bytes() == [1, 2, 0x70, 0x11, 1]
+  expect_holds(join(slices).view(), example)
 }
 
-test "a cut after a seek starts with the value that was found, worked by hand" {
+test "the next slice after a seek starts with the value that was found, worked by hand" {
   var cursor = open_bytes(example_bytes).cursor()
   expect cursor.seek(1001) == 1003 and cursor.position == 1
-  piece = cursor.next_slice(2)
-  expect piece.values() == [1003, 1003] and piece.to_bytes() == [2, 1, 0xeb, 3, 0]
+  slice = cursor.next_slice(2)
+  expect slice.values() == [1003, 1003] and slice.to_bytes() == [2, 1, 0xeb, 3, 0]
   expect cursor.next() == 1300
 }
 
-test "a cut of a lowered slice, worked by hand" {
+test "the next slice of a lowered slice, worked by hand" {
   lowered = (try open_bytes(example_bytes).slice(1, 5)).shift(-1003)
   var cursor = lowered.cursor(), message = List<u8>()
   expect lowered.values() == [0, 0, 297, 68_997] and cursor.next() == 0
-  piece = cursor.next_slice(2)
-  piece.write_frame(edit message)
-  expect piece.values() == [0, 297] and message == [5, 2, 4, 0, 0x29, 1]
+  slice = cursor.next_slice(2)
+  slice.write_frame(edit message)
+  expect slice.values() == [0, 297] and message == [5, 2, 4, 0, 0x29, 1]
   expect cursor.seek(0) == 68_997 and cursor.position == 3
 }
 
-test "a cut is right wherever in a block each kind of move left the cursor" {
+test "the next slice is right wherever in a block each kind of move left the cursor" {
   values = plain.sorted_sample(each(0..4), 140)
   start = each(0..4)
   packed = Packed.of(List.filled(start, u32(0)) + values.map(value => value / 2 + 70_000))

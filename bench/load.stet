@@ -144,7 +144,7 @@ fn fetch(views: [View], places: [(Int, Int)]) -> Int {
   places.sum(((n, position)) => Int(views[n].get(position) else panic("it's in the list")))
 }
 
-fn cut_ranges(views: [View], ranges: [(Int, Int)], edit out: List<u8>) -> Int {
+fn remove_ranges(views: [View], ranges: [(Int, Int)], edit out: List<u8>) -> Int {
   out.clear()
   for n, view in views {
     (start, end) = ranges[n]
@@ -189,7 +189,7 @@ fn main() {
     (min(a, b), max(a, b))
   })
 
-  var mail = List<u8>(), index = List<u8>(), cut = List<u8>(), parts = Map<Text, Part>()
+  var mail = List<u8>(), index = List<u8>(), shortened = List<u8>(), parts = Map<Text, Part>()
   var buffer = List.filled(lists.list(0).size, u32(0))
   for _ in 0..rounds {
     time(edit parts, "write messages", () => write_messages(messages, edit mail))
@@ -202,12 +202,12 @@ fn main() {
     time(edit parts, "walk", () => walk(views))
     time(edit parts, "walk with skips", () => walk_with_skips(views, skips))
     time(edit parts, "fetch", () => fetch(views, places))
-    time(edit parts, "cut", () => cut_ranges(views, ranges, edit cut))
+    time(edit parts, "remove ranges", () => remove_ranges(views, ranges, edit shortened))
   }
 
   total = print_parts(parts)
   Console.print(
-    "{"in all".pad_end(16)} {milliseconds(total)}  ({hash(mail) ^ hash(index) ^ hash(cut)})"
+    "{"in all".pad_end(16)} {milliseconds(total)}  ({hash(mail) ^ hash(index) ^ hash(shortened)})"
   )
 
   // The same messages as frames, which aren't part of a round.

@@ -142,11 +142,11 @@ fn time_matching(values: [u32], edit rng: random.Rng) {
   report("intersect by hand", () => match_by_hand(gaps, wanted))
 }
 
-// Cuts a list twice that long into blocks, and writes each as a frame.
-fn time_cutting() {
+// Takes a list twice that long in slices, and writes each as a frame.
+fn time_slicing() {
   packed = sorted.Packed.of(List.filled_by(2 * size, i => u32(300 * i)))
   var index = List<u8>()
-  report("cut and write blocks of 128", () => {
+  report("take and write slices of 128", () => {
     var cursor = packed.view().cursor()
     index.clear()
     while cursor.remaining() > 0 { cursor.next_slice(128).write_frame(edit index) }
@@ -173,5 +173,5 @@ fn main() {
   }
 
   Console.print("four million multiples of 300")
-  time_cutting()
+  time_slicing()
 }

@@ -15,7 +15,7 @@ fn main() {
   cursor.skip(2)
   if cursor.next() is some(size) { Console.print("record 2 has {size} bytes") }
 
-  // Lists are cut and joined without being decoded.
+  // Lists are sliced and joined without being decoded.
   tuesday = Packed.of([41, 300])
   latest = index.slice(4, 7) else panic("Monday has seven records")
   Console.print("the last five have {groupvarint.join([latest, tuesday.view()]).view().values()}")

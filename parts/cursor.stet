@@ -112,7 +112,7 @@ pub fn Cursor.read(edit self, edit out: [u32]) -> Size {
   claim @ahead() == (old self).ahead()[result..]
 
   count = min(out.size, @remaining())
-  proof @view.cuts(@position, @position + count)
+  proof @view.range_is_valid(@position, @position + count)
   start = @position + @view.first
   @advance(count, reading.decode(@view.control, start, @view.data[@offset..], edit out[..count]))
   count

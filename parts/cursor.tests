@@ -95,12 +95,16 @@ test "a cursor agrees with a plain list" (seed: Int, count: u16, moves: List<Mov
   expect_cursor_follows(Packed.of(values).view(), values, moves)
 }
 
-test "a slice of a slice never shows its neighbors" (seed: Int, cuts: [u8; 4], moves: List<Move>) {
+test "a slice of a slice never shows its neighbors" (
+  seed: Int,
+  margins: [u8; 4],
+  moves: List<Move>,
+) {
   values = plain.sample(seed, 600)
   packed = Packed.of(values)
-  outer = try packed.view().slice(cuts[0], values.size - cuts[1] % 8)
-  inner = try outer.slice(cuts[2], outer.size - cuts[3] % 8)
-  expected = values[Int(cuts[0]) + cuts[2]..values.size - cuts[1] % 8 - cuts[3] % 8]
+  outer = try packed.view().slice(margins[0], values.size - margins[1] % 8)
+  inner = try outer.slice(margins[2], outer.size - margins[3] % 8)
+  expected = values[Int(margins[0]) + margins[2]..values.size - margins[1] % 8 - margins[3] % 8]
   expect inner.get(inner.size) is none and inner.get(-1) is none
   expect inner.values() == expected
   expect_cursor_follows(inner, expected, moves)

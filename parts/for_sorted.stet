@@ -56,9 +56,9 @@ internal fn Cursor.add_up_blocks(edit self, count: Size, limit: u32) -> u32 {
 
   start = @position + @view.first
   if start % 4 != 0 or count < blocks.value_count { return 0 }
-  proof @view.cuts(@position, @position + count)
+  proof @view.range_is_valid(@position, @position + count)
   run = summing.leading_blocks(@view.control[start / 4..], @view.data[@offset..], count, limit)
-  proof @view.cuts(@position, @position + run.count)
+  proof @view.range_is_valid(@position, @position + run.count)
   proof format.control_dropped(@view.control, start / 4, 0, run.count)
   @advance(run.count, run.size)
   run.sum

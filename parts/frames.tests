@@ -205,7 +205,7 @@ test "an unfinished size wants the least that it could become, worked by hand" {
   expect_wants(List.filled(8, u8(0x80)), 1 << 56)
 }
 
-test "a frame that's cut anywhere is short, worked by hand" {
+test "a frame that's truncated anywhere is short, worked by hand" {
   // The size takes 2 bytes, and the list 452.
   bytes = framed(List.filled(200, u32(300)))
   expect bytes.size == 454 and bytes[..3] == [0xc4, 3, 0xc8]
@@ -216,14 +216,14 @@ test "a frame that's cut anywhere is short, worked by hand" {
   }
 }
 
-test "a size of any length that's cut anywhere wants the least that starts so" (seed: Int) {
+test "a size of any length that's truncated anywhere wants the least that starts so" (seed: Int) {
   var rng = random.new(seed)
   for width in 0..=56 {
     size = rng.between(1 << max(width - 1, 0), 1 << width)
     bytes = plain.number(size)
-    for cut in 0..bytes.size {
+    for kept in 0..bytes.size {
       // The least has a single byte more, and a zero there would be padding.
-      expect_wants(bytes[..cut], size % 128.pow(cut) + 128.pow(cut))
+      expect_wants(bytes[..kept], size % 128.pow(kept) + 128.pow(kept))
     }
   }
 }

@@ -63,11 +63,11 @@ test "lists join at every alignment of both" {
   }
 }
 
-test "a list that's cut into pieces joins back up" (seed: Int, count: u8, sizes: List<u8>) {
+test "a list that's taken in slices joins back up" (seed: Int, count: u8, sizes: List<u8>) {
   packed = Packed.of(plain.sample(seed, count))
-  var cursor = packed.view().cursor(), pieces = List<View>()
-  for size in sizes { pieces.push(cursor.next_slice(size % 16)) }
-  pieces.push(cursor.next_slice(cursor.remaining()))
-  expect join(pieces) == packed
+  var cursor = packed.view().cursor(), slices = List<View>()
+  for size in sizes { slices.push(cursor.next_slice(size % 16)) }
+  slices.push(cursor.next_slice(cursor.remaining()))
+  expect join(slices) == packed
   expect join([]) == Packed.new()
 }

@@ -11,7 +11,7 @@ test "streams that disagree give no view" {
   expect View.from_streams(1 << 56, [], []) fails :control_size(_)
 }
 
-test "bytes that are cut short or run on are rejected" {
+test "bytes that are truncated or run on are rejected" {
   bytes = encode(plain.sample(0, 130))
   for size in 0..bytes.size {
     expect decode(bytes[..size]) fails _

@@ -85,7 +85,7 @@ pub inline fn View.slice(self, start: Int, end: Int) -> View? {
   claim if result is some(slice) { slice.items() == @items()[start..end] }
 
   if not 0 <= start <= end <= @size { return none }
-  proof @cuts(start, end)
+  proof @range_is_valid(start, end)
   offset = @offset_of(start)
   var known = @place_near(end)
   if end - start < (known.position - end).abs() { known = Place { position: start, offset } }
@@ -100,7 +100,7 @@ inline fn View.slice_at(self, start: Size, count: Size, offset: Size, data_size:
   claim result.items() == @items()[start..start + count]
 
   first = start + @first
-  proof @cuts(start, start + count)
+  proof @range_is_valid(start, start + count)
   proof format.control_dropped(@control, first / 4, first % 4, first % 4 + count)
   View {
     size: count,

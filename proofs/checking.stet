@@ -1,6 +1,6 @@
 part of checking
 
-proof fn cut_to_size(count: Size, control: [u8], data: [u8]) {
+proof fn agree_within_size(count: Size, control: [u8], data: [u8]) {
   spec lengths = lengths_at(control, 0, count)
   claim agree(lengths, data[..min(lengths.sum(), data.size)]) == agree(lengths, data)
 }

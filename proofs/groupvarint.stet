@@ -50,7 +50,7 @@ proof fn appended(packed: Packed, view: View) {
 }
 
 // Any range of a view is a valid list too.
-proof fn View.cuts(self, start: Int, end: Int) {
+proof fn View.range_is_valid(self, start: Int, end: Int) {
   require 0 <= start <= end <= @size
 
   spec lengths = lengths_at(@control, @first + start, @first + end)
@@ -77,7 +77,7 @@ proof fn View.has_item(self, position: Int) {
   claim @size_before(position + 1) <= @data_size
   claim @items()[position] == format.value_at(@data, @size_before(position), length)
 
-  @cuts(position, position + 1)
+  @range_is_valid(position, position + 1)
 }
 
 // The streams of a view's values with one more in front, when they're written after some bytes.

@@ -39,24 +39,24 @@ fn check_list(size: Size, longest: Int, edit rng: random.Rng) {
   ensure(groupvarint.decode(bytes) == values, "decoding {size} values")
 
   view = View.parse(bytes)
-  cut = rng.below(size + 1)
-  ensure(view.get(cut) == values.get(cut), "skipping to {cut} of {size}")
+  split = rng.below(size + 1)
+  ensure(view.get(split) == values.get(split), "skipping to {split} of {size}")
 
   var cursor = view.cursor()
-  front = cursor.next_slice(cut)
-  back = cursor.next_slice(size - cut)
-  ensure(back.values() == values[cut..], "slicing at {cut} of {size}")
+  front = cursor.next_slice(split)
+  back = cursor.next_slice(size - split)
+  ensure(back.values() == values[split..], "slicing at {split} of {size}")
 
-  var swapped = Packed.of(values[cut..])
-  swapped.extend(values[..cut])
-  ensure(groupvarint.join([back, front]) == swapped, "joining at {cut} of {size}")
+  var swapped = Packed.of(values[split..])
+  swapped.extend(values[..split])
+  ensure(groupvarint.join([back, front]) == swapped, "joining at {split} of {size}")
 
   check_frames(values, back)
 
-  if cut < size and values[cut] > 0xff {
-    bytes_after = values[cut + 1..].sum(value => max(1, value.bit_width().ceil_div(8)))
+  if split < size and values[split] > 0xff {
+    bytes_after = values[split + 1..].sum(value => max(1, value.bit_width().ceil_div(8)))
     bytes[bytes.size - bytes_after - 1] = 0
-    ensure(overlong_position(bytes) == cut, "a zero on top at {cut} of {size}")
+    ensure(overlong_position(bytes) == split, "a zero on top at {split} of {size}")
   }
 }
 
@@ -120,7 +120,10 @@ fn check_moves(view: View, values: [u32], edit rng: random.Rng) {
       }
       else => {
         slice = cursor.next_slice(most)
-        ensure(slice.to_bytes() == plain_encode(values[start..cursor.position]), "cutting a piece")
+        ensure(
+          slice.to_bytes() == plain_encode(values[start..cursor.position]),
+          "taking the next slice",
+        )
       }
     }
 
@@ -141,10 +144,10 @@ fn check_small_steps(steps: Size) {
 
   var cursor = packed.view().cursor()
   while cursor.remaining() > 0 {
-    piece = cursor.next_slice(5)
-    joined.append(piece)
-    piece.write(edit message)
-    piece.write_frame(edit frames)
+    slice = cursor.next_slice(5)
+    joined.append(slice)
+    slice.write(edit message)
+    slice.write_frame(edit frames)
     groupvarint.encode_frame_into([], edit frames)
   }
 
@@ -182,26 +185,26 @@ fn check_long_skip() {
   ensure(cursor.skip(9_999_999) == 9_999_999 and cursor.next() == 9_999_999, "a long skip")
 }
 
-// Each block has 65,536 values in a row, so all but the first have values of just one length.
+// Each batch has 65,536 values in a row, so all but the first have values of just one length.
 fn check_every_u32() {
   var values = List.filled(0x1_0000, u32(0)), decoded = List.filled(0x1_0000, u32(0))
   var bytes = List<u8>()
-  for block in 0..0x1_0000 {
-    base = u32(block) << 16
+  for batch in 0..0x1_0000 {
+    base = u32(batch) << 16
     for i, edit value in values { value = base | u32.wrap(i) }
     bytes.clear()
     groupvarint.encode_into(values, edit bytes)
     View.parse(bytes).decode_into(edit decoded)
 
-    data_size = if block == 0 {
+    data_size = if batch == 0 {
       0x100 + 2 * 0xff00
-    } else if block < 0x100 {
+    } else if batch < 0x100 {
       0x3_0000
     } else {
       0x4_0000
     }
 
-    ensure(decoded == values and bytes.size == 3 + 0x4000 + data_size, "block {block}")
+    ensure(decoded == values and bytes.size == 3 + 0x4000 + data_size, "batch {batch}")
   }
 }
 

@@ -32,28 +32,28 @@ fn check_list(size: Size, widest: Int, edit rng: random.Rng) {
   view = View.open(groupvarint.View.parse(bytes))
   ensure(view.values() == values and view.last() == values.last(), "reading {size} values")
 
-  cut = rng.below(size + 1)
-  front = view.slice(0, cut) else fail Mismatch { what: "slicing to {cut} of {size}" }
-  back = view.slice(cut, size) else fail Mismatch { what: "slicing from {cut} of {size}" }
-  ensure(view.get(cut) == values.get(cut), "getting {cut} of {size}")
-  ensure(back.to_bytes() == sorted.encode(values[cut..]), "writing from {cut} of {size}")
-  ensure(sorted.join([front, back]) == Packed.of(values), "joining at {cut} of {size}")
-  ensure(sorted.intersect(view, back) == values[cut..], "intersecting from {cut} of {size}")
+  split = rng.below(size + 1)
+  front = view.slice(0, split) else fail Mismatch { what: "slicing to {split} of {size}" }
+  back = view.slice(split, size) else fail Mismatch { what: "slicing from {split} of {size}" }
+  ensure(view.get(split) == values.get(split), "getting {split} of {size}")
+  ensure(back.to_bytes() == sorted.encode(values[split..]), "writing from {split} of {size}")
+  ensure(sorted.join([front, back]) == Packed.of(values), "joining at {split} of {size}")
+  ensure(sorted.intersect(view, back) == values[split..], "intersecting from {split} of {size}")
 
   var written = List<u8>(), encoded = List<u8>()
   back.write_frame(edit written)
-  sorted.encode_frame_into(values[cut..], edit encoded)
-  ensure(written == encoded, "framing from {cut} of {size}")
-  check_moves(back, values[cut..], edit rng)
+  sorted.encode_frame_into(values[split..], edit encoded)
+  ensure(written == encoded, "framing from {split} of {size}")
+  check_moves(back, values[split..], edit rng)
 
   // Split off the later part as a segment of its own, and merge it again.
-  offset = values.get(cut) else 0
+  offset = values.get(split) else 0
   segment = back.shift(-Int(offset))
-  lowered = values[cut..].map(value => value - offset)
-  ensure(segment.values() == lowered, "lowering from {cut} of {size}")
-  ensure(segment.to_bytes() == sorted.encode(lowered), "writing a segment from {cut} of {size}")
+  lowered = values[split..].map(value => value - offset)
+  ensure(segment.values() == lowered, "lowering from {split} of {size}")
+  ensure(segment.to_bytes() == sorted.encode(lowered), "writing a segment from {split} of {size}")
   merged = sorted.join([front, Packed.of(lowered).view().shift(offset)])
-  ensure(merged == Packed.of(values), "merging at {cut} of {size}")
+  ensure(merged == Packed.of(values), "merging at {split} of {size}")
   check_moves(segment, lowered, edit rng)
 }
 
@@ -70,9 +70,9 @@ fn check_moves(view: View, values: [u32], edit rng: random.Rng) {
         count
       }
       2 => {
-        piece = cursor.next_slice(distance)
-        ensure(piece.to_bytes() == sorted.encode(ahead[..distance]), "cutting a piece")
-        piece.size
+        slice = cursor.next_slice(distance)
+        ensure(slice.to_bytes() == sorted.encode(ahead[..distance]), "taking the next slice")
+        slice.size
       }
       else => {
         target = ahead[distance].saturating_add(u32(rng.below(2)))
@@ -140,35 +140,35 @@ inline fn time_of<E>(work: fn() fails E) -> Duration fails E {
   best
 }
 
-fn check_cutting_into_blocks() {
+fn check_many_slices() {
   values = List.filled_by(4_000_000, i => u32(300 * i))
   multiples = Packed.of(values)
-  var written = List<u8>(), encoded = List<u8>(), pieces = List<View>()
-  cutting = time_of(() => {
+  var written = List<u8>(), encoded = List<u8>(), slices = List<View>()
+  slicing = time_of(() => {
     written.clear()
-    pieces.clear()
+    slices.clear()
     var cursor = multiples.view().cursor()
     while cursor.remaining() > 0 {
-      piece = cursor.next_slice(128)
-      piece.write_frame(edit written)
-      pieces.push(piece)
+      slice = cursor.next_slice(128)
+      slice.write_frame(edit written)
+      slices.push(slice)
     }
   })
 
   encoding = time_of(() => {
     encoded.clear()
-    for block in values.chunks(128) { sorted.encode_frame_into(block, edit encoded) }
+    for batch in values.chunks(128) { sorted.encode_frame_into(batch, edit encoded) }
   })
 
-  ensure(pieces.size == 31_250 and pieces.all(piece => piece.size == 128), "the blocks' sizes")
-  (second, last) = (pieces[1], pieces[31_249])
-  ensure(second.first() == 38_400 and second.last() == 76_500, "the second block")
-  ensure(last.first() == 1_199_961_600 and last.last() == 1_199_999_700, "the last block")
-  ensure(written.size == 9_187_060 and written == encoded, "the blocks' frames")
-  ensure(cutting < encoding * 20, "cutting blocks took {cutting}, and encoding them {encoding}")
+  ensure(slices.size == 31_250 and slices.all(slice => slice.size == 128), "the slices' sizes")
+  (second, last) = (slices[1], slices[31_249])
+  ensure(second.first() == 38_400 and second.last() == 76_500, "the second slice")
+  ensure(last.first() == 1_199_961_600 and last.last() == 1_199_999_700, "the last slice")
+  ensure(written.size == 9_187_060 and written == encoded, "the slices' frames")
+  ensure(slicing < encoding * 20, "taking slices took {slicing}, and encoding them {encoding}")
 }
 
-type Move = next | skip | read | seek | cut
+type Move = next | skip | read | seek | next_slice
 
 // Times going through 20,000 values from `start`, by moves of about `count` each.
 fn time_moves(view: View, values: [u32], start: Size, move: Move, count: Size) -> Duration {
@@ -182,9 +182,9 @@ fn time_moves(view: View, values: [u32], start: Size, move: Move, count: Size) -
         :skip => cursor.skip(count)
         :read => _ = cursor.read(edit buffer)
         :seek => _ = cursor.seek(values[cursor.position + count] + 1)
-        :cut => {
-          piece = cursor.next_slice(count)
-          ensure(piece.last() == values[cursor.position - 1], "a piece's last value")
+        :next_slice => {
+          slice = cursor.next_slice(count)
+          ensure(slice.last() == values[cursor.position - 1], "a slice's last value")
         }
       }
     }
@@ -248,7 +248,7 @@ fn main() -> u8 {
   check_far_seek()
   check_long_shifts()
   for widest in [2, 260, 1000] { check_far_moves(widest, edit rng) }
-  check_cutting_into_blocks()
+  check_many_slices()
   check_small_steps(1_000_000)
   Console.print("ok")
   0
