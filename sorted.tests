@@ -1,4 +1,5 @@
 import random
+import ./cursors { Move, Nudge, expect_cursor_follows, expect_seeks }
 import ./plain
 
 const example: List<u32> = [1000, 1003, 1003, 1300, 70_000]
@@ -49,7 +50,7 @@ expect "{OutOfOrder { position: 2 }}" == "the value at position 2 is less than t
 
 fn open_bytes(bytes: [u8]) -> View { View.open(groupvarint.View.parse(bytes)) }
 
-fn expect_holds(view: View, values: [u32]) {
+pub fn expect_holds(view: View, values: [u32]) {
   expect view.size == values.size and view.values() == values
   expect view.first() == values.first() and view.last() == values.last()
   expect view.to_bytes() == plain_bytes(values)
@@ -157,57 +158,9 @@ test "skipping lands on the same value as reading one at a time" {
   }
 }
 
-// `seek_near` aims at the value that many places ahead, or at one less or more.
-type Move = next | skip(u8) | read(u8) | next_slice(u8) | seek(u32) | seek_near(u8, Nudge)
-type Nudge = Int where -1 <= it <= 1
-
-// Returns how many values the cursor should have passed.
-fn expect_seeks(edit cursor: Cursor, ahead: [u32], target: u32) -> Size {
-  passed = ahead.count(value => value < target)
-  expect cursor.seek(target) == ahead.get(passed)
-  passed
-}
-
-fn expect_cursor_follows(view: View, values: [u32], moves: [Move]) {
-  var cursor = view.cursor(), rest = values
-  for move in moves {
-    match move {
-      :next => {
-        expect cursor.next() == rest.first()
-        rest = rest[min(1, rest.size)..]
-      }
-      :skip(count) => {
-        passed = rest.first_items(count)
-        expect cursor.skip(count) == passed.size
-        rest = rest[passed.size..]
-      }
-      :read(count) => {
-        passed = rest.first_items(count)
-        var buffer = List.filled(count, u32(42))
-        expect cursor.read(edit buffer) == passed.size
-        expect buffer == passed.list() + List.filled(count - passed.size, u32(42))
-        rest = rest[passed.size..]
-      }
-      :next_slice(count) => {
-        passed = rest.first_items(count)
-        expect_holds(cursor.next_slice(count), passed)
-        rest = rest[passed.size..]
-      }
-      :seek(target) => rest = rest[expect_seeks(edit cursor, rest, target)..]
-      :seek_near(distance, nudge) => if rest.get(distance) is some(value) {
-        rest = rest[expect_seeks(edit cursor, rest, u32.of(Int(value) + nudge) else value)..]
-      }
-    }
-
-    expect cursor.remaining() == rest.size and cursor.position == values.size - rest.size
-  }
-
-  expect (copy cursor).list() == rest
-}
-
 test "a cursor agrees with a list of the values" (seed: Int, count: u16, moves: List<Move>) {
   values = plain.sorted_sample(seed, count % 1000)
-  expect_cursor_follows(open_bytes(plain_bytes(values)), values, moves)
+  expect_cursor_follows(open_bytes(plain_bytes(values)).cursor(), values, moves)
 }
 
 test "seeks on one cursor, worked by hand" {
@@ -280,7 +233,7 @@ test "a slice of a slice is a sorted list like any other" (
   expected = values[Int(margins[0]) + margins[2]..values.size - margins[1] % 8 - margins[3] % 8]
   expect_holds(inner, expected)
   expect inner.get(inner.size) is none and inner.get(-1) is none
-  expect_cursor_follows(inner, expected, moves)
+  expect_cursor_follows(inner.cursor(), expected, moves)
 }
 
 test "a slice has the same frame as its values, and leaves what was there" (
@@ -554,7 +507,7 @@ type Reshape = shift(Int) | to_bottom(Nudge) | to_top(Nudge) | trim(u8, u8) | ne
 fn expect_like_any_other(view: View, values: [u32], moves: [Move]) {
   expect_holds(view, values)
   for at in [0, 1, values.size / 2, values.size] { expect view.get(at) == values.get(at) }
-  expect_cursor_follows(view, values, moves)
+  expect_cursor_follows(view.cursor(), values, moves)
   expect_intersection(view, values[values.size / 2..], values[values.size / 2..])
 
   var message = List<u8>(), packed = Packed.of([0])
@@ -612,8 +565,8 @@ test "every value is found in a list that's shifted below its first gap" {
   expected = values.map(value => value / 2)
   for at, value in expected {
     expect lowered.get(at) == value
-    expect_cursor_follows(lowered, expected, [:seek(value), :next])
-    expect_cursor_follows(lowered, expected, [:read(u8(at))])
+    expect_cursor_follows(lowered.cursor(), expected, [:seek(value), :next])
+    expect_cursor_follows(lowered.cursor(), expected, [:read(u8(at))])
   }
 }
 
@@ -657,7 +610,7 @@ test "the next slice is right wherever in a block each kind of move left the cur
   for at in u8(0)..=66 {
     moves: List<Move> = [:skip(at), :read(at), :seek_near(at, 0), :next_slice(at)]
     for move in moves {
-      expect_cursor_follows(view, expected, [move, :next_slice(34), :next])
+      expect_cursor_follows(view.cursor(), expected, [move, :next_slice(34), :next])
     }
   }
 }

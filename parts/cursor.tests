@@ -1,3 +1,4 @@
+import ../cursors { expect_cursor_follows }
 import ../plain
 
 test "each move of one cursor, worked by hand" {
@@ -57,42 +58,12 @@ test "get and for see the same values as a plain list" (seed: Int, count: u8, po
   expect seen == values
 }
 
-type Move = next | skip(u8) | read(u8) | next_slice(u8)
-
-fn expect_cursor_follows(view: View, values: [u32], moves: [Move]) {
-  var cursor = view.cursor(), rest = values
-  for move in moves {
-    match move {
-      :next => {
-        expect cursor.next() == rest.first()
-        rest = rest[min(1, rest.size)..]
-      }
-      :skip(count) => {
-        passed = rest.first_items(count)
-        expect cursor.skip(count) == passed.size
-        rest = rest[passed.size..]
-      }
-      :next_slice(count) => {
-        passed = rest.first_items(count)
-        expect cursor.next_slice(count).to_bytes() == plain.encode(passed)
-        rest = rest[passed.size..]
-      }
-      :read(count) => {
-        passed = rest.first_items(count)
-        var buffer = List.filled(count, u32(42))
-        expect cursor.read(edit buffer) == passed.size
-        expect buffer == passed.list() + List.filled(count - passed.size, u32(42))
-        rest = rest[passed.size..]
-      }
-    }
-
-    expect cursor.remaining() == rest.size and cursor.position == values.size - rest.size
-  }
-}
+// A plain cursor has no seek.
+type Move = cursors.Move where it is not (:seek(_) | :seek_near(_, _))
 
 test "a cursor agrees with a plain list" (seed: Int, count: u16, moves: List<Move>) {
   values = plain.sample(seed, count % 1000)
-  expect_cursor_follows(Packed.of(values).view(), values, moves)
+  expect_cursor_follows(Packed.of(values).view().cursor(), values, moves)
 }
 
 test "a slice of a slice never shows its neighbors" (
@@ -107,5 +78,5 @@ test "a slice of a slice never shows its neighbors" (
   expected = values[Int(margins[0]) + margins[2]..values.size - margins[1] % 8 - margins[3] % 8]
   expect inner.get(inner.size) is none and inner.get(-1) is none
   expect inner.values() == expected
-  expect_cursor_follows(inner, expected, moves)
+  expect_cursor_follows(inner.cursor(), expected, moves)
 }
