@@ -557,17 +557,30 @@ test "a list that's shifted and sliced is a sorted list like any other" (
   }
 }
 
+// How far a sample is raised so that it can be lowered. Its first gap then takes three bytes or
+// more.
+const raised_by: u32 = 70_000
+
+// Calls `check` with a slice that's shifted down, and with the values that it should have. The
+// slice comes after `start` zeros, so it can begin partway through a control byte. Its first gap
+// holds all of its first value, so any lowering makes its base negative.
+fn with_lowered_slice(sample: [u32], start: Size, lowering: u32, check: fn(View, [u32])) {
+  // Halving leaves room to raise even the largest u32.
+  raised = sample.map(value => value / 2 + raised_by)
+  packed = Packed.of(List.filled(start, u32(0)) + raised)
+  slice = packed.view().slice(start, packed.size) else panic("it's inside the list")
+  check(slice.shift(-Int(lowering)), raised.map(value => value - lowering))
+}
+
 test "every value is found in a list that's shifted below its first gap" {
-  values = plain.sorted_sample(each(0..4), each(1, 2, 32, 33, 140))
-  start = each(0..4)
-  packed = Packed.of(List.filled(start, u32(0)) + values.map(value => value / 2 + 70_000))
-  lowered = (try packed.view().slice(start, packed.size)).shift(-70_000)
-  expected = values.map(value => value / 2)
-  for at, value in expected {
-    expect lowered.get(at) == value
-    expect_cursor_follows(lowered.cursor(), expected, [:seek(value), :next])
-    expect_cursor_follows(lowered.cursor(), expected, [:read(u8(at))])
-  }
+  sample = plain.sorted_sample(each(0..4), each(1, 2, 32, 33, 140))
+  with_lowered_slice(sample, each(0..4), raised_by, (lowered, expected) => {
+    for at, value in expected {
+      expect lowered.get(at) == value
+      expect_cursor_follows(lowered.cursor(), expected, [:seek(value), :next])
+      expect_cursor_follows(lowered.cursor(), expected, [:read(u8(at))])
+    }
+  })
 }
 
 test "slices from one cursor, worked by hand" {
@@ -601,16 +614,13 @@ test "the next slice of a lowered slice, worked by hand" {
 }
 
 test "the next slice is right wherever in a block each kind of move left the cursor" {
-  values = plain.sorted_sample(each(0..4), 140)
-  start = each(0..4)
-  packed = Packed.of(List.filled(start, u32(0)) + values.map(value => value / 2 + 70_000))
-  lowering = each(u32(0), 70_000)
-  view = (try packed.view().slice(start, packed.size)).shift(-Int(lowering))
-  expected = values.map(value => value / 2 + 70_000 - lowering)
-  for at in u8(0)..=66 {
-    moves: List<Move> = [:skip(at), :read(at), :seek_near(at, 0), :next_slice(at)]
-    for move in moves {
-      expect_cursor_follows(view.cursor(), expected, [move, :next_slice(34), :next])
+  sample = plain.sorted_sample(each(0..4), 140)
+  with_lowered_slice(sample, each(0..4), each(u32(0), raised_by), (view, expected) => {
+    for at in u8(0)..=66 {
+      moves: List<Move> = [:skip(at), :read(at), :seek_near(at, 0), :next_slice(at)]
+      for move in moves {
+        expect_cursor_follows(view.cursor(), expected, [move, :next_slice(34), :next])
+      }
     }
-  }
+  })
 }
