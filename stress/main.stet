@@ -3,12 +3,7 @@
 import groupvarint { BadFrame, Damaged, Packed, View }
 import leb128
 import random
-
-data Mismatch { what: Text }
-
-fn ensure(holds: Bool, what: Str) {
-  if not holds { fail Mismatch { what } }
-}
+import ./mismatch { Mismatch, ensure }
 
 // This calls none of the package.
 fn plain_encode(values: [u32]) -> List<u8> {

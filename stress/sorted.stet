@@ -3,12 +3,7 @@
 import groupvarint
 import random
 import groupvarint/sorted { OutOfOrder, OutOfRange, Overflow, Packed, View }
-
-data Mismatch { what: Text }
-
-fn ensure(holds: Bool, what: Str) {
-  if not holds { fail Mismatch { what } }
-}
+import ./mismatch { Mismatch, ensure }
 
 // Most gaps are below `widest`, and a few have any length. One that wouldn't fit is left out.
 fn any_values(size: Size, widest: Int, edit rng: random.Rng) -> List<u32> {
