@@ -1,7 +1,8 @@
 // Times the work of a message writer and an index writer, as TICKET.md describes it. The argument
-// is the number of rounds. It prints each part's best time, and a checksum to compare builds by.
+// is the number of rounds. It prints each job's best time, and a checksum to compare builds by.
 import groupvarint { Packed, View }
 import random
+import ./timing { Timing }
 
 const message_count = 1_000_000
 const list_count = 100_000
@@ -156,14 +157,19 @@ fn remove_ranges(views: [View], ranges: [(Int, Int)], edit out: List<u8>) -> Int
   out.size
 }
 
-data Part { best: Duration, checksum: Int }
+// Each job has a row, in the order that they first ran.
+type Timings { by_job: Map<Text, Timing> = Map() }
 
-inline fn time<E>(edit parts: Map<Text, Part>, name: Str, work: fn() -> Int fails E) fails E {
-  start = Clock.monotonic()
-  checksum = work()
-  took = Clock.monotonic() - start
-  edit part = parts.get_or_insert(name, Part { best: took, checksum })
-  part.best = min(part.best, took)
+fn Timings.of(edit self, job: Str) -> edit Timing { @by_job.get_or_insert(job, Timing {}) }
+
+fn Timings.print(self) {
+  for job, timing in @by_job { timing.print(job) }
+}
+
+fn Timings.total(self) -> Duration {
+  var total = 0s
+  for _, timing in @by_job { total += timing.best }
+  total
 }
 
 fn hash(bytes: [u8]) -> Int {
@@ -189,48 +195,33 @@ fn main() {
     (min(a, b), max(a, b))
   })
 
-  var mail = List<u8>(), index = List<u8>(), shortened = List<u8>(), parts = Map<Text, Part>()
+  var mail = List<u8>(), index = List<u8>(), shortened = List<u8>(), jobs = Timings {}
   var buffer = List.filled(lists.list(0).size, u32(0))
   for _ in 0..rounds {
-    time(edit parts, "write messages", () => write_messages(messages, edit mail))
-    time(edit parts, "read messages", () => read_messages(mail, edit buffer))
-    time(edit parts, "write the index", () => write_index(lists, edit index))
-    time(edit parts, "open", () => open_index(index).size)
+    jobs.of("write messages").add_run(() => write_messages(messages, edit mail))
+    jobs.of("read messages").add_run(() => read_messages(mail, edit buffer))
+    jobs.of("write the index").add_run(() => write_index(lists, edit index))
+    jobs.of("open").add_run(() => open_index(index).size)
     views = open_index(index)
-    time(edit parts, "decode whole", () => decode_whole(views, edit buffer))
-    time(edit parts, "read by 128", () => read_in_batches(views))
-    time(edit parts, "walk", () => walk(views))
-    time(edit parts, "walk with skips", () => walk_with_skips(views, skips))
-    time(edit parts, "fetch", () => fetch(views, places))
-    time(edit parts, "remove ranges", () => remove_ranges(views, ranges, edit shortened))
+    jobs.of("decode whole").add_run(() => decode_whole(views, edit buffer))
+    jobs.of("read by 128").add_run(() => read_in_batches(views))
+    jobs.of("walk").add_run(() => walk(views))
+    jobs.of("walk with skips").add_run(() => walk_with_skips(views, skips))
+    jobs.of("fetch").add_run(() => fetch(views, places))
+    jobs.of("remove ranges").add_run(() => remove_ranges(views, ranges, edit shortened))
   }
 
-  total = print_parts(parts)
-  Console.print(
-    "{"in all".pad_end(16)} {milliseconds(total)}  ({hash(mail) ^ hash(index) ^ hash(shortened)})"
+  jobs.print()
+  Timing { best: jobs.total(), checksum: hash(mail) ^ hash(index) ^ hash(shortened) }.print(
+    "in all"
   )
 
   // The same messages as frames, which aren't part of a round.
-  var framed = Map<Text, Part>()
+  var framed = Timings {}
   for _ in 0..rounds {
-    time(edit framed, "write frames", () => write_frames(messages, edit mail))
-    time(edit framed, "read frames", () => read_frames(mail, edit buffer))
+    framed.of("write frames").add_run(() => write_frames(messages, edit mail))
+    framed.of("read frames").add_run(() => read_frames(mail, edit buffer))
   }
 
-  _ = print_parts(framed)
-}
-
-// Returns their total time.
-fn print_parts(parts: Map<Text, Part>) -> Duration {
-  var total = 0s
-  for name, part in parts {
-    Console.print("{name.pad_end(16)} {milliseconds(part.best)}  ({part.checksum})")
-    total += part.best
-  }
-
-  total
-}
-
-fn milliseconds(span: Duration) -> Text {
-  "{(1000.0 * span.float_seconds()).to_fixed(1).pad_start(6)} ms"
+  framed.print()
 }

@@ -1,6 +1,7 @@
 // Times each call on lists of a few sizes. The values' lengths are random, from one to four bytes.
 import groupvarint { Packed, View }
 import random
+import ./timing { best_of }
 
 // Each timing covers this many values, and the best of several is reported.
 const values_per_round = 10_000_000
@@ -12,19 +13,16 @@ fn list_count(size: Size) -> Size { max(1, 100_000 / size) }
 // `call` is given the number of the list to work on.
 inline fn report<E>(name: Str, size: Size, call: fn(Int) -> Int fails E) fails E {
   passes = values_per_round / (size * list_count(size))
-  var best = 1h, checksum = 0
-  for _ in 0..rounds {
-    start = Clock.monotonic()
+  timing = best_of(rounds, () => {
+    var checksum = 0
     for _ in 0..passes {
       for list in 0..list_count(size) { checksum = checksum +% call(list) }
     }
 
-    best = min(best, Clock.monotonic() - start)
-  }
+    checksum
+  })
 
-  // Printing the checksum keeps the compiler from dropping the work.
-  nanoseconds = best.float_seconds() * 1e9 / F64(values_per_round)
-  Console.print("  {name.pad_end(22)} {nanoseconds.to_fixed(3)} ns a value  ({checksum % 1000})")
+  timing.print_per_value(name, values_per_round)
 }
 
 fn random_lists(size: Size) -> List<List<u32>> {

@@ -3,22 +3,13 @@
 import groupvarint
 import random
 import groupvarint/sorted
+import ./timing { best_of }
 
 const size = 2_000_000
 const rounds = 15
 
-// Prints the best of several timings.
 inline fn report<E>(name: Str, call: fn() -> Int fails E) fails E {
-  var best = 1h, checksum = 0
-  for _ in 0..rounds {
-    start = Clock.monotonic()
-    checksum = checksum +% call()
-    best = min(best, Clock.monotonic() - start)
-  }
-
-  // Printing the checksum keeps the compiler from dropping the work.
-  milliseconds = (best.float_seconds() * 1e3).to_fixed(2)
-  Console.print("  {name.pad_end(36)} {milliseconds.pad_start(6)} ms  ({checksum % 1000})")
+  best_of(rounds, call).print(name)
 }
 
 // Decodes the gaps a batch at a time and adds them up, which is the quickest way by hand. Returns

@@ -3,7 +3,11 @@
 import groupvarint
 import random
 import groupvarint/sorted { OutOfOrder, OutOfRange, Overflow, Packed, View }
+import ../bench/timing { best_of }
 import ./mismatch { Mismatch, ensure }
+
+// How many times each timed check is run.
+const runs = 5
 
 // Most gaps are below `widest`, and a few have any length. One that wouldn't fit is left out.
 fn any_values(size: Size, widest: Int, edit rng: random.Rng) -> List<u32> {
@@ -123,23 +127,11 @@ fn check_long_shifts() {
   ensure(multiples.view().last() == 3_999_999_600, "the list that was shifted")
 }
 
-// The best of a few timings, since the machine may be busy.
-inline fn time_of<E>(work: fn() fails E) -> Duration fails E {
-  var best = 1h
-  for _ in 0..5 {
-    start = Clock.monotonic()
-    work()
-    best = min(best, Clock.monotonic() - start)
-  }
-
-  best
-}
-
 fn check_many_slices() {
   values = List.filled_by(4_000_000, i => u32(300 * i))
   multiples = Packed.of(values)
   var written = List<u8>(), encoded = List<u8>(), slices = List<View>()
-  slicing = time_of(() => {
+  slicing = best_of(runs, () => {
     written.clear()
     slices.clear()
     var cursor = multiples.view().cursor()
@@ -148,12 +140,15 @@ fn check_many_slices() {
       slice.write_frame(edit written)
       slices.push(slice)
     }
-  })
 
-  encoding = time_of(() => {
+    written.size
+  }).best
+
+  encoding = best_of(runs, () => {
     encoded.clear()
     for batch in values.chunks(128) { sorted.encode_frame_into(batch, edit encoded) }
-  })
+    encoded.size
+  }).best
 
   ensure(slices.size == 31_250 and slices.all(slice => slice.size == 128), "the slices' sizes")
   (second, last) = (slices[1], slices[31_249])
@@ -169,7 +164,7 @@ type Move = next | skip | read | seek | next_slice
 fn time_moves(view: View, values: [u32], start: Size, move: Move, count: Size) -> Duration {
   var placed = view.cursor(), buffer = List.filled(count, u32(0))
   placed.skip(start)
-  time_of(() => {
+  best_of(runs, () => {
     var cursor = copy placed
     while cursor.position < start + 20_000 {
       match move {
@@ -185,7 +180,8 @@ fn time_moves(view: View, values: [u32], start: Size, move: Move, count: Size) -
     }
 
     ensure(cursor.next() == values[cursor.position - 1], "the value after many moves")
-  })
+    cursor.position
+  }).best
 }
 
 // No move of a cursor takes longer for being far into the list. One that went back over the list
