@@ -1,5 +1,16 @@
-// Times the work of a message writer and an index writer, as TICKET.md describes it. The argument
-// is the number of rounds. It prints each job's best time, and a checksum to compare builds by.
+// Times the work of a message writer and an index writer. Of their values, 80% take one byte, 14%
+// two, 4% three and 2% four.
+//
+// The messages are a million lists of 1 to 40 values. They're written one after another, and then
+// checked and decoded.
+//
+// The index has 100,000 lists, and the nth has 2,000,000 / n values. Half are written whole, and
+// half a value at a time. It's opened, and read whole, in batches, singly and with skips. Then
+// 20,000 values are fetched from its longest lists, and each list is written again without one
+// range.
+//
+// The argument is the number of rounds. It prints each job's best time, and a checksum to compare
+// builds by.
 import groupvarint { Packed, View }
 import random
 import ./timing { Timing }
@@ -33,34 +44,29 @@ fn any_skip(edit rng: random.Rng) -> Int {
   rng.between(0, if rng.below(10) == 0 { 500 } else { 15 })
 }
 
-fn write_messages(messages: Lists, edit out: List<u8>) -> Int {
-  out.clear()
-  for n in 0..messages.count() { groupvarint.encode_into(messages.list(n), edit out) }
-  out.size
-}
+type Form = bare | framed
 
-fn read_messages(bytes: [u8], edit buffer: [u32]) -> Int {
-  var rest = bytes, sum = 0
-  while not rest.is_empty() {
-    (view, after) = View.parse_prefix(rest)
-    view.decode_into(edit buffer[..view.size])
-    sum += buffer[view.size - 1]
-    rest = after
+// This and `read_messages` are inline so that neither tests the form as it runs.
+inline fn write_messages(messages: Lists, form: Form, edit out: List<u8>) -> Int {
+  out.clear()
+  for n in 0..messages.count() {
+    match form {
+      :bare => groupvarint.encode_into(messages.list(n), edit out)
+      :framed => groupvarint.encode_frame_into(messages.list(n), edit out)
+    }
   }
 
-  sum
-}
-
-fn write_frames(messages: Lists, edit out: List<u8>) -> Int {
-  out.clear()
-  for n in 0..messages.count() { groupvarint.encode_frame_into(messages.list(n), edit out) }
   out.size
 }
 
-fn read_frames(bytes: [u8], edit buffer: [u32]) -> Int {
+inline fn read_messages(bytes: [u8], form: Form, edit buffer: [u32]) -> Int {
   var rest = bytes, sum = 0
   while not rest.is_empty() {
-    (view, after) = View.parse_frame(rest)
+    (view, after) = match form {
+      :bare => View.parse_prefix(rest)
+      :framed => View.parse_frame(rest)
+    }
+
     view.decode_into(edit buffer[..view.size])
     sum += buffer[view.size - 1]
     rest = after
@@ -198,8 +204,8 @@ fn main() {
   var mail = List<u8>(), index = List<u8>(), shortened = List<u8>(), jobs = Timings {}
   var buffer = List.filled(lists.list(0).size, u32(0))
   for _ in 0..rounds {
-    jobs.of("write messages").add_run(() => write_messages(messages, edit mail))
-    jobs.of("read messages").add_run(() => read_messages(mail, edit buffer))
+    jobs.of("write messages").add_run(() => write_messages(messages, :bare, edit mail))
+    jobs.of("read messages").add_run(() => read_messages(mail, :bare, edit buffer))
     jobs.of("write the index").add_run(() => write_index(lists, edit index))
     jobs.of("open").add_run(() => open_index(index).size)
     views = open_index(index)
@@ -219,8 +225,8 @@ fn main() {
   // The same messages as frames, which aren't part of a round.
   var framed = Timings {}
   for _ in 0..rounds {
-    framed.of("write frames").add_run(() => write_frames(messages, edit mail))
-    framed.of("read frames").add_run(() => read_frames(mail, edit buffer))
+    framed.of("write frames").add_run(() => write_messages(messages, :framed, edit mail))
+    framed.of("read frames").add_run(() => read_messages(mail, :framed, edit buffer))
   }
 
   framed.print()
