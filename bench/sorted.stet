@@ -12,6 +12,14 @@ inline fn report<E>(name: Str, call: fn() -> Int fails E) fails E {
   best_of(rounds, call).print(name)
 }
 
+fn rising_values(count: Size, widest: Int, edit rng: random.Rng) -> List<u32> {
+  var value: u32 = 0
+  List.filled_by(count, _ => {
+    value += u32(rng.between(1, widest))
+    value
+  })
+}
+
 // Decodes the gaps a batch at a time and adds them up, which is the quickest way by hand. Returns
 // how many of the wanted values it found.
 fn match_by_hand(gaps: groupvarint.View, wanted: [u32]) -> Int {
@@ -133,6 +141,31 @@ fn time_matching(values: [u32], edit rng: random.Rng) {
   report("intersect by hand", () => match_by_hand(gaps, wanted))
 }
 
+// Decodes both lists whole, and merges them.
+fn intersect_by_hand(first: sorted.View, second: sorted.View) -> List<u32> {
+  (left, right) = (first.values(), second.values())
+  var common = List<u32>(), i = 0, j = 0
+  while i < left.size and j < right.size {
+    (a, b) = (left[i], right[j])
+    if a == b { common.push(a) }
+    i += Int(a <= b)
+    j += Int(b <= a)
+  }
+
+  common
+}
+
+// The other list is half as long, with gaps twice as wide, so the two interleave all the way.
+fn time_long_intersection(values: [u32], widest: Int) {
+  var rng = random.new(2)
+  long = sorted.Packed.of(values)
+  other = sorted.Packed.of(rising_values(size / 2, 2 * widest, edit rng))
+  report("intersect two long lists", () => sorted.intersect(long.view(), other.view()).size)
+  report("intersect two long lists, by hand", () => {
+    intersect_by_hand(long.view(), other.view()).size
+  })
+}
+
 // Takes a list twice that long in slices, and writes each as a frame.
 fn time_slicing() {
   packed = sorted.Packed.of(List.filled_by(2 * size, i => u32(300 * i)))
@@ -150,16 +183,12 @@ fn main() {
 
   // The second has a wide gap in about every other block, which is the worst for branches.
   for widest in [100, 261, 1000] {
-    var value: u32 = 0
-    values = List.filled_by(size, _ => {
-      value += u32(rng.between(1, widest))
-      value
-    })
-
+    values = rising_values(size, widest, edit rng)
     Console.print("gaps of 1 to {widest}")
     time_writing(values)
     time_reading(values, edit rng)
     time_matching(values, edit rng)
+    time_long_intersection(values, widest)
     time_shifting(values)
   }
 
