@@ -9,6 +9,7 @@ test "each move of one cursor, worked by hand" {
   expect cursor.read(edit buffer) == 2 and buffer == [4_294_967_295, 0, 77, 77]
 }
 
+// test/skipping.sh tests that skipping reads no data.
 test "skipping lands on the same value as decoding one at a time" {
   values = plain.sample(each(0..4), 75)
   packed = Packed.of(values)
@@ -25,20 +26,6 @@ test "skipping lands on the same value as decoding one at a time" {
 
     _ = start.next()
   }
-}
-
-test "skipping finds its place with no data to read" (seed: Int, count: u16, skips: List<u16>) {
-  values = plain.sample(seed, count % 2000)
-  control = plain.control(values)
-
-  // No caller can make this view. A skip that needed its data would panic, or lose its place.
-  var cursor = View { size: values.size, control, first: 0, data: [], data_size: 0 }.cursor()
-  for distance in skips + [2000] {
-    cursor.skip(distance)
-    expect cursor.offset == plain.data(values[..cursor.position]).size
-  }
-
-  expect cursor.position == values.size
 }
 
 test "a cursor stops at the end, however far it's sent" {
