@@ -1,5 +1,5 @@
 import random
-import ./cursors { Move, Nudge, expect_cursor_follows, expect_seeks }
+import ./cursors { Move, Nudge, expect_follows }
 import ./plain
 
 const example: List<u32> = [1000, 1003, 1003, 1300, 70_000]
@@ -50,7 +50,7 @@ expect "{OutOfOrder { position: 2 }}" == "the value at position 2 is less than t
 
 fn open_bytes(bytes: [u8]) -> View { View.open(groupvarint.View.parse(bytes)) }
 
-pub fn expect_holds(view: View, values: [u32]) {
+fn expect_holds(view: View, values: [u32]) {
   expect view.size == values.size and view.values() == values
   expect view.first() == values.first() and view.last() == values.last()
   expect view.to_bytes() == plain_bytes(values)
@@ -158,9 +158,35 @@ test "skipping lands on the same value as reading one at a time" {
   }
 }
 
+// Returns how many values the cursor should have passed.
+fn expect_seeks(edit cursor: Cursor, ahead: [u32], target: u32) -> Size {
+  passed = ahead.count(value => value < target)
+  expect cursor.seek(target) == ahead.get(passed)
+  passed
+}
+
+type Followed { cursor: Cursor }
+
+fn Followed.new(view: View) -> Followed { Followed { cursor: view.cursor() } }
+
+Followed is cursors.Moving {
+  fn behind_and_ahead(self) -> (Size, Size) { (@cursor.position, @cursor.remaining()) }
+  fn next(edit self) -> u32? { @cursor.next() }
+  fn skip(edit self, count: Size) -> Size { @cursor.skip(count) }
+  fn read(edit self, edit out: [u32]) -> Size { @cursor.read(edit out) }
+
+  fn expect_next_slice(edit self, count: Size, values: [u32]) {
+    expect_holds(@cursor.next_slice(count), values)
+  }
+
+  fn expect_seeks(edit self, ahead: [u32], target: u32) -> Size {
+    expect_seeks(edit @cursor, ahead, target)
+  }
+}
+
 test "a cursor agrees with a list of the values" (seed: Int, count: u16, moves: List<Move>) {
   values = plain.sorted_sample(seed, count % 1000)
-  expect_cursor_follows(open_bytes(plain_bytes(values)).cursor(), values, moves)
+  expect_follows(Followed(open_bytes(plain_bytes(values))), values, moves)
 }
 
 test "seeks on one cursor, worked by hand" {
@@ -233,7 +259,7 @@ test "a slice of a slice is a sorted list like any other" (
   expected = values[Int(margins[0]) + margins[2]..values.size - margins[1] % 8 - margins[3] % 8]
   expect_holds(inner, expected)
   expect inner.get(inner.size) is none and inner.get(-1) is none
-  expect_cursor_follows(inner.cursor(), expected, moves)
+  expect_follows(Followed(inner), expected, moves)
 }
 
 test "a slice has the same frame as its values, and leaves what was there" (
@@ -507,7 +533,7 @@ type Reshape = shift(Int) | to_bottom(Nudge) | to_top(Nudge) | trim(u8, u8) | ne
 fn expect_like_any_other(view: View, values: [u32], moves: [Move]) {
   expect_holds(view, values)
   for at in [0, 1, values.size / 2, values.size] { expect view.get(at) == values.get(at) }
-  expect_cursor_follows(view.cursor(), values, moves)
+  expect_follows(Followed(view), values, moves)
   expect_intersection(view, values[values.size / 2..], values[values.size / 2..])
 
   var message = List<u8>(), packed = Packed.of([0])
@@ -577,8 +603,8 @@ test "every value is found in a list that's shifted below its first gap" {
   with_lowered_slice(sample, each(0..4), raised_by, (lowered, expected) => {
     for at, value in expected {
       expect lowered.get(at) == value
-      expect_cursor_follows(lowered.cursor(), expected, [:seek(value), :next])
-      expect_cursor_follows(lowered.cursor(), expected, [:read(u8(at))])
+      expect_follows(Followed(lowered), expected, [:seek(value), :next])
+      expect_follows(Followed(lowered), expected, [:read(u8(at))])
     }
   })
 }
@@ -619,7 +645,7 @@ test "the next slice is right wherever in a block each kind of move left the cur
     for at in u8(0)..=66 {
       moves: List<Move> = [:skip(at), :read(at), :seek_near(at, 0), :next_slice(at)]
       for move in moves {
-        expect_cursor_follows(view.cursor(), expected, [move, :next_slice(34), :next])
+        expect_follows(Followed(view), expected, [move, :next_slice(34), :next])
       }
     }
   })

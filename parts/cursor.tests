@@ -1,4 +1,4 @@
-import ../cursors { expect_cursor_follows }
+import ../cursors { expect_follows }
 import ../plain
 
 test "each move of one cursor, worked by hand" {
@@ -48,9 +48,23 @@ test "get and for see the same values as a plain list" (seed: Int, count: u8, po
 // A plain cursor has no seek.
 type Move = cursors.Move where it is not (:seek(_) | :seek_near(_, _))
 
+type Followed { cursor: Cursor }
+
+fn Followed.new(view: View) -> Followed { Followed { cursor: view.cursor() } }
+
+Followed is cursors.Moving {
+  fn behind_and_ahead(self) -> (Size, Size) { (@cursor.position, @cursor.remaining()) }
+  fn next(edit self) -> u32? { @cursor.next() }
+  fn skip(edit self, count: Size) -> Size { @cursor.skip(count) }
+  fn read(edit self, edit out: [u32]) -> Size { @cursor.read(edit out) }
+  fn expect_next_slice(edit self, count: Size, values: [u32]) {
+    expect @cursor.next_slice(count).to_bytes() == plain.encode(values)
+  }
+}
+
 test "a cursor agrees with a plain list" (seed: Int, count: u16, moves: List<Move>) {
   values = plain.sample(seed, count % 1000)
-  expect_cursor_follows(Packed.of(values).view().cursor(), values, moves)
+  expect_follows(Followed(Packed.of(values).view()), values, moves)
 }
 
 test "a slice of a slice never shows its neighbors" (
@@ -65,5 +79,5 @@ test "a slice of a slice never shows its neighbors" (
   expected = values[Int(margins[0]) + margins[2]..values.size - margins[1] % 8 - margins[3] % 8]
   expect inner.get(inner.size) is none and inner.get(-1) is none
   expect inner.values() == expected
-  expect_cursor_follows(inner.cursor(), expected, moves)
+  expect_follows(Followed(inner), expected, moves)
 }
