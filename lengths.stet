@@ -125,8 +125,6 @@ fn extend_by_many(edit control: List<u8>, size: Size, from: [u8], start: Size, c
   }
 
   while count - done > blocks.codes_per_load {
-    invariant done <= count and size + done == 4 * control.size
-
     // Each pass adds seven whole bytes to what's been copied.
     invariant is_extended(control, old control, size, from, start, done)
 

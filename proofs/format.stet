@@ -166,8 +166,6 @@ pub proof fn starts_in_group(control: [u8], group: Int) {
   claim every lane in 0..5 {
     size_at(control, 0, 4 * group + lane)
       == size_at(control, 0, 4 * group) + start_in(control[group], lane)
-  } by {
-    cases lane
   }
 }
 
@@ -242,10 +240,8 @@ pub proof fn agreed_are_written(lengths: [Length], data: [u8]) {
 
   if lengths.last() is some(last) {
     before = lengths[..lengths.size - 1]
-    value = value_at(data, before.sum(), last)
     agree_splits(before, [last], data)
     agreed_are_written(before, data)
-    prove values_in(lengths, data) == values_in(before, data) + [value]
   }
 }
 

@@ -54,8 +54,6 @@ proof fn streams_grow(values: [u32], done: Int, end: Int) {
   require 0 <= done <= end <= values.size, done % 4 == 0
   claim control_of(values[..end]) == control_of(values[..done]) + control_of(values[done..end])
   claim data_of(values[..end]) == data_of(values[..done]) + data_of(values[done..end])
-
-  format.streams_join(values[..done], values[done..end])
 }
 
 proof fn padding_is_last(low: Half, high: Half, count: Int) {
