@@ -16,6 +16,5 @@ None.
 - A shift and a sorted cursor's `next_slice` allocate nothing. A shift doesn't go over the list's values, and `next_slice` takes no longer for being far into the list.
 
 ## Other rules
-- A list with several faults is rejected for the first of these: its count, its control size, a stray length, its data size, and then its first overlong value.
-- A list's count is bad if it's padded with needless LEB128 bytes, or is above 2^56. It's also bad if it's missing or unfinished, even in a whole frame, though a frame's own size would then be short.
+- A whole frame whose list is unfinished is damaged, and not short.
 - The empty sorted list shifts by any offset.

@@ -68,7 +68,7 @@ fn fault_of(count: Size, control: [u8], data: [u8]) -> Damaged? {
   none
 }
 
-// The order of the faults is a rule in NOTES.md.
+// The order of the faults is the one under README.md's Failures.
 fn plain_fault(count: Size, control: [u8], data: [u8]) -> Damaged? {
   expected = count.ceil_div(4)
   if control.size != expected {
