@@ -337,6 +337,7 @@ test "slices join out of their order only if no value goes down, worked by hand"
 }
 
 test "slices join as their values would, in any order" (seed: Int, ranges: List<(u8, u8)>) {
+  set_time_limit(120s)  // It's slow only under --coverage, which evaluates every claim.
   values = plain.sorted_sample(seed, 600)
   packed = Packed.of(values)
   var views = List<View>(), all = List<u32>()
@@ -438,6 +439,7 @@ test "an intersection pairs off equal values" (seed: Int, count: u16, start: u8,
 }
 
 test "short seeks go through a whole list, with or without longer ones between them" {
+  set_time_limit(120s)  // It's slow only under --coverage, which evaluates every claim.
   values = plain.sorted_sample(each(0..4), 400)
   bytes = plain_bytes(values)
   (usual, sometimes) = (each(0, 1, 2), each(1, 5, 70))
